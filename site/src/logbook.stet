@@ -1,0 +1,83 @@
+// The headings that have been tested, and which of them to recommend.
+import ./boat { Heading, Run, Setting }
+
+// A tested run. Its speeds are whole hundredths of a knot, just as the page prints them, so the
+// recommendation never rests on a difference that the reader can't see.
+pub data Trial { setting: Setting, headway: Int, slip: Int, upwind: Int, crosswind: Int }
+
+pub fn Trial.of(run: Run) -> Trial {
+  claim result.setting == run.setting and result.upwind == hundredths(run.upwind())
+
+  Trial {
+    setting: run.setting,
+    headway: hundredths(run.headway),
+    slip: hundredths(run.slip),
+    upwind: hundredths(run.upwind()),
+    crosswind: hundredths(run.crosswind()),
+  }
+}
+
+pub fn hundredths(knots: F64) -> Int { (knots * 100.0).round().to_int_clamped() }
+
+// More progress upwind wins. If that's level, or neither gains any, the faster boat wins.
+fn Trial.beats(self, other: Trial) -> Bool {
+  (mine, theirs) = (max(@upwind, 0), max(other.upwind, 0))
+  mine > theirs or (mine == theirs and @headway > other.headway)
+}
+
+// The best trial so far on each heading.
+pub type Logbook { pub readonly trials: Map<Heading, Trial> = Map() }
+  claim every heading, trial in @trials { trial.setting.heading == heading }
+
+pub fn Logbook.new() -> Logbook { Logbook {} }
+
+pub fn Logbook.record(edit self, trial: Trial) {
+  spec tried = trial.setting.heading
+
+  // The heading has a point, which is either this trial or the one that it had.
+  claim @trials.has(tried)
+  claim @trials.get(tried) == trial or @trials.get(tried) == (old @trials).get(tried)
+  claim every other: Heading {
+    other == tried or @trials.get(other) == (old @trials).get(other)
+  }
+
+  // Progress upwind is never forgotten, whether this trial made it or an earlier one did.
+  claim @remembers(trial)
+  claim every _, earlier in old @trials { @remembers(earlier) }
+
+  heading = trial.setting.heading
+  if @trials.get(heading) is some(kept) and not trial.beats(kept) { return }
+  @trials[heading] = trial
+}
+
+spec fn Logbook.remembers(self, trial: Trial) -> Bool {
+  @trials.get(trial.setting.heading) is some(kept) and max(kept.upwind, 0) >= trial.upwind
+}
+
+// The tested heading with the best progress upwind, if any makes progress at all.
+pub fn Logbook.recommended(self) -> Trial? {
+  claim (result is none) == (every _, trial in @trials { trial.upwind <= 0 })
+  claim if result is some(best) { @trials.get(best.setting.heading) == best }
+  claim if result is some(best) {
+    every _, trial in @trials { trial.upwind <= best.upwind }
+  }
+
+  // Nobody is told to sail a heading that loses ground.
+  claim if result is some(best) { best.upwind > 0 }
+
+  var leader: Trial? = none
+  for _, trial in @trials {
+    if trial.upwind <= 0 { continue }
+    if leader is some(ahead) and not trial.beats(ahead) { continue }
+    leader = trial
+  }
+
+  leader
+}
+
+// The trials from left to right.
+pub fn Logbook.by_heading(self) -> List<Trial> {
+  claim is_permutation(result, @trials.values())
+
+  @trials.values().sorted_by(trial => trial.setting.heading)
+}
