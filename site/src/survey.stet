@@ -1,0 +1,78 @@
+// What the model finds when it tests every whole heading itself.
+import ./boat { Board, Heading, Run, Setting }
+import ./logbook { Logbook, Trial }
+import ./sail { Sheet }
+import ./vector { Vector }
+
+pub type Survey {
+  // The run on the heading that makes the best progress upwind.
+  pub readonly best: Run,
+  // The right half of the speed diagram, without the headings that make no headway.
+  pub readonly runs: List<Run>,
+}
+
+// How to hold a track: the nearest whole heading off the wind, and the speed that it gives.
+pub data Pace { degrees_off_wind: Int, knots: F64 }
+
+// Sails each heading from 0° to 180°, well trimmed and with the centerboard all the way down.
+pub fn Survey.new() -> Survey {
+  runs = List.filled_by(181, heading => best_trim(heading, 100))
+
+  // The model picks its best angle by the same rule as the reader's diagram does.
+  var book = Logbook()
+  for run in runs { book.record(Trial.of(run)) }
+  winner = book.recommended() else panic("the model can't sail upwind")
+  Survey { best: runs[winner.setting.heading], runs: runs.filter(run => run.headway > 0.0) }
+}
+
+// How the boat moves over the water, in a drawing that has the wind at the top.
+pub fn velocity(run: Run) -> Vector { Vector { x: run.crosswind(), y: -run.upwind() } }
+
+// Trims as a crew would, by starting from a rule of thumb and then easing or hauling in for as long
+// as that helps.
+pub fn best_trim(heading: Heading, board: Board) -> Run {
+  guess = max(heading.abs() / 2, heading.abs() - 45).clamp(5, 90)
+  var chosen = boat.settle(Setting { heading, sheet: guess, board })
+  for step in [1, -1] {
+    while Sheet.of(chosen.setting.sheet + step) is some(sheet) {
+      run = boat.settle(Setting { heading, sheet, board })
+      if merit(run) <= merit(chosen) { break }
+      chosen = run
+    }
+  }
+
+  chosen
+}
+
+// Up to 60°, this is the progress upwind. Further off, a crew trims for speed with little slip.
+fn merit(run: Run) -> F64 {
+  angle = F64(min(run.setting.heading.abs(), 60)).to_radians()
+  run.headway * angle.cos() - run.slip * angle.sin()
+}
+
+// No boat can hold a track that's closer to the wind than this many degrees.
+pub fn Survey.closest_track(self) -> F64 {
+  var closest = 180.0
+  for run in @runs { closest = min(closest, velocity(run).bearing()) }
+  closest
+}
+
+// The quickest way along a track, for a boat that points high enough to cancel its slip. It's none
+// if the track is so close to the wind that no heading holds it.
+pub fn Survey.pace_along(self, track: Vector) -> Pace? {
+  direction = vector.toward(track.bearing().abs(), 1.0)
+
+  // A boat that points too high slips sideways along the same track as a faster one, so the search
+  // starts from the downwind end.
+  for i in reverse 1..@runs.size {
+    (higher, lower) = (velocity(@runs[i - 1]), velocity(@runs[i]))
+    if higher.cross(direction) < 0.0 { continue }
+
+    // The track crosses the line between these two points of the diagram.
+    nearer = if higher.cross(direction) < direction.cross(lower) { i - 1 } else { i }
+    knots = higher.cross(lower) / direction.cross(lower - higher)
+    return Pace { degrees_off_wind: @runs[nearer].setting.heading, knots }
+  }
+
+  none
+}
