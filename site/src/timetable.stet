@@ -1,0 +1,65 @@
+// How the legs and turns of a course add up to a finish time. Every time is in whole seconds.
+import ./vector { Vector }
+
+// A tack brings the wind onto the other side of the boat, and a bend is any other turn.
+pub table Turn | seconds: Int {
+  straight     | 0
+  bend         | 2
+  tack         | 10
+}
+
+pub fn turn_between(heading: Int, next: Int) -> Turn {
+  // No change of heading is free, and a change of sides always costs a whole tack.
+  claim (result.seconds == 0) == (heading == next)
+  claim if heading < 0 < next or next < 0 < heading { result.seconds == 10 }
+
+  if heading == next { :straight } else if (heading < 0) == (next < 0) { :bend } else { :tack }
+}
+
+pub type SailingTime = Int where it >= 1
+
+// A leg begins with its turn. It has no time if it's too close to the wind to be sailed.
+pub data Leg { from: Vector, to: Vector, heading: Int, turn: Turn, seconds: SailingTime? }
+
+spec fn legs_and_penalties(legs: [Leg]) -> Int {
+  legs.sum(leg => leg.seconds else 0) + legs.sum(leg => leg.turn.seconds)
+}
+
+// The clock at the end of each leg, up to the first one that can't be sailed.
+pub fn arrivals(legs: [Leg]) -> List<Int> {
+  claim result.size == legs.size or (result.size < legs.size and legs[result.size].seconds is none)
+  claim every i in 0..result.size { legs[i].seconds is not none }
+  claim every i in 0..result.size { result[i] == legs_and_penalties(legs[..i + 1]) }
+
+  var clock = 0, times = List<Int>()
+  for leg in legs {
+    sailing = leg.seconds else break
+    clock += leg.turn.seconds + sailing
+    times.push(clock)
+  }
+
+  times
+}
+
+pub type Finish { pub readonly sailing: Int, pub readonly turning: Int, pub readonly total: Int }
+  claim @total == @sailing + @turning
+
+pub fn finish(legs: [Leg]) -> Finish? {
+  // A boat finishes just when it can sail every leg, so a bad leg is never a shortcut.
+  claim (result is none) == (any leg in legs { leg.seconds is none })
+  claim if result is some(times) { times.sailing == legs.sum(leg => leg.seconds else 0) }
+  claim if result is some(times) { times.turning == legs.sum(leg => leg.turn.seconds) }
+
+  var sailing = 0, turning = 0
+  for leg in legs {
+    sailing += try leg.seconds
+    turning += leg.turn.seconds
+  }
+
+  Finish { sailing, turning, total: sailing + turning }
+}
+
+// The last row of the table of legs shows the finish time.
+pub proof fn last_arrival_is_the_finish(legs: [Leg]) {
+  claim if finish(legs) is some(times) and legs.size > 0 { arrivals(legs).last() == times.total }
+}
