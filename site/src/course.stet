@@ -1,0 +1,82 @@
+// A zigzag from the beach to the mark. Distances are in meters, and the start is at the origin.
+import ./survey { Survey }
+import ./timetable { Leg }
+import ./vector { Vector }
+
+pub const mark = Vector { x: 0.0, y: -400.0 }
+pub const most_turns = 12
+
+const widest = 340
+const furthest = 440
+const meters_a_second_per_knot = 1852.0 / 3600.0
+
+type Across = Int where -widest <= it <= widest
+type Upwind = Int where 0 <= it <= furthest
+
+// A place in the racing area.
+pub data Spot { across: Across, upwind: Upwind }
+
+pub fn Spot.nearest(point: Vector) -> Spot {
+  Spot {
+    across: point.x.round().to_int_clamped(-widest, widest),
+    upwind: (-point.y).round().to_int_clamped(0, furthest),
+  }
+}
+
+pub fn Spot.point(self) -> Vector { Vector { x: F64(@across), y: F64(-@upwind) } }
+
+pub data Course { turns: List<Spot> = [] } where turns.size <= most_turns
+
+// Puts a turn before the first one that's further upwind, and returns its position. It's none if
+// the course is full.
+pub fn Course.add(edit self, spot: Spot) -> Int? {
+  if @turns.size >= most_turns { return none }
+  position = @turns.find_where(turn => turn.upwind > spot.upwind) else @turns.size
+  @turns.insert(position, spot)
+  position
+}
+
+pub fn Course.points(self) -> List<Vector> {
+  [Vector {}] + @turns.map(turn => turn.point()) + [mark]
+}
+
+// The points of a course that holds one angle to the wind, and stays near the middle by tacking
+// three times.
+pub fn steady_zigzag(velocity: Vector) -> List<Vector> {
+  sixth = mark.y / 6.0
+  reach = sixth * velocity.x / velocity.y
+  [
+    Vector {},
+    Vector { x: -reach, y: sixth },
+    Vector { x: reach, y: 3.0 * sixth },
+    Vector { x: -reach, y: 5.0 * sixth },
+    mark,
+  ]
+}
+
+// Times each leg, rounding up to a whole second. Two points in the same place make no leg.
+pub fn legs_through(points: [Vector], survey: Survey) -> List<Leg> {
+  var legs = List<Leg>()
+  for i in 1..points.size {
+    if points[i - 1] == points[i] { continue }
+    legs.push(leg_between(points[i - 1], points[i], legs.last()?.heading, survey))
+  }
+
+  legs
+}
+
+fn leg_between(from: Vector, to: Vector, last_heading: Int?, survey: Survey) -> Leg {
+  track = to - from
+  pace = survey.pace_along(track)
+  off_wind = pace?.degrees_off_wind else track.bearing().abs().round().to_int_clamped(0, 180)
+
+  // Straight downwind, the sail stays on the side where it was.
+  goes_left = track.x < 0.0 or (track.x == 0.0 and (last_heading else 0) < 0)
+  heading = if goes_left { -off_wind } else { off_wind }
+  turn = timetable.turn_between(last_heading else heading, heading)
+  Leg { from, to, heading, turn, seconds: pace.map(held => seconds_for(track, held.knots)) }
+}
+
+fn seconds_for(track: Vector, knots: F64) -> timetable.SailingTime {
+  (track.length() / (knots * meters_a_second_per_knot)).ceil().to_int_clamped(1)
+}

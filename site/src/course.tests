@@ -1,0 +1,61 @@
+fn legs_of(turns: [(Across, Upwind)]) -> List<Leg> {
+  drawn = Course { turns: turns.map(((across, upwind)) => Spot { across, upwind }) }
+  legs_through(drawn.points(), Survey())
+}
+
+test "one tack at the best angle takes two legs and one penalty" {
+  // Each leg gains 200 m at 2.225 knots, or 1.1447 m/s, which takes 174.7 s.
+  legs = legs_of([(330, 200)])
+  expect legs.map(leg => (leg.heading, leg.seconds else 0)) == [(48, 175), (-48, 175)]
+  expect timetable.finish(legs)?.total == 360
+}
+
+test "the steady zigzag holds the best heading all the way" {
+  found = Survey()
+  legs = legs_through(steady_zigzag(survey.velocity(found.best)), found)
+  expect legs.map(leg => leg.heading) == [-48, 48, -48, 48]
+  expect timetable.finish(legs)?.total == 59 + 117 + 117 + 59 + 3 * 10
+}
+
+test "the straight line to the mark can't be sailed" {
+  expect legs_of([]).map(leg => leg.seconds) == [none]
+}
+
+test "a turn on top of another, the start or the mark changes nothing" {
+  expect legs_of([(0, 0), (330, 200), (330, 200), (0, 400)]) == legs_of([(330, 200)])
+}
+
+test "a run straight downwind doesn't change sides" {
+  legs = legs_of([(-100, 50), (-100, 20), (-330, 160)])
+  expect legs.map(leg => leg.turn) == [:straight, :bend, :bend, :tack]
+}
+
+test "no course beats the best angle with a single tack" (drawn: Course) {
+  legs = legs_through(drawn.points(), Survey())
+  expect legs.first()?.from == Vector {} and legs.last()?.to == mark
+  if timetable.finish(legs) is some(times) { expect times.total >= 360 }
+}
+
+test "nor does a single tack anywhere else" {
+  found = Survey()
+  var times = List<Int>()
+  for across in 0..=widest by 5 {
+    for upwind in 0..=furthest by 5 {
+      points = Course { turns: [Spot { across, upwind }] }.points()
+      if timetable.finish(legs_through(points, found)) is some(finish) { times.push(finish.total) }
+    }
+  }
+
+  expect times.min() == 360
+}
+
+test "turns are added in order from the beach, until the course is full" {
+  var drawn = Course {}
+  expect drawn.add(Spot { across: 1, upwind: 300 }) == 0
+  expect drawn.add(Spot { across: 2, upwind: 100 }) == 0
+  expect drawn.add(Spot { across: 3, upwind: 200 }) == 1
+  for count in 3..most_turns { expect drawn.add(Spot { across: 0, upwind: 400 }) == count }
+  expect drawn.add(Spot { across: 0, upwind: 400 }) is none
+}
+
+expect Spot.nearest(Vector { x: -999.0, y: 50.0 }) == Spot { across: -340, upwind: 0 }
