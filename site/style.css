@@ -5,10 +5,11 @@
 :root {
   --font-heading: "Iowan Old Style", "Palatino Linotype", Palatino, Georgia, serif;
   --page-width: min(100% - 2rem, 72rem);
+  --font-size: 1rem;
   --deep: #06303d;
 }
 
-body { background: light-dark(#fdf8ee, #151b1f); }
+html, body { background: light-dark(#fdf8ee, #151b1f); }
 
 .banner {
   position: relative;
@@ -22,6 +23,71 @@ body { background: light-dark(#fdf8ee, #151b1f); }
 .banner h1 { font-size: clamp(1.7rem, 5vw, 2.7rem); line-height: 1.1; }
 .banner :is(h1, p) { color: light-dark(#123c47, #fff3df); }
 
+main { width: var(--page-width); margin: 0 auto; padding: 0.5rem 0 2rem; }
+
+/* The drawing is as wide as it can be while it fits under the banner, and stays in view. */
+.chapter {
+  display: grid;
+  grid-template:
+    "figure intro" auto
+    "figure panel" 1fr
+    / clamp(46%, (100vh - 300px) * 1.2, 60%) minmax(0, 1fr);
+  gap: 1rem 2rem;
+  padding-top: 1rem;
+}
+
+.intro { grid-area: intro; display: grid; gap: 0.5rem; }
+.intro h2 { margin: 0; font-family: var(--font-heading); font-size: 1.75rem; line-height: 1.15; }
+.panel { grid-area: panel; display: flex; flex-direction: column; gap: 1rem; }
+.sliders { display: grid; grid-template-columns: repeat(auto-fit, minmax(12rem, 1fr)); gap: 0.5rem 1.5rem; }
+
+.chapter figure {
+  grid-area: figure;
+  position: sticky;
+  top: 1rem;
+  align-self: start;
+  overflow: hidden;
+  margin: 0;
+  border-radius: 14px;
+  background: var(--deep);
+  box-shadow: 0 8px 24px #06303d30;
+}
+
+.readings {
+  display: grid;
+  grid-template-columns: repeat(4, 1fr);
+  gap: 0.5rem;
+  margin: 0;
+  padding: 0.75rem 1rem;
+}
+
+.ink-plain { --ink: #fff; }
+.ink-motion { --ink: #ffd04d; }
+.ink-felt { --ink: #ffb0e0; }
+.ink-drive { --ink: #b4f56b; }
+.ink-slip { --ink: #ff9b73; }
+
+/* These are shared by the drawings. */
+.shading { fill: #ffffff14; }
+
+.stage text {
+  fill: var(--ink, #cfeaec);
+  stroke: #083f4fcc;
+  stroke-width: 4;
+  stroke-linejoin: round;
+  paint-order: stroke;
+  dominant-baseline: central;
+  font-size: 18px;
+  font-weight: 600;
+  pointer-events: none;
+}
+
 @media (max-width: 860px) {
   .banner hgroup { padding-block: 1rem 5rem; }
+  .chapter { grid-template: "intro" "figure" "panel" / minmax(0, 1fr); }
+  .chapter figure { position: static; }
+}
+
+@media (max-width: 520px) {
+  .stage text { font-size: 24px; }
 }

@@ -1,3 +1,4 @@
+import ./chapters/feel { Feel }
 import ./drawing/shore { Shore }
 
 view Page() {
@@ -8,4 +9,5 @@ view Page() {
       <p>"Why a jangada’s quickest way upwind points well away from the mark"</p>
     </hgroup>
   </header>
+  <main><div class="chapter"><Feel/></div></main>
 }

@@ -8,8 +8,8 @@ pub view Shore() {
       d="M1180 128 Q1290 84 1380 98 T1600 62 V128 Z M0 84 Q90 78 220 128 H0 Z"
     />
     <path class="dune" d="M1290 128 Q1420 92 1490 104 T1600 94 V128 Z"/>
-    <Palm x={1440} size={1.0}/>
-    <Palm x={1482} size={0.75}/>
+    <Palm x={1392} size={1.0}/>
+    <Palm x={1428} size={0.75}/>
     <Palm x={70} size={0.9}/>
     <rect class="water" y="122" width="1600" height="28"/>
     <Profile x={930} y={126} size={0.36} stripe="#1f8a8a"/>

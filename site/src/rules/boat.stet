@@ -87,3 +87,5 @@ pub fn Run.crosswind(self) -> F64 {
 pub fn leeward_side(heading: Int) -> F64 {
   if heading < 0 { -1.0 } else { 1.0 }
 }
+
+pub fn nearest_heading(degrees: F64) -> Heading { degrees.round().to_int_clamped(-180, 180) }

@@ -1,0 +1,10 @@
+.stage {
+  display: block;
+  width: 100%;
+  height: auto;
+  background: radial-gradient(circle at 50% 75%, #0f8188, #0a5468 85%);
+  touch-action: none;
+  user-select: none;
+}
+
+.wavelet { fill: none; stroke: #ffffff24; stroke-width: 1.6; stroke-linecap: round; }

@@ -1,0 +1,31 @@
+// How numbers are written on the page.
+
+// Hundredths of a knot, as in "2.05 kn".
+pub fn knots(hundredths: Int) -> Text {
+  "{minus(hundredths)}{hundredths.abs() / 100}.{(hundredths.abs() % 100).zero_pad(2)} kn"
+}
+
+pub fn rough_knots(speed: F64) -> Text { "{speed.to_fixed(1)} kn" }
+
+pub fn newtons(force: F64) -> Text {
+  whole = force.round().to_int_clamped()
+  "{minus(whole)}{whole.abs()} N"
+}
+
+pub fn degrees(angle: F64) -> Text { "{angle.round().to_int_clamped()}°" }
+
+pub fn direction(bearing: Int) -> Text {
+  match bearing {
+    1..=179 => "{bearing}° right"
+    -179..=-1 => "{-bearing}° left"
+    else => "{bearing.abs()}°"
+  }
+}
+
+fn minus(number: Int) -> Str {
+  if number < 0 { "−" } else { "" }
+}
+
+expect knots(205) == "2.05 kn" and knots(-7) == "−0.07 kn"
+expect newtons(-0.2) == "0 N" and newtons(-42.6) == "−43 N"
+expect direction(-48) == "48° left" and direction(-180) == "180°" and direction(0) == "0°"

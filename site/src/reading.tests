@@ -1,0 +1,28 @@
+// Helpers that read figures and drawings back from the page.
+import test_tabs { BrowserTab, css }
+
+pub fn readings(tab: BrowserTab) -> List<Text> { tab.texts(css(".readings dd")) }
+
+// The numbers in an attribute such as a transform or a path, each to the nearest whole.
+pub fn numbers(tab: BrowserTab, selector: Str, attribute: Str) -> List<Int> {
+  text = tab.attribute(css(selector), attribute) else panic("there's no such attribute")
+  spaced = text.replace("(", " ").replace(")", " ").replace(",", " ")
+  spaced.words().list().filter_map(word => word.to_float()).map(x => x.round().to_int_clamped())
+}
+
+// Where an arrow's head is.
+pub fn tip(tab: BrowserTab, selector: Str) -> (Int, Int) {
+  found = numbers(tab, ".arrow{selector} path", "transform")
+  (found[0], found[1])
+}
+
+pub fn center(tab: BrowserTab, selector: Str) -> (Int, Int) {
+  (numbers(tab, selector, "cx")[0], numbers(tab, selector, "cy")[0])
+}
+
+pub fn drag(tab: BrowserTab, from: (Int, Int), to: (Int, Int)) {
+  tab.point_at(css(".stage"), F64(from.0), F64(from.1))
+  tab.pointer_down()
+  tab.point_at(css(".stage"), F64(to.0), F64(to.1))
+  tab.pointer_up()
+}
