@@ -25,6 +25,20 @@ html, body { background: light-dark(#fdf8ee, #151b1f); }
 
 main { width: var(--page-width); margin: 0 auto; padding: 0.5rem 0 2rem; }
 
+[role="tab"] { gap: 0.5rem; font-weight: 600; }
+
+.numeral {
+  display: grid;
+  place-items: center;
+  width: 1.5rem;
+  height: 1.5rem;
+  border-radius: 50%;
+  background: var(--accent);
+  font-size: 0.85rem;
+}
+
+[aria-selected="true"] .numeral { background: var(--primary); color: var(--primary-foreground); }
+
 /* The drawing is as wide as it can be while it fits under the banner, and stays in view. */
 .chapter {
   display: grid;
@@ -53,6 +67,12 @@ main { width: var(--page-width); margin: 0 auto; padding: 0.5rem 0 2rem; }
   box-shadow: 0 8px 24px #06303d30;
 }
 
+.callout {
+  padding: 0.65rem 0.9rem;
+  border-radius: 10px;
+  background: light-dark(#e0f1ec, #16343a);
+}
+
 .readings {
   display: grid;
   grid-template-columns: repeat(4, 1fr);
@@ -69,6 +89,8 @@ main { width: var(--page-width); margin: 0 auto; padding: 0.5rem 0 2rem; }
 
 /* These are shared by the drawings. */
 .shading { fill: #ffffff14; }
+.grid { fill: none; stroke: #ffffff30; stroke-width: 1.2; }
+.guide { fill: none; stroke: #ffffff99; stroke-width: 1.5; stroke-dasharray: 5 5; }
 
 .stage text {
   fill: var(--ink, #cfeaec);
@@ -90,4 +112,6 @@ main { width: var(--page-width); margin: 0 auto; padding: 0.5rem 0 2rem; }
 
 @media (max-width: 520px) {
   .stage text { font-size: 24px; }
+  [role="tablist"] { gap: 0; }
+  [role="tab"] { flex: 1; flex-direction: column; gap: 0.2rem; height: auto; padding: 0.4rem 0; font-size: 0.75rem; }
 }

@@ -1,5 +1,14 @@
+import widgets/tabs
 import ./chapters/feel { Feel }
+import ./chapters/trim { Trim }
 import ./drawing/shore { Shore }
+
+table Chapter | title: Str {
+  feel        | "The felt wind"
+  trim        | "Drive and slip"
+}
+
+var chapter = Chapter.feel
 
 view Page() {
   <header class="banner">
@@ -9,5 +18,24 @@ view Page() {
       <p>"Why a jangada’s quickest way upwind points well away from the mark"</p>
     </hgroup>
   </header>
-  <main><div class="chapter"><Feel/></div></main>
+  <main>
+    <tabs.Tabs
+      id="chapters"
+      aria-label="Chapters"
+      items={Chapter.all}
+      selected={@chapter}
+      on.select={@chapter = value}
+    >
+      view label(item) {
+        <span class="numeral" aria-hidden="true">"{Int(item) + 1}"</span>
+        {item.title}
+      }
+    </tabs.Tabs>
+    <tabs.Panel id="chapters" class="chapter">
+      match @chapter {
+        :feel => <Feel/>
+        :trim => <Trim/>
+      }
+    </tabs.Panel>
+  </main>
 }

@@ -1,5 +1,11 @@
 // Helpers that read figures and drawings back from the page.
-import test_tabs { BrowserTab, css }
+import test_tabs { BrowserTab, css, open_tab, role }
+
+pub fn open_chapter(title: Str) -> BrowserTab {
+  tab = open_tab("/")
+  tab.click(role(:tab, title))
+  tab
+}
 
 pub fn readings(tab: BrowserTab) -> List<Text> { tab.texts(css(".readings dd")) }
 

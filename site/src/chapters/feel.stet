@@ -1,5 +1,5 @@
 // The first chapter, where two arrows add up to the wind that's felt on deck.
-import ../controls { Reading, Slider }
+import ../controls { HeadingSlider, Reading, Slider }
 import ../drawing/arrows { Arrow, Breeze, Handle, Ink, Label }
 import ../drawing/jangada { Jangada, Rig }
 import ../drawing/stage { Stage, Waves }
@@ -49,14 +49,7 @@ fn angle_text(shown: Winds) -> Text {
 
 view Sliders() {
   <div class="sliders">
-    <Slider
-      label="Boat’s heading"
-      shown={figures.direction(@now.heading)}
-      min="-180"
-      max="180"
-      amount={F64(@now.heading)}
-      on.slide={@now.heading = boat.nearest_heading(value)}
-    />
+    <HeadingSlider heading={edit @now.heading}/>
     <Slider
       label="Boat’s speed"
       shown={figures.rough_knots(@now.boat_knots)}

@@ -7,7 +7,7 @@ test "12 knots on the beam and 5 knots of motion feel like 13" {
   tab = open_tab("/")
   tab.type("Wind’s speed", "12")
   tab.type("Boat’s speed", "5")
-  tab.type("Boat’s heading", "90")
+  tab.type("Heading", "90")
   expect readings(tab) == ["12.0 kn", "13.0 kn", "67°", "Drives"]
   expect tip(tab, ".ink-plain") == (0, 216)
   expect tip(tab, ".ink-motion:not(.dashed)") == (90, 0)
@@ -32,7 +32,7 @@ test "the wind's arrow stops at its limits, and a drag on open water does nothin
 test "a boat that keeps pace with the wind feels a calm" {
   tab = open_tab("/")
   tab.type("Wind’s speed", "6.5")
-  tab.type("Boat’s heading", "180")
+  tab.type("Heading", "180")
   expect readings(tab) == ["6.5 kn", "0.0 kn", "Calm", "No drive"]
 }
 
@@ -43,5 +43,5 @@ test "a second finger doesn't steal the drag" {
   tab.finger_move(css(".stage"), -100.0, 0.0, finger: 2)
   tab.finger_up(finger: 2)
   tab.finger_move(css(".stage"), 0.0, 180.0)
-  expect tab.value("Wind’s speed") == "10" and tab.value("Boat’s heading") == "65"
+  expect tab.value("Wind’s speed") == "10" and tab.value("Heading") == "65"
 }

@@ -12,6 +12,8 @@
 
 .handle:hover { fill-opacity: 0.45; }
 
+.trade-wind path { fill: none; stroke: #cfeaec; stroke-width: 3; stroke-linecap: round; }
+
 .breeze {
   stroke: var(--ink);
   stroke-width: 2;

@@ -1,4 +1,5 @@
 // Arrows, the handles that drag them, and their labels.
+import ../rules/boat
 import ../rules/vector { Vector }
 
 // A quantity has one color wherever it's shown. The colors are in style.css.
@@ -47,5 +48,14 @@ pub view Breeze(ink: Ink, from: F64, near: F64, far: F64) {
     for lane in [-2, -1, 0, 1, 2] {
       <path d="M{lane * 20} {-far + F64(lane.abs() * 23 % 30)} V{-near}"/>
     }
+  </g>
+}
+
+// The steady wind from the top of the drawing, as a key in a corner.
+pub view TradeWind(at: Vector) {
+  <g class="trade-wind" transform="translate({at.x} {at.y})">
+    <path d="M0 0 V44 m-8 -11 l8 11 l8 -11"/>
+    <text x="16" y="10">"true wind"</text>
+    <text x="16" y="34">"{boat.trade_wind} kn"</text>
   </g>
 }

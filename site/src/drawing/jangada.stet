@@ -1,5 +1,6 @@
 // A jangada from above. At size 1 it's 100 long, with its middle at the origin and its bow up.
-import ../rules/sail { Shape }
+import ../rules/boat { Run }
+import ../rules/sail { Shape, Sheet }
 import ../rules/vector { Vector, toward }
 
 const mast_forward = 22.0
@@ -8,10 +9,26 @@ const boom_length = 60.0
 // `side` is 1 if the sail hangs to the right, and -1 if it hangs to the left.
 pub data Rig { heading: F64, side: F64, sheet: F64, shape: Shape }
 
+pub fn Rig.of(run: Run) -> Rig {
+  heading = run.setting.heading
+  Rig {
+    heading: F64(heading),
+    side: boat.leeward_side(heading),
+    sheet: F64(run.setting.sheet),
+    shape: run.shape(),
+  }
+}
+
 pub fn Rig.mast(self, size: F64) -> Vector { toward(@heading, mast_forward * size) }
 
 pub fn Rig.boom_end(self, size: F64) -> Vector {
   @mast(size) + toward(@heading + 180.0 - @side * @sheet, boom_length * size)
+}
+
+// The sheet that comes nearest to pointing the boom along a bearing.
+pub fn Rig.sheet_for(self, bearing: F64) -> Sheet {
+  out = (@side * (@heading - bearing)).floor_mod(360.0) - 180.0
+  out.round().to_int_clamped(5, 90)
 }
 
 pub view Jangada(rig: Rig, size: F64, at: Vector = Vector {}, stripe: Literal = "#d9532c") {

@@ -11,7 +11,7 @@ const windage = 0.3
 // Each of these is the sine of an angle between the wind and the boom.
 const fills_at = 0.08
 const strongest_at = 0.42
-const stalls_at = 0.6
+const stalls_at = 0.52
 
 // The wind on deck, as the part that comes from dead ahead and the part that comes over the
 // windward side. The sail always hangs on the other side.

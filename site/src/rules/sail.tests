@@ -17,6 +17,6 @@ test "a wind on the beam is split by the boom's angle" {
 test "hauling in takes the sail from flapping, through drawing, to stalled" {
   wind = FeltWind { ahead: 10.0, across: 10.0 }
   expect shape(wind, 90) == :flapping and shape(wind, 41) == :flapping
-  expect shape(wind, 40) == :drawing and shape(wind, 9) == :drawing
-  expect shape(wind, 8) == :stalled
+  expect shape(wind, 40) == :drawing and shape(wind, 14) == :drawing
+  expect shape(wind, 13) == :stalled
 }

@@ -1,0 +1,131 @@
+// The second chapter, where the sail's force is split into drive and a sideways push.
+import ../controls { BoardSlider, HeadingSlider, Reading, SheetSlider }
+import ../drawing/arrows { Arrow, Breeze, Handle, Label, TradeWind }
+import ../drawing/board { BoardInset }
+import ../drawing/forces { Forces, Split }
+import ../drawing/jangada { Jangada, Rig }
+import ../drawing/stage { Stage }
+import ../drawing/water { MovingWater }
+import ../figures
+import ../rules/boat { Run, Setting }
+import ../rules/logbook { Trial }
+import ../rules/survey
+import ../rules/vector { Vector, toward }
+
+const boat_size = 2.0
+const ring_radius = 240.0
+const pixels_per_knot = 34.0
+
+type Grip = bow | boom | force | board
+
+// The lesson starts with something to mend: the sail is too tight, and the board is nearly up.
+var setting = Setting { heading: 68, sheet: 17, board: 10 }
+
+live run = boat.settle(@setting)
+live trial = Trial.of(@run)
+live rig = Rig.of(@run)
+live split = Split.of(@run.force(), @rig, boat_size)
+
+pub view Trim() {
+  <div class="intro">
+    <h2>"A little drive, and a lot of shove"</h2>
+    <p>
+      "A sail pushes at right angles to its boom. Only the part along the hull drives the raft, and "
+      "the rest makes it slip sideways. The centerboard, or "<i lang="pt">"bolina"</i>
+      ", resists that slip. Drag any ring to steer, trim or lower the board."
+    </p>
+  </div>
+  <figure>
+    <Deck/>
+    <dl class="readings">
+      <Reading ink={:drive} label="Drive" figure={figures.newtons(@run.force().drive)}/>
+      <Reading ink={:slip} label="Sideways push" figure={figures.newtons(@run.force().side)}/>
+      <Reading ink={:drive} label="Speed ahead" figure={figures.knots(@trial.headway)}/>
+      <Reading ink={:slip} label="Sideways slip" figure={figures.knots(@trial.slip)}/>
+    </dl>
+  </figure>
+  <div class="panel">
+    <div class="sliders">
+      <HeadingSlider heading={edit @setting.heading}/>
+      <SheetSlider sheet={@setting.sheet} on.slide={@setting.sheet = value}/>
+      <BoardSlider board={edit @setting.board}/>
+    </div>
+    <p class="callout" role="status">{advice(@run)}</p>
+  </div>
+}
+
+fn advice(shown: Run) -> Text {
+  if shown.setting.heading.abs() < 25 {
+    return "You’re too close to the wind for any trim to work. Steer further from it."
+  }
+
+  match shown.shape() {
+    :flapping => "The sail is flapping like a flag. Haul it in."
+    :stalled if shown.setting.sheet > 85 => "With the wind behind, the sail is simply pushed along."
+    :stalled => "The sail is too tight, and has stalled. Let it out."
+    :drawing if shown.headway <= 0.0 =>
+      "The sail has wind in it, but too little drive to move ahead."
+    :drawing =>
+      "The sail is drawing. You travel {figures.degrees(shown.leeway())} off where you point."
+  }
+}
+
+fn handle_of(grip: Grip) -> Vector {
+  match grip {
+    :bow => toward(@rig.heading, ring_radius)
+    :boom => @rig.boom_end(boat_size)
+    :force => @split.tip()
+    :board => board.tip(@setting.board)
+  }
+}
+
+fn drag(grip: Grip, point: Vector) {
+  match grip {
+    :bow => @setting.heading = boat.nearest_heading(point.bearing())
+    :boom => @setting.sheet = @rig.sheet_for((point - @rig.mast(boat_size)).bearing())
+    :force => @setting.sheet = @rig.sheet_for((point - @split.start).bearing() + @rig.side * 90.0)
+    :board => @setting.board = board.depth_at(point)
+  }
+}
+
+view Deck() {
+  var grip: Grip? = none
+
+  live bow = handle_of(:bow)
+  live motion = survey.velocity(@run) * pixels_per_knot
+  live felt_from = @rig.heading - @rig.side * @run.felt_wind().degrees_off_bow()
+
+  <Stage
+    label="A jangada from above, with the sail’s force split into drive and a sideways push"
+    origin={Vector { x: 360.0, y: 285.0 }}
+    on.press={
+      @grip = stage.nearest_handle(Grip.all.map(each_grip => handle_of(each_grip)), value)
+        .map(i => Grip.all[i])
+    }
+    on.move={if @grip is some(grip) { drag(grip, value) }}
+  >
+    <MovingWater velocity={survey.velocity(@run)}/>
+    <TradeWind at={Vector { x: -332.0, y: -265.0 }}/>
+    <circle class="grid" r={ring_radius}/>
+    <path class="guide" d="M0 0 L{@bow.x} {@bow.y}"/>
+    <Breeze ink={:felt} from={@felt_from} near={110.0} far={225.0}/>
+    <Label
+      ink={:felt}
+      text="felt wind"
+      at={toward(@felt_from, 190.0)}
+      away={Vector { x: -@rig.side }}
+      gap={50.0}
+    />
+    <BoardInset board={@setting.board}/>
+    <Arrow ink={:motion} to={@motion}/>
+    <Jangada rig={@rig} size={boat_size}/>
+    if @run.speed() > 3.5 {
+      <Label ink={:motion} text="motion" at={@motion * 0.85} away={Vector { y: -1.0 }} gap={22.0}/>
+    }
+    <Forces split={@split}/>
+    for held in Grip.all {
+      <g class="grip-{held.name}"><Handle ink={:plain} at={handle_of(held)}/></g>
+    }
+    <Label ink={:plain} text="steer" at={@bow} away={Vector { x: @rig.side }} gap={26.0}/>
+  </Stage>
+}

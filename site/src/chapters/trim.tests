@@ -1,0 +1,59 @@
+// The expected figures come from solving the model's equations separately, by bisection.
+import test_tabs { css }
+import ../reading { center, open_chapter, readings, tip }
+
+test "lowering the board cuts the slip" with test_tabs {
+  tab = open_chapter("Drive and slip")
+  tab.type("Heading", "90")
+  tab.type("Sail", "45")
+  tab.type("Centerboard", "0")
+  expect readings(tab) == ["468 N", "542 N", "5.89 kn", "1.77 kn"]
+  reading.drag(tab, center(tab, ".grip-board circle"), (285, 0))
+  expect readings(tab) == ["574 N", "662 N", "6.28 kn", "0.51 kn"]
+  expect tab.is_visible("The sail is drawing. You travel 5° off where you point.")
+}
+
+test "the arrows show the figures, on either side" with test_tabs {
+  side = each(1, -1)
+  tab = open_chapter("Drive and slip")
+  tab.type("Heading", "{side * 90}")
+  tab.type("Sail", "45")
+  tab.type("Centerboard", "100")
+
+  // From the middle of the sail at (10, 34), drive is 126 long, and the sideways push is 146.
+  expect tip(tab, ".ink-drive") == (side * 136, 34)
+  expect tip(tab, ".ink-slip") == (side * 10, 180)
+  expect tip(tab, ".ink-plain") == (side * 136, 180)
+  expect tip(tab, ".ink-motion") == (side * 214, 18)
+}
+
+test "steered into the wind, the sail flaps and no trim gives drive" with test_tabs {
+  tab = open_chapter("Drive and slip")
+  reading.drag(tab, center(tab, ".grip-bow circle"), (0, -240))
+  for sheet in ["5", "45", "90"] {
+    tab.type("Sail", sheet)
+    expect readings(tab) == ["−43 N", "0 N", "−2.03 kn", "0.00 kn"]
+    expect tab.count(css(".stage .flapping")) == 1
+  }
+}
+
+test "the boom and the force's arrow both trim the sail" with test_tabs {
+  tab = open_chapter("Drive and slip")
+  expect tab.is_visible("The sail is too tight, and has stalled. Let it out.")
+  tab.type("Heading", "-90")
+
+  // The mast is at (-44, 0).
+  reading.drag(tab, center(tab, ".grip-boom circle"), (56, 100))
+  expect tab.value("Sail") == "45"
+  reading.drag(tab, center(tab, ".grip-force circle"), (-183, 134))
+  expect tab.value("Sail") == "60"
+  reading.drag(tab, center(tab, ".grip-boom circle"), (100, -100))
+  expect tab.value("Sail") == "5"
+}
+
+test "the advice never finds fault with the best trim" {
+  for heading in 30..=180 {
+    said = advice(survey.best_trim(heading, 100))
+    expect said.starts_with("The sail is drawing") or said.starts_with("With the wind behind")
+  }
+}
