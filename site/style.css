@@ -55,6 +55,8 @@ main { width: var(--page-width); margin: 0 auto; padding: 0.5rem 0 2rem; }
 .panel { grid-area: panel; display: flex; flex-direction: column; gap: 1rem; }
 .sliders { display: grid; grid-template-columns: repeat(auto-fit, minmax(12rem, 1fr)); gap: 0.5rem 1.5rem; }
 
+.switches { display: grid; gap: 0.25rem; }
+
 .chapter figure {
   grid-area: figure;
   position: sticky;
@@ -103,6 +105,8 @@ main { width: var(--page-width); margin: 0 auto; padding: 0.5rem 0 2rem; }
   font-weight: 600;
   pointer-events: none;
 }
+
+.stage text.faint { stroke: none; font-weight: 400; opacity: 0.8; }
 
 @media (max-width: 860px) {
   .banner hgroup { padding-block: 1rem 5rem; }

@@ -1,4 +1,5 @@
 import widgets/tabs
+import ./chapters/diagram { Diagram }
 import ./chapters/feel { Feel }
 import ./chapters/trim { Trim }
 import ./drawing/shore { Shore }
@@ -6,6 +7,7 @@ import ./drawing/shore { Shore }
 table Chapter | title: Str {
   feel        | "The felt wind"
   trim        | "Drive and slip"
+  diagram     | "Speed diagram"
 }
 
 var chapter = Chapter.feel
@@ -35,6 +37,7 @@ view Page() {
       match @chapter {
         :feel => <Feel/>
         :trim => <Trim/>
+        :diagram => <Diagram/>
       }
     </tabs.Panel>
   </main>

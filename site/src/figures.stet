@@ -16,9 +16,9 @@ pub fn degrees(angle: F64) -> Text { "{angle.round().to_int_clamped()}°" }
 
 pub fn direction(bearing: Int) -> Text {
   match bearing {
-    1..=179 => "{bearing}° right"
-    -179..=-1 => "{-bearing}° left"
-    else => "{bearing.abs()}°"
+    1..=180 => "{bearing}° right"
+    -180..=-1 => "{-bearing}° left"
+    else => "0°"
   }
 }
 
@@ -28,4 +28,4 @@ fn minus(number: Int) -> Str {
 
 expect knots(205) == "2.05 kn" and knots(-7) == "−0.07 kn"
 expect newtons(-0.2) == "0 N" and newtons(-42.6) == "−43 N"
-expect direction(-48) == "48° left" and direction(-180) == "180°" and direction(0) == "0°"
+expect direction(-48) == "48° left" and direction(-180) == "180° left" and direction(0) == "0°"

@@ -32,3 +32,7 @@ pub fn drag(tab: BrowserTab, from: (Int, Int), to: (Int, Int)) {
   tab.point_at(css(".stage"), F64(to.0), F64(to.1))
   tab.pointer_up()
 }
+
+pub fn slide(tab: BrowserTab, slider: Str, amount: Int) {
+  tab.type(css("input[aria-label='{slider}']"), "{amount}")
+}

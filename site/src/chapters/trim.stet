@@ -7,6 +7,7 @@ import ../drawing/jangada { Jangada, Rig }
 import ../drawing/stage { Stage }
 import ../drawing/water { MovingWater }
 import ../figures
+import ../notebook
 import ../rules/boat { Run, Setting }
 import ../rules/logbook { Trial }
 import ../rules/survey
@@ -25,6 +26,8 @@ live run = boat.settle(@setting)
 live trial = Trial.of(@run)
 live rig = Rig.of(@run)
 live split = Split.of(@run.force(), @rig, boat_size)
+
+fn log_run() { notebook.add_trial(@setting) }
 
 pub view Trim() {
   <div class="intro">
@@ -46,9 +49,9 @@ pub view Trim() {
   </figure>
   <div class="panel">
     <div class="sliders">
-      <HeadingSlider heading={edit @setting.heading}/>
-      <SheetSlider sheet={@setting.sheet} on.slide={@setting.sheet = value}/>
-      <BoardSlider board={edit @setting.board}/>
+      <HeadingSlider heading={edit @setting.heading} on.settle={log_run()}/>
+      <SheetSlider sheet={@setting.sheet} on.slide={@setting.sheet = value} on.settle={log_run()}/>
+      <BoardSlider board={edit @setting.board} on.settle={log_run()}/>
     </div>
     <p class="callout" role="status">{advice(@run)}</p>
   </div>
@@ -103,6 +106,7 @@ view Deck() {
         .map(i => Grip.all[i])
     }
     on.move={if @grip is some(grip) { drag(grip, value) }}
+    on.release={if @grip is not none { log_run() }}
   >
     <MovingWater velocity={survey.velocity(@run)}/>
     <TradeWind at={Vector { x: -332.0, y: -265.0 }}/>

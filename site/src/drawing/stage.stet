@@ -8,15 +8,14 @@ const height = 600.0
 const reach = 40.0
 
 // `origin` is where (0, 0) lies, from the top left corner. The handlers get points that are
-// measured from there. One pointer drags at a time, and each press ends in either a release or a
-// cancel.
+// measured from there. One pointer drags at a time, and a drag that's interrupted is released where
+// it had got to.
 pub view Stage(
   label: Str,
   origin: Vector,
   on.press: Vector,
   on.move: Vector,
   on.release,
-  on.cancel,
   children: view(),
 ) {
   var pointer: Int? = none
@@ -31,10 +30,10 @@ pub view Stage(
     on.press(place(event))
   }
 
-  fn let_go(event: PointerEvent, is_canceled: Bool) {
+  fn let_go(event: PointerEvent) {
     if @pointer != event.id { return }
     @pointer = none
-    if is_canceled { on.cancel() } else { on.release() }
+    on.release()
   }
 
   <svg
@@ -44,8 +43,8 @@ pub view Stage(
     aria-label={label}
     on.pointerdown={press(event)}
     on.pointermove={if @pointer == event.id { on.move(place(event)) }}
-    on.pointerup={let_go(event, false)}
-    on.pointercancel={let_go(event, true)}
+    on.pointerup={let_go(event)}
+    on.pointercancel={let_go(event)}
   >
     children()
   </svg>
@@ -78,4 +77,19 @@ pub view Waves(shift: Vector = Vector {}) {
     />
   </pattern>
   <rect x={-width} y={-height} width={2.0 * width} height={2.0 * height} fill="url(#waves)"/>
+}
+
+// The buoy that lies straight upwind.
+pub view Mark(at: Vector) {
+  <g transform="translate({at.x} {at.y})">
+    <circle class="shading" r="20"/>
+    <path class="flag" d="M0 0 V-34 L20 -27 L0 -20"/>
+    <circle class="flag" r="9"/>
+    <text x="-14" y="-26" text-anchor="end">"the mark"</text>
+  </g>
+}
+
+// The `points` of a polyline or a polygon.
+pub fn points_text(points: [Vector]) -> Text {
+  points.map(point => "{point.x.to_fixed(1)},{point.y.to_fixed(1)}").join(" ")
 }

@@ -1,4 +1,5 @@
 // The simplified jangada, which speeds up until the water resists as hard as the sail pushes.
+import json { Json }
 import ./sail { FeltWind, Force, Sheet }
 
 // The true wind, in knots. It never changes, so that any two runs can be compared.
@@ -11,6 +12,7 @@ pub type Heading = Int where -180 <= it <= 180
 pub type Board = Int where 0 <= it <= 100
 
 pub data Setting { heading: Heading, sheet: Sheet, board: Board }
+pub Setting is Json
 
 // Headway is the speed toward the bow, and slip is the speed to leeward, both in knots.
 pub data Run { setting: Setting, headway: F64, slip: F64 }

@@ -1,0 +1,80 @@
+// The expected figures come from solving the model's equations separately, by bisection.
+import test_tabs { BrowserTab, css }
+import ../reading { center, open_chapter, readings, slide, tip }
+
+with test_tabs
+
+fn advice(tab: BrowserTab) -> Text { tab.texts(css(".callout")).join("") }
+
+test "each heading adds a point, and the highest is recommended" {
+  tab = open_chapter("Speed diagram")
+  expect advice(tab) == "There are no points yet. Try a heading."
+  slide(tab, "Heading", 90)
+  expect advice(tab) == "None of your runs has gained ground upwind yet."
+  for heading in [30, -48, 60] { slide(tab, "Heading", heading) }
+  expect tab.count(css(".point")) == 4 and tab.count(css(".join")) == 2
+  expect advice(tab).starts_with("Recommended: 48° left.") and advice(tab).ends_with(" 2.23 kn.")
+  expect center(tab, ".best") == (-191, -116)
+}
+
+test "a click on the diagram steers that way, and the point lands after the slip" {
+  tab = open_chapter("Speed diagram")
+  reading.drag(tab, (173, -100), (173, -100))
+  expect readings(tab) == ["60° right", "5.10 kn", "0.72 kn", "1.93 kn"]
+  expect tip(tab, ".ink-plain") == (230, -133)
+  expect center(tab, ".point") == (249, -100) and tip(tab, ".ink-slip") == (249, -100)
+}
+
+test "a drag adds just the heading where it ends, even if it's interrupted" {
+  tab = open_chapter("Speed diagram")
+  tab.finger_down(css(".stage"), 100.0, -200.0)
+  tab.finger_move(css(".stage"), 200.0, 0.0)
+  expect tab.count(css(".point")) == 0
+  tab.cancel_touch()
+  expect center(tab, ".point") == (324, 25)
+}
+
+test "slip can cost a heading the recommendation, and a worse run doesn't erase a better" {
+  tab = open_chapter("Speed diagram")
+  slide(tab, "Heading", 70)
+  slide(tab, "Centerboard", 0)
+  slide(tab, "Heading", 48)
+  expect advice(tab).starts_with("Recommended: 70° right.")
+  slide(tab, "Centerboard", 100)
+  expect advice(tab).starts_with("Recommended: 48° right.") and tab.count(css(".point")) == 2
+}
+
+test "taking the sheet relieves the crew" {
+  tab = open_chapter("Speed diagram")
+  slide(tab, "Sail", 45)
+  slide(tab, "Heading", 90)
+  expect not tab.is_checked("The crew trims the sail")
+  expect readings(tab) == ["90° right", "6.28 kn", "0.51 kn", "−0.51 kn"]
+  tab.click("The crew trims the sail")
+  expect tab.value("Sail") == "47"
+}
+
+test "a heading from the chapter before is on the diagram, even after a reload" {
+  tab = open_chapter("Drive and slip")
+  for (slider, amount) in [("Heading", 60), ("Sail", 29), ("Centerboard", 100)] {
+    slide(tab, slider, amount)
+  }
+
+  tab.reload()
+  tab.click("Speed diagram")
+  expect center(tab, ".point") == (249, -100)
+}
+
+test "two tabs add to the same diagram" {
+  (one, other) = (open_chapter("Speed diagram"), open_chapter("Speed diagram"))
+  slide(one, "Heading", 60)
+  slide(other, "Heading", 90)
+  expect one.count(css(".point")) == 2 and other.count(css(".point")) == 2
+}
+
+test "the model's curve is hidden until it's asked for, and passes through the best run" {
+  tab = open_chapter("Speed diagram")
+  expect tab.count(css(".model")) == 0
+  tab.click("Show the model’s curve")
+  expect tab.count(css(".model[points*=' 191.0,-115.7 ']")) == 2
+}

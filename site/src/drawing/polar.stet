@@ -1,0 +1,75 @@
+// The speed diagram. A point lies where the boat really goes, so its height is progress upwind.
+import ../figures
+import ../rules/logbook { Logbook, Trial }
+import ../rules/survey { Survey }
+import ../rules/vector { Vector, toward }
+import ./arrows { Arrow, Label }
+import ./stage { points_text }
+
+const pixels_per_knot = 52.0
+
+// A line across a wider gap than this many degrees would suggest speeds that nobody has tested.
+const widest_joined_gap = 30
+
+fn place(trial: Trial) -> Vector {
+  Vector { x: F64(trial.crosswind), y: F64(-trial.upwind) } * (pixels_per_knot / 100.0)
+}
+
+pub view Rings() {
+  <rect class="shading" x="-360" y="-400" width="720" height="400"/>
+  for spoke in 0..6 {
+    <path class="grid" d="M0 -312 V312" transform="rotate({spoke * 30})"/>
+  }
+  for knots in [2, 4, 6] {
+    label = toward(-135.0, F64(knots) * pixels_per_knot)
+    <circle class="grid" r={F64(knots) * pixels_per_knot}/>
+    <text class="faint" x={label.x} y={label.y} text-anchor="middle">"{knots} kn"</text>
+  }
+}
+
+pub view ModelCurve(model: Survey) {
+  live points = points_text(model.runs.map(run => survey.velocity(run) * pixels_per_knot))
+
+  for side in [1, -1] {
+    <polyline class="model" points={@points} transform="scale({side} 1)"/>
+  }
+}
+
+pub view Points(logbook: Logbook) {
+  live trials = logbook.by_heading()
+
+  for i in 1..@trials.size {
+    (left, right) = (@trials[i - 1], @trials[i])
+    if right.setting.heading - left.setting.heading <= widest_joined_gap {
+      <polyline class="join" points={points_text([place(left), place(right)])}/>
+    }
+  }
+  for trial in @trials key trial.setting.heading {
+    <circle class="point" cx={place(trial).x} cy={place(trial).y} r="6"/>
+  }
+  if logbook.recommended() is some(best) { <Record best={best}/> }
+}
+
+// No point lies above this line.
+view Record(best: Trial) {
+  live at = place(best)
+  live free_side = if @at.x < 0.0 { 1.0 } else { -1.0 }
+
+  <path class="ceiling" d="M-360 {@at.y} H360"/>
+  <circle class="best" cx={@at.x} cy={@at.y} r="10"/>
+  <Label
+    ink={:motion}
+    text="best so far: {figures.direction(best.setting.heading)}"
+    at={Vector { x: @free_side * 360.0, y: @at.y - 18.0 }}
+    away={Vector { x: -@free_side }}
+  />
+}
+
+// The present run: its speed along the bow, the slip from there, and the progress that's left.
+pub view Breakdown(trial: Trial) {
+  live ahead = toward(F64(trial.setting.heading), F64(trial.headway) * pixels_per_knot / 100.0)
+
+  <Arrow ink={:drive} from={Vector { x: place(trial).x }} to={place(trial)}/>
+  <Arrow ink={:plain} to={@ahead}/>
+  <Arrow ink={:slip} from={@ahead} to={place(trial)}/>
+}

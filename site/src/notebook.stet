@@ -1,0 +1,15 @@
+// The state that the chapters share, which lasts through a reload.
+import storage
+import ./rules/boat { Setting }
+import ./rules/notes { Notes }
+import ./rules/survey { Survey }
+
+live saved = storage.slot("jangada-notes", Notes {})
+live tried = @saved.value.tried
+
+pub live logbook = notes.logbook_of(@tried)
+pub live model = Survey()
+
+pub fn add_trial(setting: Setting) { @saved.change(it => it.add_trial(setting)) }
+
+pub fn clear_trials() { @saved.change(it => it.tried.clear()) }
