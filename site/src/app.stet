@@ -1,4 +1,5 @@
 import widgets/tabs
+import widgets/toasts
 import ./chapters/diagram { Diagram }
 import ./chapters/feel { Feel }
 import ./chapters/trim { Trim }
@@ -41,4 +42,5 @@ view Page() {
       }
     </tabs.Panel>
   </main>
+  <toasts.ToastList/>
 }

@@ -10,6 +10,6 @@ live tried = @saved.value.tried
 pub live logbook = notes.logbook_of(@tried)
 pub live model = Survey()
 
-pub fn add_trial(setting: Setting) { @saved.change(it => it.add_trial(setting)) }
+pub fn add_trials(settings: [Setting]) { @saved.change(it => it.add_trials(settings)) }
 
 pub fn clear_trials() { @saved.change(it => it.tried.clear()) }

@@ -11,6 +11,7 @@ import ../rules/logbook { Logbook, Trial }
 import ../rules/sail { Sheet }
 import ../rules/survey
 import ../rules/vector { Vector, toward }
+import ./trials { Trials }
 
 const steering_radius = 75.0
 
@@ -26,7 +27,7 @@ live run = if @crew_trims {
 
 live trial = Trial.of(@run)
 
-fn log_run() { notebook.add_trial(@run.setting) }
+fn log_run() { notebook.add_trials([@run.setting]) }
 
 fn trim_by_hand(sheet: Sheet) {
   @setting.sheet = sheet
@@ -58,6 +59,7 @@ pub view Diagram() {
   <div class="panel">
     <Controls/>
     <p class="callout" role="status">{recommendation(notebook.logbook)}</p>
+    if not notebook.logbook.trials.is_empty() { <Trials/> }
   </div>
 }
 

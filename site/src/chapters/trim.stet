@@ -27,7 +27,7 @@ live trial = Trial.of(@run)
 live rig = Rig.of(@run)
 live split = Split.of(@run.force(), @rig, boat_size)
 
-fn log_run() { notebook.add_trial(@setting) }
+fn log_run() { notebook.add_trials([@setting]) }
 
 pub view Trim() {
   <div class="intro">

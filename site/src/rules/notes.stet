@@ -7,8 +7,8 @@ import ./logbook { Logbook, Trial }
 pub data Notes { tried: List<Setting> = [] }
 pub Notes is Json
 
-pub fn Notes.add_trial(edit self, setting: Setting) {
-  @tried = logbook_of(@tried + [setting]).trials.values().map(trial => trial.setting)
+pub fn Notes.add_trials(edit self, settings: [Setting]) {
+  @tried = logbook_of(@tried + settings).trials.values().map(trial => trial.setting)
 }
 
 pub fn logbook_of(tried: [Setting]) -> Logbook {
