@@ -2,6 +2,7 @@ import widgets/tabs
 import widgets/toasts
 import ./chapters/diagram { Diagram }
 import ./chapters/feel { Feel }
+import ./chapters/race { Race }
 import ./chapters/trim { Trim }
 import ./drawing/shore { Shore }
 
@@ -9,6 +10,7 @@ table Chapter | title: Str {
   feel        | "The felt wind"
   trim        | "Drive and slip"
   diagram     | "Speed diagram"
+  race        | "The race"
 }
 
 var chapter = Chapter.feel
@@ -39,6 +41,7 @@ view Page() {
         :feel => <Feel/>
         :trim => <Trim/>
         :diagram => <Diagram/>
+        :race => <Race/>
       }
     </tabs.Panel>
   </main>

@@ -12,6 +12,10 @@ pub fn newtons(force: F64) -> Text {
   "{minus(whole)}{whole.abs()} N"
 }
 
+pub fn seconds(time: Int?) -> Text {
+  if time is some(whole) { "{whole} s" } else { "–" }
+}
+
 pub fn degrees(angle: F64) -> Text { "{angle.round().to_int_clamped()}°" }
 
 pub fn direction(bearing: Int) -> Text {

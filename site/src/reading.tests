@@ -36,3 +36,5 @@ pub fn drag(tab: BrowserTab, from: (Int, Int), to: (Int, Int)) {
 pub fn slide(tab: BrowserTab, slider: Str, amount: Int) {
   tab.type(css("input[aria-label='{slider}']"), "{amount}")
 }
+
+pub fn click_at(tab: BrowserTab, point: (Int, Int)) { drag(tab, point, point) }

@@ -11,9 +11,7 @@ const pixels_per_knot = 52.0
 // A line across a wider gap than this many degrees would suggest speeds that nobody has tested.
 const widest_joined_gap = 30
 
-fn place(trial: Trial) -> Vector {
-  Vector { x: F64(trial.crosswind), y: F64(-trial.upwind) } * (pixels_per_knot / 100.0)
-}
+fn place(trial: Trial) -> Vector { trial.velocity() * pixels_per_knot }
 
 pub view Rings() {
   <rect class="shading" x="-360" y="-400" width="720" height="400"/>

@@ -1,5 +1,6 @@
 // The headings that have been tested, and which of them to recommend.
 import ./boat { Heading, Run, Setting }
+import ./vector { Vector }
 
 // A tested run. Its speeds are whole hundredths of a knot, just as the page prints them, so the
 // recommendation never rests on a difference that the reader can't see.
@@ -18,6 +19,9 @@ pub fn Trial.of(run: Run) -> Trial {
 }
 
 pub fn hundredths(knots: F64) -> Int { (knots * 100.0).round().to_int_clamped() }
+
+// In knots, for a drawing that has the wind at the top.
+pub fn Trial.velocity(self) -> Vector { Vector { x: F64(@crosswind), y: -F64(@upwind) } * 0.01 }
 
 // More progress upwind wins. If that's level, or neither gains any, the faster boat wins.
 fn Trial.beats(self, other: Trial) -> Bool {

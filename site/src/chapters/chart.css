@@ -1,0 +1,3 @@
+.turn { fill: var(--deep); stroke: #fff; stroke-width: 3.5; cursor: grab; outline: none; }
+.turn.selected { fill: #ff6a3d; }
+.turn:is(:hover, :focus-visible) { stroke: #ffd04d; stroke-width: 6; }

@@ -1,0 +1,100 @@
+// The chart that the course is drawn on, with the pointer or the keys.
+import widgets/toasts
+import ../drawing/arrows { TradeWind }
+import ../drawing/bay { Beach, Laylines, NoGoZone, Route }
+import ../drawing/stage { Mark, Stage, Waves }
+import ../notebook
+import ../plan
+import ../rules/course { Spot }
+import ../rules/vector { Vector }
+
+const meters_per_key = 5.0
+
+fn press(point: Vector) {
+  turn = stage.nearest_handle(plan.drawn.turns.map(spot => spot.point()), point)
+  if turn is none and plan.is_full {
+    toasts.show("A course has room for {course.most_turns} turns.")
+  } else {
+    plan.start_drag(turn, point)
+  }
+}
+
+pub view Chart(children: view()) {
+  // The guides start where the leg that's being drawn does, or else where the next one would.
+  live leg = if plan.is_dragging { plan.selected else 0 } else { plan.drawn.turns.size }
+  live corner = plan.drawn.points()[@leg]
+
+  <Stage
+    label="A chart of the bay, with the mark 400 meters upwind of the start"
+    origin={Vector { x: 360.0, y: 490.0 }}
+    on.press={press(value)}
+    on.move={plan.drag(value)}
+    on.release={plan.end_drag()}
+  >
+    <Waves/>
+    <NoGoZone from={@corner} degrees={notebook.model.closest_track()}/>
+    if notebook.logbook.recommended() is some(best) {
+      <Laylines from={@corner} to={course.mark} degrees={best.velocity().bearing().abs()}/>
+    }
+    <Beach/>
+    <TradeWind at={Vector { x: -332.0, y: -470.0 }}/>
+    <Route legs={plan.legs}/>
+    <Mark at={course.mark}/>
+    for i, spot in plan.drawn.turns key i { <TurnHandle turn={i} spot={spot}/> }
+    children()
+  </Stage>
+}
+
+view TurnHandle(turn: Int, spot: Spot) {
+  fn press_key(event: KeyEvent) {
+    match event.key {
+      "ArrowLeft" => plan.nudge(turn, Vector { x: -meters_per_key })
+      "ArrowRight" => plan.nudge(turn, Vector { x: meters_per_key })
+      "ArrowUp" => plan.nudge(turn, Vector { y: -meters_per_key })
+      "ArrowDown" => plan.nudge(turn, Vector { y: meters_per_key })
+      "Delete" | "Backspace" => plan.remove(turn)
+      else => return
+    }
+
+    event.prevent_default()
+  }
+
+  <circle
+    id="turn-{turn}"
+    class="turn"
+    class.selected={plan.selected == turn}
+    cx={spot.point().x}
+    cy={spot.point().y}
+    r="11"
+    role="button"
+    tabindex="0"
+    aria-label="Turn {turn + 1}"
+    aria-description="{spot.upwind} m upwind, {spot.across} m across. The arrow keys move it, and Delete removes it."
+    on.focus={plan.select(turn)}
+    on.keydown={press_key(event)}
+  />
+}
+
+fn add_and_focus_turn() {
+  plan.add_turn()
+  if plan.selected is some(turn) { Window.focus("turn-{turn}") }
+}
+
+pub view ChartTools() {
+  <button class="ghost small" disabled={plan.is_full} on.click={add_and_focus_turn()}>
+    "Add turn"
+  </button>
+  <button
+    class="ghost small"
+    disabled={plan.selected is none}
+    on.click={if plan.selected is some(turn) { plan.remove(turn) }}
+  >
+    "Remove turn"
+  </button>
+  <button class="ghost small" disabled={not plan.can_undo} on.click={plan.step_back()}>
+    "Undo"
+  </button>
+  <button class="ghost small" disabled={plan.drawn.turns.is_empty()} on.click={plan.clear()}>
+    "Clear"
+  </button>
+}

@@ -1,0 +1,73 @@
+import test_tabs { css }
+import ../reading { center, click_at, numbers, open_chapter, readings, slide }
+
+with test_tabs
+
+test "the straight line is too close, and one click makes a course that can be sailed" {
+  tab = open_chapter("The race")
+  expect tab.texts(css(".leg-label")) == ["too close"] and readings(tab)[2] == "–"
+  click_at(tab, (330, -200))
+  expect tab.texts(css(".leg-label")) == ["48° · 175 s", "48° · 175 s"]
+  expect readings(tab)[..3] == ["350 s", "10 s", "360 s"]
+  expect numbers(tab, ".leg + .leg", "points") == [330, -200, 0, -400]
+}
+
+test "a drag stays in the bay, and is one step to undo" {
+  tab = open_chapter("The race")
+  click_at(tab, (200, -100))
+  reading.drag(tab, (200, -100), (500, -150))
+  expect center(tab, ".turn") == (340, -150)
+  tab.click("Undo")
+  expect center(tab, ".turn") == (200, -100)
+  tab.click("Clear")
+  tab.click("Undo")
+  tab.click("Undo")
+  expect tab.count(css(".turn")) == 0 and tab.is_disabled("Undo")
+}
+
+test "the turn that's removed is the one that was last touched" {
+  tab = open_chapter("The race")
+  click_at(tab, (-170, -300))
+  click_at(tab, (170, -100))
+  tab.click("Remove turn")
+  expect center(tab, ".turn") == (-170, -300) and tab.is_disabled("Remove turn")
+}
+
+test "a course can be drawn with the keys" {
+  tab = open_chapter("The race")
+  tab.press_in("Add turn", "enter")
+  for key in ["right", "right", "up"] { tab.press(key) }
+  expect center(tab, ".turn") == (210, -205)
+  tab.press("delete")
+  expect tab.count(css(".turn")) == 0
+}
+
+test "deleting a turn in the middle of dragging it leaves the others alone" {
+  tab = open_chapter("The race")
+  click_at(tab, (170, -100))
+  click_at(tab, (-170, -300))
+  tab.point_at(css(".stage"), 170.0, -100.0)
+  tab.pointer_down()
+  tab.press("delete")
+  tab.point_at(css(".stage"), 100.0, -50.0)
+  tab.pointer_up()
+  expect center(tab, ".turn") == (-170, -300)
+}
+
+test "a thirteenth turn is refused, with a reason" {
+  tab = open_chapter("The race")
+  for i in 0..13 { click_at(tab, (i * 50 - 300, -100)) }
+  expect tab.count(css(".turn")) == 12 and tab.is_disabled("Add turn")
+  expect tab.is_visible("A course has room for 12 turns.")
+}
+
+test "the gold lines follow the recommended heading's track, with its slip" {
+  tab = open_chapter("The race")
+  expect tab.count(css(".layline")) == 0
+  tab.click("Speed diagram")
+  slide(tab, "Heading", -48)
+  tab.click("The race")
+
+  // That run gains 2.23 knots for each 3.67 across, and the lines are 1500 long.
+  expect numbers(tab, ".layline + .layline", "points") == [-1282, 379, 0, -400, 1282, 379]
+}

@@ -1,0 +1,62 @@
+// The racing area, at one pixel to the meter.
+import ../rules/timetable { Leg }
+import ../rules/vector { Vector, toward }
+import ./arrows { Label }
+import ./stage { points_text }
+
+const beyond_the_edge = 1500.0
+const shortest_labeled_leg = 110.0
+
+pub view Beach() {
+  <path class="shallows" d="M-360 44 Q-200 26 -40 46 T360 36 V120 H-360 Z"/>
+  <path class="sand" d="M-370 70 Q-220 52 -60 70 T370 60 V120 H-370 Z"/>
+  for x in [-320, -280, -170, 215, 305] {
+    <g class="palm" transform="translate({x} {90 + x % 7}) rotate({x})">
+      for frond in 0..7 {
+        <path transform="rotate({frond * 51})" d="M0 0 Q10 -7 20 0 Q10 2 0 0"/>
+      }
+    </g>
+  }
+}
+
+// A V that opens from a point, `degrees` to each side of the wind.
+fn fan(from: Vector, degrees: F64) -> Text {
+  points_text([
+    from + toward(-degrees, beyond_the_edge),
+    from,
+    from + toward(degrees, beyond_the_edge),
+  ])
+}
+
+// The water that can't be reached from a point in one leg.
+pub view NoGoZone(from: Vector, degrees: F64) {
+  <polygon class="no-go" points={fan(from, degrees)}/>
+}
+
+// The tracks at one angle that lead away from `from`, and those that lead up to `to`.
+pub view Laylines(from: Vector, to: Vector, degrees: F64) {
+  <polyline class="layline" points={fan(from, degrees)}/>
+  <polyline class="layline" points={fan(to, 180.0 - degrees)}/>
+}
+
+pub view Route(legs: List<Leg>) {
+  for i, leg in legs key i {
+    <polyline
+      class="leg"
+      class.too-close={leg.seconds is none}
+      points={points_text([leg.from, leg.to])}
+    />
+  }
+  for i, leg in legs key i {
+    if (leg.to - leg.from).length() < shortest_labeled_leg { continue }
+    middle = (leg.from + leg.to) * 0.5
+    below = toward((leg.to - leg.from).bearing() + 90.0, if leg.heading < 0 { -1.0 } else { 1.0 })
+    <g class="leg-label">
+      if leg.seconds is some(seconds) {
+        <Label ink={:plain} text="{leg.heading.abs()}° · {seconds} s" at={middle} away={below}/>
+      } else {
+        <Label ink={:slip} text="too close" at={middle} away={below}/>
+      }
+    </g>
+  }
+}
