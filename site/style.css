@@ -75,6 +75,9 @@ main { width: var(--page-width); margin: 0 auto; padding: 0.5rem 0 2rem; }
   background: light-dark(#e0f1ec, #16343a);
 }
 
+.callout.result { background: light-dark(#ffe9b3, #463714); }
+.callout strong { display: block; font-family: var(--font-heading); font-size: 1.4rem; }
+
 .readings {
   display: grid;
   grid-template-columns: repeat(4, 1fr);

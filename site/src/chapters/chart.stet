@@ -1,10 +1,11 @@
 // The chart that the course is drawn on, with the pointer or the keys.
 import widgets/toasts
 import ../drawing/arrows { TradeWind }
-import ../drawing/bay { Beach, Laylines, NoGoZone, Route }
+import ../drawing/bay { Beach, Laylines, LegLabels, NoGoZone, Route }
 import ../drawing/stage { Mark, Stage, Waves }
 import ../notebook
 import ../plan
+import ../regatta
 import ../rules/course { Spot }
 import ../rules/vector { Vector }
 
@@ -20,10 +21,6 @@ fn press(point: Vector) {
 }
 
 pub view Chart(children: view()) {
-  // The guides start where the leg that's being drawn does, or else where the next one would.
-  live leg = if plan.is_dragging { plan.selected else 0 } else { plan.drawn.turns.size }
-  live corner = plan.drawn.points()[@leg]
-
   <Stage
     label="A chart of the bay, with the mark 400 meters upwind of the start"
     origin={Vector { x: 360.0, y: 490.0 }}
@@ -32,17 +29,29 @@ pub view Chart(children: view()) {
     on.release={plan.end_drag()}
   >
     <Waves/>
-    <NoGoZone from={@corner} degrees={notebook.model.closest_track()}/>
-    if notebook.logbook.recommended() is some(best) {
-      <Laylines from={@corner} to={course.mark} degrees={best.velocity().bearing().abs()}/>
-    }
+    if regatta.clock is none { <Guides/> }
     <Beach/>
     <TradeWind at={Vector { x: -332.0, y: -470.0 }}/>
     <Route legs={plan.legs}/>
+    if not regatta.is_running { <LegLabels legs={plan.legs}/> }
     <Mark at={course.mark}/>
     for i, spot in plan.drawn.turns key i { <TurnHandle turn={i} spot={spot}/> }
     children()
   </Stage>
+}
+
+// The guides are for the leg that's being dragged, or else the first bad one, or else the last.
+fn guided_corner() -> Vector {
+  points = plan.drawn.points()
+  if plan.is_dragging and plan.selected is some(turn) { return points[turn] }
+  plan.legs.first_where(leg => leg.seconds is none)?.from else points[points.size - 2]
+}
+
+view Guides() {
+  <NoGoZone from={guided_corner()} degrees={notebook.model.closest_track()}/>
+  if notebook.logbook.recommended() is some(best) {
+    <Laylines from={guided_corner()} to={course.mark} degrees={best.velocity().bearing().abs()}/>
+  }
 }
 
 view TurnHandle(turn: Int, spot: Spot) {

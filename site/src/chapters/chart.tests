@@ -71,3 +71,11 @@ test "the gold lines follow the recommended heading's track, with its slip" {
   // That run gains 2.23 knots for each 3.67 across, and the lines are 1500 long.
   expect numbers(tab, ".layline + .layline", "points") == [-1282, 379, 0, -400, 1282, 379]
 }
+
+test "the dark water opens from the first leg that's too close" {
+  tab = open_chapter("The race")
+  click_at(tab, (200, -100))
+  click_at(tab, (150, -350))
+  expect numbers(tab, ".no-go", "points")[2..4] == [200, -100]
+  expect tab.has_text(css(".callout"), "Leg 2 is too close")
+}

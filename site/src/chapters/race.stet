@@ -1,28 +1,128 @@
 // The last chapter, where the reader draws a zigzag and races it.
 import ../controls { Reading }
+import ../drawing/bay { Racer }
 import ../figures
+import ../notebook
 import ../plan
+import ../regatta
 import ../rules/timetable { Turn }
 import ./chart { Chart, ChartTools }
+import ./legs { Legs }
 
 pub view Race() {
   <div class="intro">
     <h2>"Race Mestra Iracema to the mark"</h2>
     <p>
-      "Click the sea to add a turn, and drag one to move it. Your crew trims and lowers the board. "
-      "A tack, which swaps the wind to your other side, costs {Turn.tack.seconds} seconds, and any "
-      "other turn costs {Turn.bend.seconds}."
+      "She holds the best steady angle that the model found. Click the sea to add your own turns, "
+      "and drag to move them. Tacking from one side of the wind to the other costs "
+      "{Turn.tack.seconds} seconds, and any other turn costs {Turn.bend.seconds}."
     </p>
   </div>
   <figure>
-    <Chart></Chart>
+    <Chart><Fleet/></Chart>
     <dl class="readings">
       <Reading ink={:plain} label="Your legs" figure={figures.seconds(plan.finish?.sailing)}/>
       <Reading ink={:slip} label="+ your turns" figure={figures.seconds(plan.finish?.turning)}/>
       <Reading ink={:drive} label="= your finish" figure={figures.seconds(plan.finish?.total)}/>
+      <Reading
+        ink={:felt}
+        label="Iracema’s finish"
+        figure={
+          if regatta.rival_pose.doing == :finished {
+            figures.seconds(regatta.rival_finish.total)
+          } else {
+            "?"
+          }
+        }
+      />
     </dl>
   </figure>
   <div class="panel">
-    <div class="row"><ChartTools/></div>
+    <div class="row tools">
+      <button class="primary" on.click={press_start(event)}>
+        if regatta.is_running {
+          "Skip to the end"
+        } else if regatta.is_over {
+          "Race again"
+        } else {
+          "Start the race"
+        }
+      </button>
+      <ChartTools/>
+    </div>
+    <p class="callout" class.result={regatta.is_over} role="status">
+      if regatta.is_over { <strong>{verdict()}</strong>" {rival_story()}" } else { {progress()} }
+    </p>
+    <Legs label="Your legs, one by one" legs={plan.legs}/>
+    if regatta.is_over { <Legs label="Iracema’s legs" legs={regatta.rival_legs}/> }
   </div>
+}
+
+fn press_start(event: PointerEvent) {
+  // The second half of a double click mustn't skip the race that the first half started.
+  if event.click_count > 1 { return }
+  if regatta.is_running { regatta.skip_to_finish() } else { regatta.start() }
+}
+
+view Fleet() {
+  // The two names keep to the far sides of their boats, unless that's off the chart.
+  live outer_side = if regatta.pose.at.x < regatta.rival_pose.at.x { -1.0 } else { 1.0 }
+
+  if regatta.clock is some(clock) {
+    <Racer
+      name="Iracema"
+      ink={:felt}
+      stripe="#c2338f"
+      legs={regatta.rival_legs}
+      pose={regatta.rival_pose}
+      name_side={-@outer_side}
+    />
+    <text class="clock" x="335" y="-452" text-anchor="end">
+      {figures.seconds(clock.floor().to_int_clamped())}
+    </text>
+  }
+  <Racer
+    name="you"
+    ink={:plain}
+    stripe="#d9532c"
+    legs={plan.legs}
+    pose={regatta.pose}
+    name_side={if regatta.pose.at.x.abs() > 280.0 { 0.0 } else { @outer_side }}
+  />
+}
+
+fn progress() -> Text {
+  if regatta.is_running {
+    return if regatta.pose.doing == :stuck {
+      "Your sail is flapping, and you’re stuck."
+    } else {
+      "You’re racing!"
+    }
+  }
+
+  if plan.legs.find_where(leg => leg.seconds is none) is some(blocked) {
+    return "Leg {blocked + 1} is too close to the wind to sail. Zigzag wider, outside the dark water. {guide_hint()}"
+  }
+
+  "Every leg can be sailed, with the sail trimmed and the board down. {guide_hint()}"
+}
+
+fn guide_hint() -> Text {
+  best = notebook.logbook.recommended()
+    else return "Find a heading on the speed diagram to get guide lines."
+  "The gold lines show where your best heading, {best.setting.heading.abs()}°, goes after slip."
+}
+
+fn verdict() -> Text {
+  mine = plan.finish
+    else return "You got stuck on leg {regatta.pose.legs_done + 1}, too close to the wind."
+  lead = regatta.rival_finish.total - mine.total
+  if lead == 0 { return "A dead heat!" }
+  margin = lead.abs().with_noun("second", "seconds")
+  if lead > 0 { "You win by {margin}!" } else { "Iracema wins by {margin}." }
+}
+
+fn rival_story() -> Text {
+  (times, heading) = (regatta.rival_finish, notebook.model.best.setting.heading)
+  "Iracema held {heading}° off the wind: {times.sailing} s of sailing + {times.turning} s of tacking = {times.total} s."
 }

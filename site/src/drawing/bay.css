@@ -5,3 +5,12 @@
 .layline { fill: none; stroke: #ffd04dbb; stroke-width: 1.5; stroke-dasharray: 8 6; }
 .leg { stroke: #fff; stroke-width: 3.5; stroke-linecap: round; }
 .leg.too-close { stroke: #ff9b73; stroke-dasharray: 3 9; }
+
+.trail {
+  fill: none;
+  stroke: var(--ink);
+  stroke-width: 9;
+  stroke-linejoin: round;
+  opacity: 0.55;
+  pointer-events: none;
+}

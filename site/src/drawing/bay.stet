@@ -1,7 +1,9 @@
 // The racing area, at one pixel to the meter.
+import ../rules/replay { Pose }
 import ../rules/timetable { Leg }
 import ../rules/vector { Vector, toward }
-import ./arrows { Label }
+import ./arrows { Ink, Label }
+import ./jangada { Jangada, Rig }
 import ./stage { points_text }
 
 const beyond_the_edge = 1500.0
@@ -47,6 +49,9 @@ pub view Route(legs: List<Leg>) {
       points={points_text([leg.from, leg.to])}
     />
   }
+}
+
+pub view LegLabels(legs: List<Leg>) {
   for i, leg in legs key i {
     if (leg.to - leg.from).length() < shortest_labeled_leg { continue }
     middle = (leg.from + leg.to) * 0.5
@@ -59,4 +64,21 @@ pub view Route(legs: List<Leg>) {
       }
     </g>
   }
+}
+
+// A boat in the race, and the water that it has covered.
+pub view Racer(name: Str, ink: Ink, stripe: Literal, legs: List<Leg>, pose: Pose, name_side: F64) {
+  live covered = legs[..pose.legs_done].map(leg => leg.to)
+  live rig = Rig {
+    heading: pose.heading,
+    side: if pose.heading < 0.0 { -1.0 } else { 1.0 },
+    sheet: min(pose.heading.abs() / 2.0, 90.0),
+    shape: if pose.doing == :sailing { :drawing } else { :flapping },
+  }
+
+  <g class="racer ink-{ink.name}">
+    <polyline class="trail" points={points_text([legs[0].from] + @covered + [pose.at])}/>
+    <Jangada rig={@rig} size={0.62} at={pose.at} stripe={stripe}/>
+    <Label ink={ink} text={name} at={pose.at} away={Vector { x: name_side, y: 0.5 }} gap={36.0}/>
+  </g>
 }

@@ -1,0 +1,87 @@
+import test_tabs { BrowserTab, css, wait }
+import ../reading { click_at, numbers, open_chapter, readings }
+
+with test_tabs
+
+fn start_race(turns: [(Int, Int)]) -> BrowserTab {
+  tab = open_chapter("The race")
+  tab.set_frame_rate(5)
+  for turn in turns { click_at(tab, turn) }
+  tab.click("Start the race")
+  tab
+}
+
+fn result_of(turns: [(Int, Int)]) -> List<Text> {
+  tab = start_race(turns)
+  tab.click("Skip to the end")
+  tab.texts(css(".callout strong"))
+}
+
+test "one tack at the best angle beats three" {
+  tab = start_race([(330, -200)])
+  wait(4s)
+
+  // The first leg gains 200 m in 175 s.
+  clock = tab.texts(css(".clock"))[0].cut(' ').0.to_int() else 0
+  upwind = -numbers(tab, ".racer.ink-plain .jangada", "transform")[1]
+  expect 90 < clock < 120 and (upwind - clock * 200 / 175).abs() <= 2
+  expect readings(tab)[3] == "?"
+
+  wait(11s)
+  expect readings(tab) == ["350 s", "10 s", "360 s", "382 s"]
+  expect tab.texts(css(".callout")) == [
+    "You win by 22 seconds! Iracema held 48° off the wind: 352 s of sailing + 30 s of tacking = 382 s.",
+  ]
+  expect numbers(tab, ".ink-felt .trail", "points")[..10]
+    == [0, 0, -110, -67, 110, -200, -110, -333, 0, -400]
+}
+
+test "her own course is a dead heat, and more tacks lose" {
+  expect result_of([(110, -66), (-110, -199), (111, -333)]) == ["A dead heat!"]
+
+  // These legs take 35 + 4 × 70 + 35 seconds, with five tacks between them.
+  busy = [(66, -40), (-66, -120), (66, -200), (-66, -280), (66, -360)]
+  expect result_of(busy) == ["Iracema wins by 18 seconds."]
+}
+
+test "both tables of legs add up to their finish times" {
+  tab = start_race([(165, -100), (-165, -300)])
+  tab.click("Skip to the end")
+  tab.click(css("summary", text: "Your legs, one by one"))
+  tab.click(css("summary", text: "Iracema’s legs"))
+  expect tab.texts(css("tbody tr")) == [
+    "1 48° right 0 s 88 s 88 s",
+    "2 48° left 10 s 175 s 273 s",
+    "3 48° right 10 s 88 s 371 s",
+    "1 48° left 0 s 59 s 59 s",
+    "2 48° right 10 s 117 s 186 s",
+    "3 48° left 10 s 117 s 313 s",
+    "4 48° right 10 s 59 s 382 s",
+  ]
+  expect readings(tab) == ["351 s", "20 s", "371 s", "382 s"]
+}
+
+test "a boat gets no further than a leg that's too close" {
+  tab = start_race([(165, -100)])
+  tab.click("Skip to the end")
+  expect tab.is_visible("You got stuck on leg 2, too close to the wind.")
+  expect numbers(tab, ".racer.ink-plain .jangada", "transform")[..2] == [165, -100]
+}
+
+test "changing the course calls off the race, and takes down its result" {
+  tab = start_race([(330, -200)])
+  wait(2s)
+  click_at(tab, (-100, -380))
+  expect tab.is_visible("Start the race") and tab.count(css(".clock")) == 0
+  tab.click("Start the race")
+  tab.click("Skip to the end")
+  expect tab.count(css(".result")) == 1
+  tab.click("Undo")
+  expect tab.count(css(".result")) == 0
+}
+
+test "a double click doesn't skip the race" {
+  tab = open_chapter("The race")
+  tab.double_click(css(".tools .primary"))
+  expect tab.is_visible("Skip to the end")
+}
