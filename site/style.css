@@ -23,7 +23,7 @@ html, body { background: light-dark(#fdf8ee, #151b1f); }
 .banner h1 { font-size: clamp(1.7rem, 5vw, 2.7rem); line-height: 1.1; }
 .banner :is(h1, p) { color: light-dark(#123c47, #fff3df); }
 
-main { width: var(--page-width); margin: 0 auto; padding: 0.5rem 0 2rem; }
+main { width: var(--page-width); margin: 0 auto; padding: 0.5rem 0 2rem; outline: none; }
 
 [role="tab"] { gap: 0.5rem; font-weight: 600; }
 
@@ -44,7 +44,8 @@ main { width: var(--page-width); margin: 0 auto; padding: 0.5rem 0 2rem; }
   display: grid;
   grid-template:
     "figure intro" auto
-    "figure panel" 1fr
+    "figure panel" auto
+    "figure coach" 1fr
     / clamp(46%, (100vh - 300px) * 1.2, 60%) minmax(0, 1fr);
   gap: 1rem 2rem;
   padding-top: 1rem;
@@ -53,6 +54,8 @@ main { width: var(--page-width); margin: 0 auto; padding: 0.5rem 0 2rem; }
 .intro { grid-area: intro; display: grid; gap: 0.5rem; }
 .intro h2 { margin: 0; font-family: var(--font-heading); font-size: 1.75rem; line-height: 1.15; }
 .panel { grid-area: panel; display: flex; flex-direction: column; gap: 1rem; }
+.panel details { margin: 0; }
+.coach { grid-area: coach; display: grid; gap: 0.75rem; place-content: start; place-items: start; }
 .sliders { display: grid; grid-template-columns: repeat(auto-fit, minmax(12rem, 1fr)); gap: 0.5rem 1.5rem; }
 
 .switches { display: grid; gap: 0.25rem; }
@@ -113,7 +116,7 @@ main { width: var(--page-width); margin: 0 auto; padding: 0.5rem 0 2rem; }
 
 @media (max-width: 860px) {
   .banner hgroup { padding-block: 1rem 5rem; }
-  .chapter { grid-template: "intro" "figure" "panel" / minmax(0, 1fr); }
+  .chapter { grid-template: "intro" "figure" "panel" "coach" / minmax(0, 1fr); }
   .chapter figure { position: static; }
 }
 

@@ -1,17 +1,13 @@
+import icons { Icon }
 import widgets/tabs
 import widgets/toasts
 import ./chapters/diagram { Diagram }
 import ./chapters/feel { Feel }
 import ./chapters/race { Race }
 import ./chapters/trim { Trim }
+import ./coach { Coach }
 import ./drawing/shore { Shore }
-
-table Chapter | title: Str {
-  feel        | "The felt wind"
-  trim        | "Drive and slip"
-  diagram     | "Speed diagram"
-  race        | "The race"
-}
+import ./rules/goals { Chapter }
 
 var chapter = Chapter.feel
 
@@ -23,7 +19,7 @@ view Page() {
       <p>"Why a jangada’s quickest way upwind points well away from the mark"</p>
     </hgroup>
   </header>
-  <main>
+  <main id="lesson" tabindex="-1">
     <tabs.Tabs
       id="chapters"
       aria-label="Chapters"
@@ -32,7 +28,9 @@ view Page() {
       on.select={@chapter = value}
     >
       view label(item) {
-        <span class="numeral" aria-hidden="true">"{Int(item) + 1}"</span>
+        <span class="numeral" aria-hidden="true">
+          if coach.is_complete(item) { <Icon name={icons.check}/> } else { "{Int(item) + 1}" }
+        </span>
         {item.title}
       }
     </tabs.Tabs>
@@ -43,7 +41,26 @@ view Page() {
         :diagram => <Diagram/>
         :race => <Race/>
       }
+      <div class="coach">
+        <Coach chapter={@chapter}/>
+        <NextButton/>
+      </div>
     </tabs.Panel>
   </main>
   <toasts.ToastList/>
+}
+
+view NextButton() {
+  fn turn_to(next: Chapter) {
+    @chapter = next
+    Window.focus("lesson")
+    Window.scroll_to("lesson")
+  }
+
+  if Chapter.all.get(Int(@chapter) + 1) is some(next) {
+    <button class.primary={coach.is_complete(@chapter)} on.click={turn_to(next)}>
+      "Next: {next.title}"
+      <Icon name={icons.arrow_right}/>
+    </button>
+  }
 }

@@ -17,7 +17,7 @@ const fastest_boat = 8.0
 
 type Grip = wind | boat
 
-var now = Winds { wind_knots: 14.0, wind_from: 0, boat_knots: 6.5, heading: 65 }
+pub var now = Winds { wind_knots: 14.0, wind_from: 0, boat_knots: 6.5, heading: 65 }
 
 pub view Feel() {
   <div class="intro">

@@ -22,7 +22,7 @@ type Grip = bow | boom | force | board
 // The lesson starts with something to mend: the sail is too tight, and the board is nearly up.
 var setting = Setting { heading: 68, sheet: 17, board: 10 }
 
-live run = boat.settle(@setting)
+pub live run = boat.settle(@setting)
 live trial = Trial.of(@run)
 live rig = Rig.of(@run)
 live split = Split.of(@run.force(), @rig, boat_size)

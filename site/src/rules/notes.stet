@@ -1,10 +1,11 @@
 // What the browser keeps of the reader's work.
 import json { Json }
 import ./boat { Setting }
+import ./goals { Goal }
 import ./logbook { Logbook, Trial }
 
-// Only the settings are saved, so every figure on the page comes from the model as it is today.
-pub data Notes { tried: List<Setting> = [] }
+// A trial is saved as its setting, so its figures always come from the model as it is today.
+pub data Notes { tried: List<Setting> = [], done: List<Goal> = [] }
 pub Notes is Json
 
 pub fn Notes.add_trials(edit self, settings: [Setting]) {

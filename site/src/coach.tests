@@ -1,0 +1,68 @@
+import test_tabs { BrowserTab, css }
+import ./reading { click_at, open_chapter, slide }
+
+with test_tabs
+
+// The goals whose lessons show.
+fn ticked(tab: BrowserTab) -> List<Goal> {
+  shown = tab.texts(css(".done q"))
+  Goal.all.filter(goal => shown.has(goals.lesson(goal)))
+}
+
+test "the felt wind's goals are met one by one, and stay met after a reload" {
+  tab = open_chapter("The felt wind")
+  expect ticked(tab) == []
+  slide(tab, "Heading", 20)
+  expect ticked(tab) == [:strong_wind]
+  slide(tab, "Heading", 180)
+  expect ticked(tab) == [:strong_wind]
+  slide(tab, "Boat’s speed", 8)
+  expect ticked(tab) == [:strong_wind, :soft_wind]
+  slide(tab, "Heading", 0)
+  tab.reload()
+  expect ticked(tab) == [:strong_wind, :soft_wind, :head_to_wind]
+  tab.click("Next: Drive and slip")
+  expect tab.is_visible("A little drive, and a lot of shove") and ticked(tab) == []
+}
+
+test "lowering the board and letting out the sail meets the second chapter's goals" {
+  tab = open_chapter("Drive and slip")
+  slide(tab, "Sail", 40)
+  expect ticked(tab) == []
+  slide(tab, "Centerboard", 100)
+  expect ticked(tab) == [:good_grip]
+  slide(tab, "Sail", 30)
+  expect ticked(tab) == [:good_trim, :good_grip]
+}
+
+test "the diagram's goals follow the points" {
+  tab = open_chapter("Speed diagram")
+  for heading in [0, 20, 30, 40, 60, 70] { slide(tab, "Heading", heading) }
+  expect ticked(tab) == []
+  slide(tab, "Heading", 90)
+  expect ticked(tab) == [:top_speed]
+  slide(tab, "Heading", -50)
+  expect ticked(tab) == [:many_points, :top_speed, :best_angle]
+}
+
+test "a race counts only once it's over, and a dead heat isn't a win" {
+  tab = open_chapter("The race")
+  for turn in [(110, -66), (-110, -199), (111, -333)] { click_at(tab, turn) }
+  tab.click("Start the race")
+  expect ticked(tab) == []
+  tab.click("Skip to the end")
+  tab.click("Clear")
+  click_at(tab, (330, -200))
+  expect ticked(tab) == [:finish]
+  tab.click("Start the race")
+  tab.click("Skip to the end")
+  expect ticked(tab) == [:finish, :win]
+}
+
+test "a winning course that's drawn after a lost race still has to be raced" {
+  tab = open_chapter("The race")
+  tab.click("Start the race")
+  tab.click("Skip to the end")
+  click_at(tab, (330, -200))
+  expect ticked(tab) == []
+}

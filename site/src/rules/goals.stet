@@ -1,0 +1,75 @@
+// The things that Iracema asks the reader to try, and what she says once each is done.
+import json { Json }
+import ./boat { Run }
+import ./logbook { Logbook, Trial }
+import ./timetable { Finish }
+import ./winds { Winds }
+
+pub table Chapter | title: Str {
+  feel            | "The felt wind"
+  trim            | "Drive and slip"
+  diagram         | "Speed diagram"
+  race            | "The race"
+}
+
+pub table Goal | chapter: Chapter | request: Str {
+  strong_wind  | :feel            | "Make the felt wind blow at 20 knots or more."
+  soft_wind    | :feel            | "Make it feel less than half as strong as the true wind."
+  head_to_wind | :feel            | "Point the bow into the wind that you feel."
+  good_trim    | :trim            | "Trim and steer for 400 newtons of drive."
+  good_grip    | :trim            | "Within 70° of the wind, pass 4 knots with under 1 of slip."
+  many_points  | :diagram         | "Try eight different headings."
+  top_speed    | :diagram         | "Find a heading that passes 6 knots."
+  best_angle   | :diagram         | "Get within 0.02 knots of the model’s best progress upwind."
+  finish       | :race            | "Race a course that reaches the mark."
+  win          | :race            | "Beat me to it."
+}
+
+pub Goal is Json
+
+pub table lesson(goal: Goal) -> Str {
+  :strong_wind  => "Sail toward the wind, and it feels stronger and comes from further ahead."
+  :soft_wind    => "Run from the wind, and you lose it. That’s why the trip home feels so hot."
+  :head_to_wind => "Now the sail is only a flag. No trim will ever get drive out of it."
+  :good_trim    => "Letting the boom out swings its push forward, until the cloth starts to flap."
+  :good_grip    => "The sail still shoves sideways, but now the board pushes back."
+  :many_points  => "Point too high and you crawl. Point too low and you race off to one side."
+  :top_speed    => "Across the wind is the fastest way to sail, and it hardly nears the mark."
+  :best_angle   => "There it is, nearly 50° from the mark. Now zigzag at that angle."
+  :finish       => "No leg went straight upwind, and still you got there."
+  :win          => "I tack three times to stay near the middle. Fewer turns win races."
+}
+
+pub fn met_by_winds(now: Winds) -> List<Goal> {
+  felt = now.on_deck()
+  var met = List<Goal>()
+  if felt.speed().round_to(1) >= 20.0 { met.push(:strong_wind) }
+  if felt.speed() < now.wind_knots / 2.0 { met.push(:soft_wind) }
+
+  // It's hard to drag to exactly zero.
+  if felt.degrees_off_bow() < 2.5 { met.push(:head_to_wind) }
+  met
+}
+
+pub fn met_by_run(run: Run) -> List<Goal> {
+  var met = List<Goal>()
+  if run.force().drive.round() >= 400.0 { met.push(:good_trim) }
+  if run.setting.heading.abs() <= 70 and run.headway > 4.0 and run.slip < 1.0 {
+    met.push(:good_grip)
+  }
+
+  met
+}
+
+pub fn met_by_logbook(book: Logbook, best: Trial) -> List<Goal> {
+  var met = List<Goal>()
+  if book.trials.size >= 8 { met.push(:many_points) }
+  if book.trials.any((_, trial) => trial.headway > 600) { met.push(:top_speed) }
+  if book.trials.any((_, trial) => trial.upwind >= best.upwind - 2) { met.push(:best_angle) }
+  met
+}
+
+pub fn met_by_race(mine: Finish?, rival: Finish) -> List<Goal> {
+  times = mine else return []
+  if times.total < rival.total { [:finish, :win] } else { [:finish] }
+}
