@@ -6,10 +6,9 @@
   --font-heading: "Iowan Old Style", "Palatino Linotype", Palatino, Georgia, serif;
   --page-width: min(100% - 2rem, 72rem);
   --font-size: 1rem;
+  --background: light-dark(#fdf8ee, #151b1f);
   --deep: #06303d;
 }
-
-html, body { background: light-dark(#fdf8ee, #151b1f); }
 
 .banner {
   position: relative;
@@ -54,7 +53,7 @@ main { width: var(--page-width); margin: 0 auto; padding: 0.5rem 0 2rem; outline
 .intro { grid-area: intro; display: grid; gap: 0.5rem; }
 .intro h2 { margin: 0; font-family: var(--font-heading); font-size: 1.75rem; line-height: 1.15; }
 .panel { grid-area: panel; display: flex; flex-direction: column; gap: 1rem; }
-.panel details { margin: 0; }
+.panel details { margin: -0.75rem 0 0; }
 .coach { grid-area: coach; display: grid; gap: 0.75rem; place-content: start; place-items: start; }
 .sliders { display: grid; grid-template-columns: repeat(auto-fit, minmax(12rem, 1fr)); gap: 0.5rem 1.5rem; }
 

@@ -1,6 +1,7 @@
 import icons { Icon }
 import widgets/tabs
 import widgets/toasts
+import ./about { About }
 import ./chapters/diagram { Diagram }
 import ./chapters/feel { Feel }
 import ./chapters/race { Race }
@@ -47,6 +48,7 @@ view Page() {
       </div>
     </tabs.Panel>
   </main>
+  <About/>
   <toasts.ToastList/>
 }
 

@@ -35,8 +35,8 @@ pub view Chart(children: view()) {
     <Route legs={plan.legs}/>
     if not regatta.is_running { <LegLabels legs={plan.legs}/> }
     <Mark at={course.mark}/>
-    for i, spot in plan.drawn.turns key i { <TurnHandle turn={i} spot={spot}/> }
     children()
+    for i, spot in plan.drawn.turns key i { <TurnHandle turn={i} spot={spot}/> }
   </Stage>
 }
 

@@ -23,8 +23,9 @@ pub view Feel() {
   <div class="intro">
     <h2>"The sail only knows the wind it feels"</h2>
     <p>
-      "Run along the beach on a still day, and you feel a breeze on your face. A jangada makes the "
-      "same headwind, and it adds to the true wind. Drag the two ringed arrows, and watch their sum."
+      "Run along the beach on a still day, and you feel a breeze on your face. A jangada, the "
+      "sailing raft of northeastern Brazil, makes its own headwind too. Drag the two ringed arrows "
+      "to see how that adds to the true wind."
     </p>
   </div>
   <figure>

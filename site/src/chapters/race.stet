@@ -124,5 +124,5 @@ fn verdict() -> Text {
 
 fn rival_story() -> Text {
   (times, heading) = (regatta.rival_finish, notebook.model.best.setting.heading)
-  "Iracema held {heading}° off the wind: {times.sailing} s of sailing + {times.turning} s of tacking = {times.total} s."
+  "Iracema held {heading}° off the wind, sailing for {times.sailing} s and tacking for {times.turning} s."
 }

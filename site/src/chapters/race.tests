@@ -30,7 +30,7 @@ test "one tack at the best angle beats three" {
   wait(11s)
   expect readings(tab) == ["350 s", "10 s", "360 s", "382 s"]
   expect tab.texts(css(".callout")) == [
-    "You win by 22 seconds! Iracema held 48° off the wind: 352 s of sailing + 30 s of tacking = 382 s.",
+    "You win by 22 seconds! Iracema held 48° off the wind, sailing for 352 s and tacking for 30 s.",
   ]
   expect numbers(tab, ".ink-felt .trail", "points")[..10]
     == [0, 0, -110, -67, 110, -200, -110, -333, 0, -400]

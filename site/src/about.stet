@@ -1,0 +1,31 @@
+// The notes at the foot of the page.
+import ./rules/boat
+
+pub view About() {
+  <footer>
+    <section>
+      <h2>"The jangada"</h2>
+      <p>
+        "The fishing raft of northeastern Brazil is launched straight off the beach. It has a "
+        "triangular sail, a steering oar and a board that slides down through the deck. Its skipper "
+        "is the "<i lang="pt">"mestre"</i>" or "<i lang="pt">"mestra"</i>". Iracema is made up."
+      </p>
+    </section>
+    <section>
+      <h2>"The model"</h2>
+      <p>
+        "This sea has no swell or current, and after the first chapter its wind is a steady "
+        "{boat.trade_wind} knots. The raft goes at the speed where sail and water balance. The "
+        "numbers are chosen to be plausible, and weren’t measured on a real jangada."
+      </p>
+    </section>
+    <section>
+      <h2>"The words"</h2>
+      <p>
+        "A knot (kn) is 1.85 km/h. Ten newtons (N) is about the weight of a liter of water. Your "
+        "heading is where the bow points. Books call the felt wind "<em>"apparent wind"</em>
+        ", and progress upwind "<em>"velocity made good"</em>"."
+      </p>
+    </section>
+  </footer>
+}
