@@ -4,7 +4,7 @@
 
 :root {
   --font-heading: "Iowan Old Style", "Palatino Linotype", Palatino, Georgia, serif;
-  --page-width: min(100% - 2rem, 72rem);
+  --page-width: min(100% - 2rem, 76rem);
   --font-size: 1rem;
   --background: light-dark(#fdf8ee, #151b1f);
   --deep: #06303d;
@@ -45,7 +45,7 @@ main { width: var(--page-width); margin: 0 auto; padding: 0.5rem 0 2rem; outline
     "figure intro" auto
     "figure panel" auto
     "figure coach" 1fr
-    / clamp(46%, (100vh - 300px) * 1.2, 60%) minmax(0, 1fr);
+    / clamp(46%, (100vh - 300px) * 1.2, 55%) minmax(0, 1fr);
   gap: 1rem 2rem;
   padding-top: 1rem;
 }
@@ -54,6 +54,8 @@ main { width: var(--page-width); margin: 0 auto; padding: 0.5rem 0 2rem; outline
 .intro h2 { margin: 0; font-family: var(--font-heading); font-size: 1.75rem; line-height: 1.15; }
 .panel { grid-area: panel; display: flex; flex-direction: column; gap: 1rem; }
 .panel details { margin: -0.75rem 0 0; }
+.panel details > button { margin-top: 0.75rem; }
+.panel table { font-size: 0.9rem; white-space: nowrap; }
 .coach { grid-area: coach; display: grid; gap: 0.75rem; place-content: start; place-items: start; }
 .sliders { display: grid; grid-template-columns: repeat(auto-fit, minmax(12rem, 1fr)); gap: 0.5rem 1.5rem; }
 

@@ -42,14 +42,12 @@ pub fn select(turn: Int) {
 
 // Each of the changes below can come from a key in the middle of a drag, so it ends that first.
 
-// Adds a turn on the far side from the last one, halfway from there to the mark.
+// Adds a turn on the far side from the last one, at an angle that can be sailed.
 pub fn add_turn() {
   end_drag()
   last = @drawn.turns.last()?.point() else Vector {}
-  spot = Spot.nearest(Vector {
-    x: if last.x > 0.0 { -200.0 } else { 200.0 },
-    y: (last.y + course.mark.y) / 2.0,
-  })
+  across = if last.x > 0.0 { -200.0 } else { 200.0 }
+  spot = Spot.nearest(Vector { x: across, y: last.y - (across - last.x).abs() / 2.0 })
 
   @history.record(@drawn)
   @selected = @drawn.add(spot)

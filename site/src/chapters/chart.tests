@@ -37,7 +37,7 @@ test "a course can be drawn with the keys" {
   tab = open_chapter("The race")
   tab.press_in("Add turn", "enter")
   for key in ["right", "right", "up"] { tab.press(key) }
-  expect center(tab, ".turn") == (210, -205)
+  expect center(tab, ".turn") == (210, -105) and tab.texts(css(".leg-label"))[0] != "too close"
   tab.press("delete")
   expect tab.count(css(".turn")) == 0
 }

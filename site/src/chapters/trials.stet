@@ -44,26 +44,21 @@ action clear_diagram() {
 pub view Trials() {
   live columns = [
     column("heading", "Heading"),
-    column("sheet", "Sail", numeric: true),
-    column("board", "Board", numeric: true),
+    column("upwind", "Upwind", numeric: true),
     column("headway", "Speed", numeric: true),
     column("slip", "Slip", numeric: true),
-    column("upwind", "Upwind", numeric: true),
+    column("sheet", "Sail", numeric: true),
+    column("board", "Board", numeric: true),
   ]
   live rows = notebook.logbook.by_heading().map(row_of)
-  live table = data_table.table(
-    @rows,
-    row => "{row.heading}",
-    @columns,
-    default_sort: "-upwind",
-    is_paged: false,
-  )
+  live table = data_table.table(@rows, row => "{row.heading}", @columns, default_sort: "-upwind")
 
   <details>
     <summary>"Your best run on each heading ({@rows.size})"</summary>
-    <data_table.Table table={@table} label="Headings tried" cards={false} style.max-height="18rem">
+    <data_table.Table table={@table} label="Headings tried" cards={false}>
       view cell(row, field) { {cell_text(row, field)} }
     </data_table.Table>
+    if @table.page_count > 1 { <data_table.Footer table={@table}/> }
     <button class="small" on.click={clear_diagram()}>"Clear the diagram"</button>
   </details>
 }

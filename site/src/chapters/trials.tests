@@ -7,10 +7,10 @@ test "the table lists the runs, with the most progress first" {
   tab = open_chapter("Speed diagram")
   for heading in [90, 60, -48, 60] { slide(tab, "Heading", heading) }
   tab.click("Your best run on each heading (3)")
-  expect tab.texts(css("tbody tr:has(td + td)")) == [
-    "48° left 22° 100% 4.22 kn 0.80 kn 2.23 kn",
-    "60° right 29° 100% 5.10 kn 0.72 kn 1.93 kn",
-    "90° right 47° 100% 6.24 kn 0.48 kn −0.48 kn",
+  expect tab.texts(css("tbody tr")) == [
+    "48° left 2.23 kn 4.22 kn 0.80 kn 22° 100%",
+    "60° right 1.93 kn 5.10 kn 0.72 kn 29° 100%",
+    "90° right −0.48 kn 6.24 kn 0.48 kn 47° 100%",
   ]
 }
 

@@ -109,7 +109,7 @@ view Deck() {
     on.release={if @grip is not none { log_run() }}
   >
     <MovingWater velocity={survey.velocity(@run)}/>
-    <TradeWind at={Vector { x: -332.0, y: -265.0 }}/>
+    <TradeWind at={Vector { x: 218.0, y: -265.0 }}/>
     <circle class="grid" r={ring_radius}/>
     <path class="guide" d="M0 0 L{@bow.x} {@bow.y}"/>
     <Breeze ink={:felt} from={@felt_from} near={110.0} far={225.0}/>
@@ -124,12 +124,18 @@ view Deck() {
     <Arrow ink={:motion} to={@motion}/>
     <Jangada rig={@rig} size={boat_size}/>
     if @run.speed() > 3.5 {
-      <Label ink={:motion} text="motion" at={@motion * 0.85} away={Vector { y: -1.0 }} gap={22.0}/>
+      <Label
+        ink={:motion}
+        text="motion"
+        at={@motion}
+        away={toward(@motion.bearing() + @rig.side * 50.0, 1.0)}
+        gap={26.0}
+      />
     }
     <Forces split={@split}/>
     for held in Grip.all {
       <g class="grip-{held.name}"><Handle ink={:plain} at={handle_of(held)}/></g>
     }
-    <Label ink={:plain} text="steer" at={@bow} away={Vector { x: @rig.side }} gap={26.0}/>
+    <Label ink={:plain} text="steer" at={@bow} away={Vector { y: -1.0 }} gap={32.0}/>
   </Stage>
 }

@@ -8,7 +8,7 @@ test "lowering the board cuts the slip" with test_tabs {
   tab.type("Sail", "45")
   tab.type("Centerboard", "0")
   expect readings(tab) == ["468 N", "542 N", "5.89 kn", "1.77 kn"]
-  reading.drag(tab, center(tab, ".grip-board circle"), (285, 0))
+  reading.drag(tab, center(tab, ".grip-board circle"), (-285, 0))
   expect readings(tab) == ["574 N", "662 N", "6.28 kn", "0.51 kn"]
   expect tab.is_visible("The sail is drawing. You travel 5° off where you point.")
 }

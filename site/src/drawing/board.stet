@@ -3,7 +3,7 @@ import ../rules/boat { Board }
 import ../rules/vector { Vector }
 
 // The slot in the raft is at the waterline, and this is how far the board travels through it.
-const slot = Vector { x: 285.0, y: -197.0 }
+const slot = Vector { x: -285.0, y: -197.0 }
 const travel = 54.0
 
 pub fn tip(board: Board) -> Vector { slot + Vector { y: 6.0 + travel * F64(board) / 100.0 } }
