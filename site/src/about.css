@@ -10,3 +10,4 @@ footer {
 
 h2 { margin: 0 0 0.3rem; font-family: var(--font-heading); font-size: 1.1rem; }
 p { color: var(--muted-foreground); font-size: 0.9rem; }
+button { grid-column: 1 / -1; justify-self: start; }

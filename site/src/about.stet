@@ -1,4 +1,7 @@
 // The notes at the foot of the page.
+import browser
+import widgets/dialog
+import ./notebook
 import ./rules/boat
 
 pub view About() {
@@ -27,5 +30,18 @@ pub view About() {
         ", and progress upwind "<em>"velocity made good"</em>"."
       </p>
     </section>
+    <button class="small" on.click={start_over()}>"Start over for the next sailor"</button>
   </footer>
+  <dialog.ConfirmDialog/>
+}
+
+// One device may be handed round a whole crew.
+action start_over() {
+  skip if running
+
+  detail = "This erases your speed diagram, your course and your ticks."
+  if await dialog.confirm("Start over?", detail: detail, accept: "Erase", is_destructive: true) {
+    notebook.erase()
+    window.location.reload()
+  }
 }

@@ -17,3 +17,5 @@ pub fn add_trials(settings: [Setting]) { @saved.change(it => it.add_trials(setti
 pub fn clear_trials() { @saved.change(it => it.tried.clear()) }
 
 pub fn mark_done(goal: Goal) { @saved.change(it => it.done.push(goal)) }
+
+pub fn erase() { @saved.set(Notes {}) }

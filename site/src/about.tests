@@ -1,0 +1,15 @@
+import test_tabs { css }
+import ./reading { open_chapter, slide }
+
+test "starting over asks first, and then erases the points and the ticks" with test_tabs {
+  tab = open_chapter("Speed diagram")
+  slide(tab, "Heading", 48)
+  tab.click("Start over for the next sailor")
+  tab.click("Cancel")
+  expect tab.count(css(".point")) == 1 and tab.count(css(".done")) == 1
+  tab.click("Start over for the next sailor")
+  tab.click("Erase")
+  expect tab.is_visible("The sail only knows the wind it feels")
+  tab.click("Speed diagram")
+  expect tab.count(css(".point")) == 0 and tab.count(css(".done")) == 0
+}
