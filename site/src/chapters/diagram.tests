@@ -78,3 +78,22 @@ test "the model's curve is hidden until it's asked for, and passes through the b
   tab.click("Show the model’s curve")
   expect tab.count(css(".model[points*=' 191.0,-115.7 ']")) == 2
 }
+
+test "the slider adds one point for a drag, and one for each key" {
+  tab = open_chapter("Speed diagram")
+  tab.point_at("Heading", 150.0, 10.0)
+  tab.pointer_down()
+  for x in [160.0, 170.0] { tab.point_at("Heading", x, 10.0) }
+  tab.pointer_up()
+  expect tab.count(css(".point")) == 1
+  tab.press("right")
+  expect tab.count(css(".point")) == 2
+}
+
+test "a diagram with every heading on it still takes a better run" {
+  tab = open_chapter("Speed diagram")
+  tried = List.filled_by(361, i => "\{\"heading\":{i - 180},\"sheet\":40,\"board\":50}")
+  tab.store(:local, "jangada-notes", "\{\"tried\":[{tried.join(",")}]}")
+  slide(tab, "Heading", 48)
+  expect tab.count(css(".point")) == 361 and advice(tab).starts_with("Recommended: 48° right.")
+}

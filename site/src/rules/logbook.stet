@@ -54,7 +54,8 @@ pub fn Logbook.record(edit self, trial: Trial) {
   @trials[heading] = trial
 }
 
-spec fn Logbook.remembers(self, trial: Trial) -> Bool {
+// Whether the trial's heading has a point that gains as much ground as the trial did, if any.
+pub spec fn Logbook.remembers(self, trial: Trial) -> Bool {
   @trials.get(trial.setting.heading) is some(kept) and max(kept.upwind, 0) >= trial.upwind
 }
 

@@ -13,6 +13,8 @@ pub fn Notes.add_trials(edit self, settings: [Setting]) {
 }
 
 pub fn logbook_of(tried: [Setting]) -> Logbook {
+  claim every setting in tried { result.remembers(Trial.of(boat.settle(setting))) }
+
   var book = Logbook()
   for setting in tried { book.record(Trial.of(boat.settle(setting))) }
   book
