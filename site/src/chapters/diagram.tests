@@ -15,6 +15,7 @@ test "each heading adds a point, and the highest is recommended" {
   expect tab.count(css(".point")) == 4 and tab.count(css(".join")) == 2
   expect advice(tab).starts_with("Recommended: 48° left.") and advice(tab).ends_with(" 2.23 kn.")
   expect center(tab, ".best") == (-191, -116)
+  expect reading.numbers(tab, ".ceiling", "d") == [-116]
 }
 
 test "a click on the diagram steers that way, and the point lands after the slip" {

@@ -1,6 +1,6 @@
 // The expected figures come from solving the model's equations separately, by bisection.
 import test_tabs { css }
-import ../reading { center, open_chapter, readings, tip }
+import ../reading { center, numbers, open_chapter, readings, tip }
 
 test "lowering the board cuts the slip" with test_tabs {
   tab = open_chapter("Drive and slip")
@@ -25,6 +25,11 @@ test "the arrows show the figures, on either side" with test_tabs {
   expect tip(tab, ".ink-slip") == (side * 10, 180)
   expect tip(tab, ".ink-plain") == (side * 136, 180)
   expect tip(tab, ".ink-motion") == (side * 214, 18)
+
+  // The felt wind is 65° off the bow, and the boat is mirrored when its sail is on the left.
+  expect numbers(tab, ".breeze", "transform") == [side * 25]
+  expect numbers(tab, ".jangada", "transform") == [0, 0, side * 90, side * 2, 2]
+  expect numbers(tab, ".sail", "transform") == [0, -22, -45]
 }
 
 test "steered into the wind, the sail flaps and no trim gives drive" with test_tabs {
@@ -49,6 +54,14 @@ test "the boom and the force's arrow both trim the sail" with test_tabs {
   expect tab.value("Sail") == "60"
   reading.drag(tab, center(tab, ".grip-boom circle"), (100, -100))
   expect tab.value("Sail") == "5"
+}
+
+test "steering adds a point to the diagram, and a click on open water doesn't" with test_tabs {
+  tab = open_chapter("Drive and slip")
+  reading.click_at(tab, (-300, 250))
+  reading.drag(tab, center(tab, ".grip-bow circle"), (0, -240))
+  tab.click("Speed diagram")
+  expect center(tab, ".point") == (0, 106)
 }
 
 test "the advice never finds fault with the best trim" {
