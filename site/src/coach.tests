@@ -25,6 +25,15 @@ test "the felt wind's goals are met one by one, and stay met after a reload" {
   expect tab.is_visible("A little drive, and a lot of shove") and ticked(tab) == []
 }
 
+test "the bow is in the wind at 2.49° off it, where there's no drive, and not at 2.52°" {
+  tab = open_chapter("The felt wind")
+  tab.type("Boat’s speed", "2.7")
+  slide(tab, "Heading", each(3, -3))
+  expect ticked(tab) == []
+  tab.type("Boat’s speed", "2.9")
+  expect ticked(tab) == [:head_to_wind] and reading.readings(tab)[3] == "No drive"
+}
+
 test "lowering the board and letting out the sail meets the second chapter's goals" {
   tab = open_chapter("Drive and slip")
   slide(tab, "Sail", 40)

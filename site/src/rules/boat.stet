@@ -62,7 +62,7 @@ pub fn felt_wind(true_wind: F64, degrees_off_bow: Int, headway: F64, slip: F64) 
 }
 
 pub fn Run.force(self) -> Force {
-  claim if @felt_wind().is_dead_ahead() { not (result.drive > 0.0) }
+  claim if @felt_wind().is_head_on() { result.drive <= 0.0 }
 
   sail.force(@felt_wind(), @setting.sheet)
 }

@@ -2,6 +2,7 @@
 import json { Json }
 import ./boat { Run }
 import ./logbook { Logbook, Trial }
+import ./sail { Sheet }
 import ./timetable { Finish }
 import ./winds { Winds }
 
@@ -41,13 +42,18 @@ pub table lesson(goal: Goal) -> Str {
 }
 
 pub fn met_by_winds(now: Winds) -> List<Goal> {
+  // Whenever the reader is told that no trim will ever get drive, that's true.
+  claim if result.has(:head_to_wind) {
+    every sheet: Sheet { sail.force(now.on_deck(), sheet).drive <= 0.0 }
+  }
+
+  claim result.has(:head_to_wind) == now.on_deck().is_head_on()
+
   felt = now.on_deck()
   var met = List<Goal>()
   if felt.speed().round_to(1) >= 20.0 { met.push(:strong_wind) }
   if felt.speed() < now.wind_knots / 2.0 { met.push(:soft_wind) }
-
-  // It's hard to drag to exactly zero.
-  if felt.degrees_off_bow() < 2.5 { met.push(:head_to_wind) }
+  if felt.is_head_on() { met.push(:head_to_wind) }
   met
 }
 

@@ -3,6 +3,9 @@
 // How far the sheet lets the boom swing out from the centerline, in degrees.
 pub type Sheet = Int where 5 <= it <= 90
 
+const tightest: Sheet = 5
+const loosest: Sheet = 90
+
 // These give newtons when they're multiplied by the square of the wind's speed. Windage is the
 // plain drag of the mast, the crew and the loose cloth.
 const sail_power = 2.9
@@ -12,6 +15,9 @@ const windage = 0.3
 const fills_at = 0.08
 const strongest_at = 0.42
 const stalls_at = 0.52
+
+// The tangent of 2.5°, rounded up so that a wind at just that angle always counts.
+const head_on_slope = 0.043661
 
 // The wind on deck, as the part that comes from dead ahead and the part that comes over the
 // windward side. The sail always hangs on the other side.
@@ -23,6 +29,14 @@ pub fn FeltWind.degrees_off_bow(self) -> F64 { @across.atan2(@ahead).to_degrees(
 
 pub fn FeltWind.is_dead_ahead(self) -> Bool { @across == 0.0 and @ahead >= 0.0 }
 
+// Whether the wind is within 2.5° of the bow, on either side. The page counts that as pointing into
+// it, since it's hard to drag to exactly zero.
+pub fn FeltWind.is_head_on(self) -> Bool {
+  claim if @is_dead_ahead() { result }
+
+  @ahead >= 0.0 and @across.abs() <= @ahead * head_on_slope
+}
+
 // Drive pushes toward the bow, and side pushes to leeward.
 pub data Force { drive: F64, side: F64 }
 
@@ -30,7 +44,10 @@ pub type Shape = flapping | drawing | stalled
 
 pub fn force(wind: FeltWind, sheet: Sheet) -> Force {
   // The boat never gains drive while it points straight into the wind that it feels.
-  claim if wind.is_dead_ahead() { not (result.drive > 0.0) }
+  claim if wind.is_head_on() { result.drive <= 0.0 }
+
+  // Unless it's calm, it's pushed back, by a force that can be shown.
+  claim if wind.is_head_on() and 0.01 <= wind.ahead <= 1000.0 { -1e6 < result.drive < 0.0 }
 
   // Nor can a flapping sail pull it toward a wind from anywhere forward of the beam.
   claim if wind.ahead >= 0.0 and shape(wind, sheet) == :flapping { not (result.drive > 0.0) }
@@ -41,29 +58,41 @@ pub fn force(wind: FeltWind, sheet: Sheet) -> Force {
 
   // Cloth can only push at right angles to the boom.
   push = sail_power * wind.speed() * wind.speed() * fullness(attack(wind, sheet))
-  (out, aft) = boom(sheet)
-  Force { drive: bare.drive + push * out, side: bare.side + push * aft }
+  boom = boom_for(sheet)
+  Force { drive: bare.drive + push * boom.out, side: bare.side + push * boom.aft }
 }
 
 pub fn shape(wind: FeltWind, sheet: Sheet) -> Shape {
-  claim if wind.is_dead_ahead() { result == :flapping }
+  claim if wind.is_head_on() { result == :flapping }
 
   sine = attack(wind, sheet)
   if sine > stalls_at { :stalled } else if sine > fills_at { :drawing } else { :flapping }
 }
 
-// How far out and how far aft a boom of length 1 reaches. Neither is ever negative, and `abs` says
-// so to the prover, which knows little about sines.
-fn boom(sheet: Sheet) -> (F64, F64) {
-  angle = F64(sheet).to_radians()
-  (angle.sin().abs(), angle.cos().abs())
+// How far out and how far aft a boom of length 1 reaches. It never comes in to the centerline,
+// which is why a wind from near the bow can't fill the sail.
+data Boom { out: F64, aft: F64 } where 0.08 <= out <= 1.0 and 0.0 <= aft <= 1.0
+
+// The prover knows little about sines, so the build works out each sheet's boom and checks its
+// range.
+const booms: List<Boom> = List.filled_by(loosest - tightest + 1, i => {
+  angle = F64(tightest + i).to_radians()
+  Boom { out: angle.sin(), aft: angle.cos() }
+})
+
+fn boom_for(sheet: Sheet) -> Boom {
+  claim never panics
+
+  booms[sheet - tightest]
 }
 
 // The sine of the angle at which the wind meets the sail. A wind on the wrong side only swings the
 // boom in, so that counts as zero.
 fn attack(wind: FeltWind, sheet: Sheet) -> F64 {
-  (out, aft) = boom(sheet)
-  onto_cloth = wind.across * aft - wind.ahead * out
+  claim if wind.is_head_on() { result == 0.0 }
+
+  boom = boom_for(sheet)
+  onto_cloth = wind.across * boom.aft - wind.ahead * boom.out
   if onto_cloth > 0.0 { onto_cloth / wind.speed() } else { 0.0 }
 }
 

@@ -20,3 +20,21 @@ test "hauling in takes the sail from flapping, through drawing, to stalled" {
   expect shape(wind, 40) == :drawing and shape(wind, 14) == :drawing
   expect shape(wind, 13) == :stalled
 }
+
+fn wind_from(degrees: F64, knots: F64) -> FeltWind {
+  FeltWind { ahead: knots * degrees.to_radians().cos(), across: knots * degrees.to_radians().sin() }
+}
+
+test "a wind is head on up to 2.5° from the bow, on either side, and nowhere else" {
+  knots = each(0.1, 14.0, 23.0)
+  for hundredths in -18000..18000 {
+    degrees = (F64(hundredths) + 0.5) / 100.0
+    expect wind_from(degrees, knots).is_head_on() == (degrees.abs() < 2.5)
+  }
+}
+
+test "some trim gets drive from every wind that's 20° or more off the bow" {
+  for degrees in 20..=180 {
+    expect force(wind_from(F64(degrees), 14.0), degrees / 2).drive > 0.0
+  }
+}

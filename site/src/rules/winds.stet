@@ -27,7 +27,7 @@ pub fn Winds.sheet(self) -> Sheet { (@on_deck().degrees_off_bow() - 25.0).to_int
 pub fn Winds.is_calm(self) -> Bool { @on_deck().speed() < 0.05 }
 
 pub fn Winds.has_drive(self) -> Bool {
-  claim if @on_deck().is_dead_ahead() { not result }
+  claim if @on_deck().is_head_on() { not result }
 
   not @is_calm() and sail.force(@on_deck(), @sheet()).drive > 0.0
 }
