@@ -18,7 +18,11 @@ pub fn Trial.of(run: Run) -> Trial {
   }
 }
 
-pub fn hundredths(knots: F64) -> Int { (knots * 100.0).round().to_int_clamped() }
+pub fn hundredths(knots: F64) -> Int {
+  claim if knots.abs() <= 1000.0 { (F64(result) - knots * 100.0).abs() <= 0.500001 }
+
+  (knots * 100.0).round().to_int_clamped()
+}
 
 // In knots, for a drawing that has the wind at the top.
 pub fn Trial.velocity(self) -> Vector { Vector { x: F64(@crosswind), y: -F64(@upwind) } * 0.01 }
@@ -49,6 +53,13 @@ pub fn Logbook.record(edit self, trial: Trial) {
   claim @remembers(trial)
   claim every _, earlier in old @trials { @remembers(earlier) }
 
+  // If two runs gain the same ground, or neither gains any, the faster one is kept.
+  claim if (old @trials).get(tried) is some(earlier) {
+    if earlier.upwind == trial.upwind or (earlier.upwind <= 0 and trial.upwind <= 0) {
+      @trials.get(tried)?.headway == max(earlier.headway, trial.headway)
+    }
+  }
+
   heading = trial.setting.heading
   if @trials.get(heading) is some(kept) and not trial.beats(kept) { return }
   @trials[heading] = trial
@@ -65,6 +76,11 @@ pub fn Logbook.recommended(self) -> Trial? {
   claim if result is some(best) { @trials.get(best.setting.heading) == best }
   claim if result is some(best) {
     every _, trial in @trials { trial.upwind <= best.upwind }
+  }
+
+  // A tie goes to the faster boat.
+  claim if result is some(best) {
+    every _, trial in @trials { trial.upwind < best.upwind or trial.headway <= best.headway }
   }
 
   // Nobody is told to sail a heading that loses ground.

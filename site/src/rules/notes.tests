@@ -1,3 +1,5 @@
+import json
+
 test "what's saved recommends the best of all the runs, though it keeps only some" (
   tried: List<Setting>,
 ) {
@@ -10,4 +12,43 @@ test "what's saved recommends the best of all the runs, though it keeps only som
   gains = runs.map(setting => Trial.of(boat.settle(setting)).upwind).filter(upwind => upwind > 0)
   expect logbook_of(notes.tried).recommended()?.upwind == gains.max()
   expect notes.tried.size == Set.of(tried.map(setting => setting.heading)).size
+}
+
+// There are few enough of these that a heading is often tried twice. They drift back, gain ground
+// and run downwind, and at 0° every trim ties.
+data Choice { heading: Pick, sheet: Pick, board: Pick }
+type Pick = Int where 0 <= it <= 3
+
+fn Choice.setting(self) -> Setting {
+  Setting {
+    heading: [48, -48, 0, 150][@heading],
+    sheet: [10, 22, 30, 90][@sheet],
+    board: [100, 99, 50, 0][@board],
+  }
+}
+
+// The README's rule, by sorting every run: most ground gained, then fastest, then earliest.
+fn best_first(tried: [Setting]) -> List<Trial> {
+  tried
+    .map(setting => Trial.of(boat.settle(setting)))
+    .sorted_by(trial => (-max(trial.upwind, 0), -trial.headway))
+}
+
+test "after each save and reload, the diagram has just the best run tried on each heading" (
+  batches: List<List<Choice>>,
+) {
+  var notes = Notes { done: [:win] }, all_runs = List<Setting>()
+  for batch in batches {
+    settings = batch.map(choice => choice.setting())
+    notes.add_trials(settings)
+    notes = json.decode<Notes>(json.encode(notes))
+    all_runs.extend(settings)
+
+    ranked = best_first(all_runs)
+    points = [-48, 0, 48, 150].filter_map(
+      heading => ranked.first_where(trial => trial.setting.heading == heading)
+    )
+    expect logbook_of(notes.tried).by_heading() == points
+    expect notes.tried.size == points.size and notes.done == [:win]
+  }
 }
