@@ -30,6 +30,11 @@ test "a run straight downwind doesn't change sides" {
   expect legs.map(leg => leg.turn) == [:straight, :bend, :bend, :tack]
 }
 
+test "turning straight upwind costs the same from either side" {
+  legs = legs_of([(each(300, -300), 50), (0, 100)])
+  expect legs.map(leg => leg.turn) == [:straight, :tack, :bend]
+}
+
 test "no course beats the best angle with a single tack" (drawn: Course) {
   legs = legs_through(drawn.points(), Survey())
   expect legs.first()?.from == Vector {} and legs.last()?.to == mark

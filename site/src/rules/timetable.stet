@@ -11,9 +11,14 @@ pub table Turn | seconds: Int {
 pub fn turn_between(heading: Int, next: Int) -> Turn {
   // No change of heading is free, and a change of sides always costs a whole tack.
   claim (result.seconds == 0) == (heading == next)
-  claim if heading < 0 < next or next < 0 < heading { result.seconds == 10 }
+  spec changes_sides = heading < 0 < next or next < 0 < heading
+  claim if changes_sides { result.seconds == 10 }
 
-  if heading == next { :straight } else if (heading < 0) == (next < 0) { :bend } else { :tack }
+  // Any other turn is cheap. A boat that points straight upwind is on neither side.
+  claim if heading != next and not changes_sides { result.seconds == 2 }
+
+  if heading == next { return :straight }
+  if min(heading, next) < 0 < max(heading, next) { :tack } else { :bend }
 }
 
 pub type SailingTime = Int where it >= 1

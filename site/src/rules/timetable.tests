@@ -16,3 +16,4 @@ test "the clock stops at a leg that can't be sailed" {
 
 expect turn_between(48, -48) == :tack and turn_between(-170, 170) == :tack
 expect turn_between(48, 49) == :bend and turn_between(-48, -48) == :straight
+expect turn_between(-48, 0) == :bend and turn_between(0, -48) == :bend
