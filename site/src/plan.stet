@@ -15,7 +15,7 @@ var history = undo.History<Course>.new()
 // This is the course from before the present drag, so that a whole drag is one step to undo.
 var before_drag: Course? = none
 
-pub live legs = course.legs_through(@drawn.points(), notebook.model)
+pub live legs = @drawn.legs(notebook.model)
 pub live finish = timetable.finish(@legs)
 pub live is_full = @drawn.turns.size == course.most_turns
 pub live is_dragging = @before_drag is not none

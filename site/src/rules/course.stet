@@ -40,9 +40,52 @@ pub fn Course.points(self) -> List<Vector> {
   [Vector {}] + @turns.map(turn => turn.point()) + [mark]
 }
 
+pub fn Course.legs(self, survey: Survey) -> List<Leg> {
+  // There's a leg for each move from the start, through every turn in order, to the mark.
+  claim ends_of(result) == moves([Vector {}] + @turns.map(turn => turn.point()) + [mark])
+  claim is_charged_for_each_turn(result)
+  claim every leg in result { follows_its_track(leg, survey) }
+
+  // The boat never jumps, stops short or misses a turn.
+  claim result.first()?.from == Vector {} and result.last()?.to == mark
+  claim every i in 1..result.size { result[i].from == result[i - 1].to }
+  claim every turn in @turns {
+    turn.point() == Vector {} or any leg in result { leg.to == turn.point() }
+  }
+
+  legs_through(@points(), survey)
+}
+
+spec fn ends_of(legs: [Leg]) -> [(Vector, Vector)] { legs.map(leg => (leg.from, leg.to)) }
+
+// Each point with the next, unless they're in the same place.
+spec fn moves(points: [Vector]) -> [(Vector, Vector)] {
+  if points.size < 2 { return [] }
+  (from, to) = (points[points.size - 2], points[points.size - 1])
+  moves(points[..points.size - 1]) + if from == to { [] } else { [(from, to)] }
+}
+
+// The boat starts on its first heading, and pays for the turn onto each later one.
+spec fn is_charged_for_each_turn(legs: [Leg]) -> Bool {
+  every i, leg in legs {
+    leg.turn
+      == if i == 0 { :straight } else { timetable.turn_between(legs[i - 1].heading, leg.heading) }
+  }
+}
+
+// A leg points to the side that it goes to, and has the heading and the time for its own track.
+spec fn follows_its_track(leg: Leg, survey: Survey) -> Bool {
+  track = leg.to - leg.from
+  if (track.x < 0.0 and leg.heading > 0) or (track.x > 0.0 and leg.heading < 0) { return false }
+  pace = survey.pace_along(track) else return leg.seconds is none
+  leg.heading.abs() == pace.degrees_off_wind and leg.seconds == seconds_for(track, pace.knots)
+}
+
 // The points of a course that holds one angle to the wind, and stays near the middle by tacking
 // three times.
 pub fn steady_zigzag(velocity: Vector) -> List<Vector> {
+  claim result.first() == Vector {} and result.last() == mark
+
   sixth = mark.y / 6.0
   reach = sixth * velocity.x / velocity.y
   [
@@ -56,8 +99,27 @@ pub fn steady_zigzag(velocity: Vector) -> List<Vector> {
 
 // Times each leg, rounding up to a whole second. Two points in the same place make no leg.
 pub fn legs_through(points: [Vector], survey: Survey) -> List<Leg> {
+  require not points.is_empty(), points.all(point => point.is_finite())
+
+  claim identical(ends_of(result), moves(points))
+  claim is_charged_for_each_turn(result)
+  claim every leg in result { follows_its_track(leg, survey) }
+  claim every i in 1..result.size { result[i].from == result[i - 1].to }
+  claim if result.is_empty() {
+    points.first() == points.last()
+  } else {
+    result.first()?.from == points.first() and result.last()?.to == points.last()
+  }
+
+  claim every point in points {
+    point == points[0] or any leg in result { leg.to == point }
+  }
+
   var legs = List<Leg>()
   for i in 1..points.size {
+    invariant identical(ends_of(legs), moves(points[..i]))
+    invariant (legs.last()?.to else points[0]) == points[i - 1]
+
     if points[i - 1] == points[i] { continue }
     legs.push(leg_between(points[i - 1], points[i], legs.last()?.heading, survey))
   }
@@ -66,6 +128,10 @@ pub fn legs_through(points: [Vector], survey: Survey) -> List<Leg> {
 }
 
 fn leg_between(from: Vector, to: Vector, last_heading: Int?, survey: Survey) -> Leg {
+  claim identical(result.from, from) and identical(result.to, to)
+  claim result.turn == timetable.turn_between(last_heading else result.heading, result.heading)
+  claim follows_its_track(result, survey)
+
   track = to - from
   pace = survey.pace_along(track)
   off_wind = pace?.degrees_off_wind else track.bearing().abs().round().to_int_clamped(0, 180)

@@ -1,6 +1,8 @@
+import ./zigzags { Scatter }
+
 fn legs_of(turns: [(Across, Upwind)]) -> List<Leg> {
   drawn = Course { turns: turns.map(((across, upwind)) => Spot { across, upwind }) }
-  legs_through(drawn.points(), Survey())
+  drawn.legs(Survey())
 }
 
 test "one tack at the best angle takes two legs and one penalty" {
@@ -36,7 +38,7 @@ test "turning straight upwind costs the same from either side" {
 }
 
 test "no course beats the best angle with a single tack" (drawn: Course) {
-  legs = legs_through(drawn.points(), Survey())
+  legs = drawn.legs(Survey())
   expect legs.first()?.from == Vector {} and legs.last()?.to == mark
   if timetable.finish(legs) is some(times) { expect times.total >= 360 }
 }
@@ -52,6 +54,40 @@ test "nor does a single tack anywhere else" {
   }
 
   expect times.min() == 360
+}
+
+test "a course that can be sailed pays for every meter, and for every change of sides" (
+  spots: Scatter,
+) {
+  (drawn, found) = (zigzags.sailable(spots), Survey())
+  legs = drawn.legs(found)
+  times = timetable.finish(legs) else panic("it can't be sailed")
+  expect times.total >= 360
+
+  // The tacks are counted from the drawing alone.
+  across = [0] + drawn.turns.map(turn => Int(turn.across)) + [0]
+  shifts = List.filled_by(across.size - 1, i => across[i + 1] - across[i]).filter(x => x != 0)
+  var tacks = 0
+  for i in 1..shifts.size {
+    if shifts[i - 1] * shifts[i] < 0 { tacks += 1 }
+  }
+
+  expect legs.count(leg => leg.turn.seconds == 10) == tacks
+
+  // A leg's time is just enough to cover it. A knot is 1852 meters an hour.
+  for leg in legs {
+    track = leg.to - leg.from
+    knots = found.pace_along(track)?.knots else panic("it has no pace")
+    needed = (track.x * track.x + track.y * track.y).sqrt() / 1852.0 / knots * 3600.0
+    expect leg.seconds is some(seconds) and F64(seconds - 1) < needed <= F64(seconds)
+  }
+}
+
+test "a course and its mirror image take the same times" (spots: Scatter) {
+  (drawn, found) = (zigzags.sailable(spots), Survey())
+  mirrored = Course { turns: drawn.turns.map(turn => Spot { ..turn, across: -turn.across }) }
+  expect mirrored.legs(found).map(leg => (-leg.heading, leg.turn, leg.seconds))
+    == drawn.legs(found).map(leg => (leg.heading, leg.turn, leg.seconds))
 }
 
 test "turns are added in order from the beach, until the course is full" {

@@ -10,6 +10,7 @@ pub type Survey {
   // The right half of the speed diagram, without the headings that make no headway.
   pub readonly runs: List<Run>,
 }
+  claim every run in @runs { run.setting.heading >= 0 }
 
 // How to hold a track: the nearest whole heading off the wind, and the speed that it gives.
 pub data Pace { degrees_off_wind: Int, knots: F64 }
@@ -31,6 +32,8 @@ pub fn velocity(run: Run) -> Vector { Vector { x: run.crosswind(), y: -run.upwin
 // Trims as a crew would, by starting from a rule of thumb and then easing or hauling in for as long
 // as that helps.
 pub fn best_trim(heading: Heading, board: Board) -> Run {
+  claim result.setting.heading == heading and result.setting.board == board
+
   guess = max(heading.abs() / 2, heading.abs() - 45).clamp(5, 90)
   var chosen = boat.settle(Setting { heading, sheet: guess, board })
   for step in [1, -1] {

@@ -13,6 +13,8 @@ pub fn Vector.bearing(self) -> F64 { @x.atan2(-@y).to_degrees() }
 
 pub fn Vector.length(self) -> F64 { @x.hypot(@y) }
 
+pub fn Vector.is_finite(self) -> Bool { @x.is_finite() and @y.is_finite() }
+
 // This is positive if `other` lies clockwise of this vector.
 pub fn Vector.cross(self, other: Vector) -> F64 { @x * other.y - @y * other.x }
 
