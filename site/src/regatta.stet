@@ -20,7 +20,7 @@ pub live rival_finish = timetable.finish(@rival_legs) else panic("the best angle
 pub live pose = replay.pose_at(plan.legs, @clock else 0.0)
 pub live rival_pose = replay.pose_at(@rival_legs, @clock else 0.0)
 
-live last_second = F64(max(timetable.arrivals(plan.legs).last() else 0, @rival_finish.total))
+live last_second = F64(replay.last_second(plan.legs, @rival_finish))
 pub live is_over = @clock == @last_second
 pub live is_running = @clock is not none and not @is_over
 

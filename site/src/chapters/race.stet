@@ -5,6 +5,7 @@ import ../figures
 import ../notebook
 import ../plan
 import ../regatta
+import ../rules/replay
 import ../rules/timetable { Turn }
 import ./chart { Chart, ChartTools }
 import ./legs { Legs }
@@ -78,7 +79,7 @@ view Fleet() {
       name_side={-@outer_side}
     />
     <text class="clock" x="335" y="-452" text-anchor="end">
-      {figures.seconds(clock.floor().to_int_clamped())}
+      {figures.seconds(replay.second_at(clock))}
     </text>
   }
   <Racer

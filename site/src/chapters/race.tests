@@ -61,6 +61,17 @@ test "both tables of legs add up to their finish times" {
   expect readings(tab) == ["351 s", "20 s", "371 s", "382 s"]
 }
 
+test "the clock stops on the slower boat's finish time, with both boats at the mark" {
+  busy: List<(Int, Int)> = [(66, -40), (-66, -120), (66, -200), (-66, -280), (66, -360)]
+  (turns, clock) = each((busy, "400 s"), ([(330, -200)], "382 s"))
+  tab = start_race(turns)
+  tab.click("Skip to the end")
+  expect tab.texts(css(".clock")) == [clock]
+  for ink in ["plain", "felt"] {
+    expect numbers(tab, ".racer.ink-{ink} .jangada", "transform")[..2] == [0, -400]
+  }
+}
+
 test "a boat gets no further than a leg that's too close" {
   tab = start_race([(165, -100)])
   tab.click("Skip to the end")

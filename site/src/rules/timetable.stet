@@ -26,8 +26,13 @@ pub type SailingTime = Int where it >= 1
 // A leg begins with its turn. It has no time if it's too close to the wind to be sailed.
 pub data Leg { from: Vector, to: Vector, heading: Int, turn: Turn, seconds: SailingTime? }
 
-spec fn legs_and_penalties(legs: [Leg]) -> Int {
+pub spec fn legs_and_penalties(legs: [Leg]) -> Int {
   legs.sum(leg => leg.seconds else 0) + legs.sum(leg => leg.turn.seconds)
+}
+
+// Whether a boat has sailed all of these legs by the time that the clock shows `second`.
+pub spec fn is_sailed_by(legs: [Leg], second: Int) -> Bool {
+  (every leg in legs { leg.seconds is not none }) and second >= legs_and_penalties(legs)
 }
 
 // The clock at the end of each leg, up to the first one that can't be sailed.
@@ -35,6 +40,9 @@ pub fn arrivals(legs: [Leg]) -> List<Int> {
   claim result.size == legs.size or (result.size < legs.size and legs[result.size].seconds is none)
   claim every i in 0..result.size { legs[i].seconds is not none }
   claim every i in 0..result.size { result[i] == legs_and_penalties(legs[..i + 1]) }
+  claim every later in 0..result.size {
+    every earlier in 0..later { result[earlier] < result[later] }
+  }
 
   var clock = 0, times = List<Int>()
   for leg in legs {
@@ -54,6 +62,9 @@ pub fn finish(legs: [Leg]) -> Finish? {
   claim (result is none) == (any leg in legs { leg.seconds is none })
   claim if result is some(times) { times.sailing == legs.sum(leg => leg.seconds else 0) }
   claim if result is some(times) { times.turning == legs.sum(leg => leg.turn.seconds) }
+  claim every second: Int {
+    is_sailed_by(legs, second) == (result is some(times) and second >= times.total)
+  }
 
   var sailing = 0, turning = 0
   for leg in legs {
