@@ -21,7 +21,9 @@ pub data Run { setting: Setting, headway: F64, slip: F64 }
 const starting_headway = 4.0
 const knots_per_newton = 0.0008
 const balanced_within = 0.01
-const most_steps = 5000
+
+// The slowest run takes about 6400 steps, since its way dies so gradually.
+const most_steps = 20000
 
 // The steady run that this setting leads to.
 pub fn settle(setting: Setting) -> Run {

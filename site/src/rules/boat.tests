@@ -5,6 +5,22 @@ test "every setting settles where the forces balance" (setting: Setting) {
   expect run.speed() < 9.0
 }
 
+test "no setting runs out of steps before its forces balance" {
+  set_time_limit(5m)
+  heading = each(0..=180)
+  for sheet in 5..=90 {
+    for board in 0..=100 {
+      spare = settle(Setting { heading, sheet, board }).unbalanced_force()
+      expect spare.drive.abs() + spare.side.abs() < 0.01
+    }
+  }
+}
+
+test "a boat that only just loses its way isn't shown going ahead" {
+  expect settle(Setting { heading: 24, sheet: 9, board: 99 }).headway < 0.0
+  expect settle(Setting { heading: 25, sheet: 12, board: 85 }).headway < 0.0
+}
+
 test "left and right are mirror images" (setting: Setting) {
   (one, other) = (settle(setting), settle(Setting { ..setting, heading: -setting.heading }))
   expect one.upwind() == other.upwind()
