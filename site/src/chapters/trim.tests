@@ -70,3 +70,10 @@ test "the advice never finds fault with the best trim" {
     expect said.starts_with("The sail is drawing") or said.starts_with("With the wind behind")
   }
 }
+
+test "the advice says that no trim works just where none gains ground" {
+  for heading in -60..=60 {
+    trimmed = survey.best_trim(heading, 100)
+    expect advice(trimmed).starts_with("You’re too close") == (trimmed.upwind() <= 0.0)
+  }
+}

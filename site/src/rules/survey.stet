@@ -17,12 +17,27 @@ pub data Pace { degrees_off_wind: Int, knots: F64 }
 
 // Sails each heading from 0° to 180°, well trimmed and with the centerboard all the way down.
 pub fn Survey.new() -> Survey {
+  // The rival's heading gains ground, and no other heading gains more.
+  spec gain = Trial.of(result.best).upwind
+  claim gain > 0
+  claim every heading in 0..=180 { Trial.of(best_trim(heading, 100)).upwind <= gain }
+
   runs = List.filled_by(181, heading => best_trim(heading, 100))
 
   // The model picks its best angle by the same rule as the reader's diagram does.
   var book = Logbook()
-  for run in runs { book.record(Trial.of(run)) }
+  for at, run in runs {
+    invariant every heading, trial in book.trials {
+      0 <= heading < at and trial == Trial.of(runs[heading])
+    }
+
+    invariant every earlier in runs[..at] { book.remembers(Trial.of(earlier)) }
+
+    book.record(Trial.of(run))
+  }
+
   winner = book.recommended() else panic("the model can't sail upwind")
+  prove every heading in 0..=180 { identical(best_trim(heading, 100), runs[heading]) }
   Survey { best: runs[winner.setting.heading], runs: runs.filter(run => run.headway > 0.0) }
 }
 
@@ -33,6 +48,9 @@ pub fn velocity(run: Run) -> Vector { Vector { x: run.crosswind(), y: -run.upwin
 // as that helps.
 pub fn best_trim(heading: Heading, board: Board) -> Run {
   claim result.setting.heading == heading and result.setting.board == board
+
+  // Only the setting is saved, so it has to give this same run again.
+  claim identical(result, boat.settle(result.setting))
 
   guess = max(heading.abs() / 2, heading.abs() - 45).clamp(5, 90)
   var chosen = boat.settle(Setting { heading, sheet: guess, board })

@@ -5,11 +5,38 @@ test "the quickest way upwind points well away from the wind" {
 }
 
 test "no length of sheet does better than the crew's trim" {
-  (heading, board) = (each(6..=36) * 5, each(0, 50, 100))
-  trimmed = merit(best_trim(heading, board))
-  for sheet in 5..=90 {
-    expect merit(boat.settle(Setting { heading, sheet, board })) <= trimmed
+  set_time_limit(5m)
+  board = each(0..=100)
+  for heading in 0..=180 {
+    trimmed = best_trim(heading, board)
+    mirrored = Run { ..trimmed, setting: Setting { ..trimmed.setting, heading: -heading } }
+    expect best_trim(-heading, board) == mirrored
+
+    for sheet in 5..=90 {
+      run = boat.settle(Setting { heading, sheet, board })
+      expect merit(run) <= merit(trimmed)
+
+      // This doesn't rest on the crew's own idea of merit.
+      if heading <= 60 { expect run.upwind() <= trimmed.upwind() }
+    }
   }
+}
+
+test "at 24° just one length of sheet goes ahead, and the survey starts with it" {
+  sheets = List.filled_by(86, i => 5 + i)
+  ahead =
+    sheets.filter(sheet => boat.settle(Setting { heading: 24, sheet, board: 100 }).headway > 0.0)
+  expect ahead == [9]
+
+  runs = Survey().runs
+  expect runs[0].setting.sheet == 9
+  expect runs.map(run => Int(run.setting.heading)) == List.filled_by(157, i => 24 + i)
+}
+
+test "the crew would rather stop than creep ahead and lose more ground" {
+  creeping = boat.settle(Setting { heading: 26, sheet: 9, board: 4 })
+  trimmed = best_trim(26, 4)
+  expect trimmed.headway < 0.0 < creeping.headway and trimmed.upwind() > creeping.upwind()
 }
 
 test "no heading or depth of board beats the model's best" {
