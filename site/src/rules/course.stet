@@ -117,6 +117,7 @@ pub fn legs_through(points: [Vector], survey: Survey) -> List<Leg> {
 
   var legs = List<Leg>()
   for i in 1..points.size {
+    // The legs so far make the moves so far, and end where the next one starts.
     invariant identical(ends_of(legs), moves(points[..i]))
     invariant (legs.last()?.to else points[0]) == points[i - 1]
 
