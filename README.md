@@ -21,23 +21,44 @@ you've met, but not your course.
 ## The rules that it keeps
 
 **The boat never gains drive while pointing straight into the wind it feels.**
-It's proved that a felt wind from dead ahead gives no forward drive, at any strength and any trim
-(`sail.stet`). Working out the felt wind is only tested, and so is getting drive at other angles.
+
+- Proved: a felt wind within 2.5° of the bow gives a drive of zero or less, at any strength and any
+  trim, and from 0.01 to 1000 knots it pushes the boat back (`sail.stet`). The goal whose lesson is
+  "no trim will ever get drive" is met in just that band (`goals.stet`).
+- Only tested: working out the felt wind, that the slope which marks the band's edge is 2.5°, and
+  getting drive at other angles.
+- Checked by the build: that each sheet holds the boom off the centerline, which the proof relies on.
 
 **The recommended heading is the tested one with the best progress upwind after sideways slip.**
-It's proved that the recommendation is a logged run, that no logged run has more progress upwind,
-and that there's a recommendation just when some run gains ground. It's also proved that logging a
-run gives its heading a point, and never loses ground that an earlier run gained (`logbook.stet`).
-The trigonometry that takes the slip off a run's progress is only tested, and so is saving the runs.
+
+- Proved: each point of the diagram is a run that was tried, and each heading tried has a point.
+  There's a recommendation just when some run gains ground. It's one of those runs, and none gains
+  more. Saving new runs among the old keeps one for each heading, invents none, and loses no
+  heading and no ground that was gained (`notes.stet`). A tie goes to the faster boat
+  (`logbook.stet`). None of the runs that the model surveys gains more than its best (`survey.stet`).
+- Only tested: the trigonometry that takes the slip off a run's progress, that each control saves
+  the run that it shows, and the trip to the browser's storage and back.
 
 **Leg times and turning penalties add up to the finish time in whole seconds.**
-That's proved of the finish time and of the clock after each leg. It's also proved that a course has
-a finish time just when every leg has a time (`timetable.stet`). Finding each leg's time and turn
-from the drawn course is only tested.
 
-No proof covers what's drawn. Page tests read back the figures, arrows, points, tables and results.
-That the boat settles where its forces balance, and that the crew finds the best trim, are tested on
-a sample of settings. The model's numbers are plausible, and weren't measured on a real jangada.
+- Proved: the legs run without a gap from the start, through every drawn turn in order, to the mark.
+  The first has no penalty, and each later one pays for the turn from the heading before it
+  (`course.stet`). That's 10 seconds for a change of sides, 2 for any other turn, and 0 for none. The
+  finish time and the clock after each leg are the sums, and a course has a finish time just when
+  every leg has a time (`timetable.stet`). In the replay, a boat ends each leg on the second that
+  the sum gives, and finishes on the second of its finish time and no sooner (`replay.stet`).
+- Only tested: the heading, speed and time that a track is given, where a boat is partway along a
+  leg, that the rival's zigzag holds her best heading, editing the course, and running the clock.
+- Checked as the page runs: that the model can sail upwind, and that the rival's course has finite
+  points and can be sailed.
+
+No proof covers what's drawn, or a call that panics. Page tests read back the figures, arrows,
+points, tables and results.
+
+Two more things are only tested, but at every heading from 0° to 180°, with every sheet and depth of
+board: that the boat settles where its forces balance, and that no sheet does better than the crew's
+trim. Up to 60°, better means more progress upwind, and further off it's the crew's own measure of
+speed with little slip. The model's numbers are plausible, and weren't measured on a real jangada.
 
 ## What was decided where the brief is silent
 
@@ -53,7 +74,9 @@ a sample of settings. The model's numbers are plausible, and weren't measured on
   their slip. A boat gets stuck at a leg that's within about 53° of the wind, which no heading holds.
 - Each leg is rounded up to a whole second. Changing sides costs 10 seconds, even with the wind
   behind, and any other change of heading costs 2. A course has at most 12 turns, and changing it
-  calls off a race.
+  calls off a race. Straight upwind is on neither side, so turning to it or from it costs 2.
+- A course that passes over the mark and goes on isn't finished until its last leg ends there.
+- A felt wind that's 2.5° or less off the bow counts as straight ahead.
 
 ## The code
 
