@@ -98,3 +98,10 @@ test "a diagram with every heading on it still takes a better run" {
   slide(tab, "Heading", 48)
   expect tab.count(css(".point")) == 361 and advice(tab).starts_with("Recommended: 48° right.")
 }
+
+test "of two headings that both show 2.22 knots, the one that gains more is recommended" {
+  // 49° gains 2.224 knots, and 50° only 2.217.
+  tab = open_chapter("Speed diagram")
+  for heading in each([49, 50], [50, 49]) { slide(tab, "Heading", heading) }
+  expect advice(tab).starts_with("Recommended: 49° right.")
+}
