@@ -55,6 +55,17 @@ pub proof fn the_best_run_tried_is_recommended(tried: [Setting]) {
   }
 }
 
+// This is in the model's own figures, so it doesn't rest on how a trial rounds or ranks them.
+pub proof fn no_run_tried_outclimbs_the_recommended(tried: [Setting]) {
+  claim if logbook_of(tried).recommended() is some(best) {
+    every setting in tried {
+      not (boat.settle(setting).upwind() > boat.settle(best.setting).upwind())
+    }
+  }
+
+  the_best_run_tried_is_recommended(tried)
+}
+
 fn after_saving(notes: Notes, settings: [Setting]) -> Notes {
   var saved = notes
   saved.add_trials(settings)
