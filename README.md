@@ -68,8 +68,8 @@ speed with little slip. The model's numbers are plausible, and weren't measured 
 - After the first chapter the wind is a steady 14 knots. Runs in the second and third chapters add
   points. The first adds none, since there you choose the boat's speed yourself.
 - A heading that's tried again keeps its better run. That's the one with more progress upwind, or
-  the faster one if they're level or neither gains any. Progress is compared in hundredths of a
-  knot, as it's shown, and ties between headings also go to the faster boat.
+  the faster one if they're level or neither gains any. Progress is compared before it's rounded,
+  so 49° is recommended over 50° though both show 2.22 knots. What shows as 0.00 counts as none.
 - In the race, both boats are well trimmed, have their boards down, and point high enough to cancel
   their slip. A boat gets stuck at a leg that's within about 53° of the wind, which no heading holds.
 - Each leg is rounded up to a whole second. Changing sides costs 10 seconds, even with the wind

@@ -2,12 +2,26 @@
 import ./boat { Heading, Run, Setting }
 import ./vector { Vector }
 
-// A tested run. Its speeds are whole hundredths of a knot, just as the page prints them, so the
-// recommendation never rests on a difference that the reader can't see.
-pub data Trial { setting: Setting, headway: Int, slip: Int, upwind: Int, crosswind: Int }
+// Less progress than this is printed as 0.00 knots, and counts as none.
+const least_gain = 0.005
+
+// Progress upwind in knots, or zero for a run that makes none.
+pub type Gain = F64 where it >= 0.0
+
+// A tested run. Its speeds are whole hundredths of a knot, just as the page prints them. Runs are
+// ranked by their gain, which isn't rounded, since the best few headings are within a hundredth.
+pub data Trial {
+  setting: Setting,
+  headway: Int,
+  slip: Int,
+  upwind: Int,
+  crosswind: Int,
+  gain: Gain,
+}
 
 pub fn Trial.of(run: Run) -> Trial {
   claim result.setting == run.setting and result.upwind == hundredths(run.upwind())
+  claim result.gain == if run.upwind() >= 0.005 { run.upwind() } else { 0.0 }
 
   Trial {
     setting: run.setting,
@@ -15,6 +29,7 @@ pub fn Trial.of(run: Run) -> Trial {
     slip: hundredths(run.slip),
     upwind: hundredths(run.upwind()),
     crosswind: hundredths(run.crosswind()),
+    gain: if run.upwind() >= least_gain { run.upwind() } else { 0.0 },
   }
 }
 
@@ -29,8 +44,7 @@ pub fn Trial.velocity(self) -> Vector { Vector { x: F64(@crosswind), y: -F64(@up
 
 // More progress upwind wins. If that's level, or neither gains any, the faster boat wins.
 fn Trial.beats(self, other: Trial) -> Bool {
-  (mine, theirs) = (max(@upwind, 0), max(other.upwind, 0))
-  mine > theirs or (mine == theirs and @headway > other.headway)
+  @gain > other.gain or (@gain == other.gain and @headway > other.headway)
 }
 
 // The best trial so far on each heading.
@@ -55,7 +69,7 @@ pub fn Logbook.record(edit self, trial: Trial) {
 
   // If two runs gain the same ground, or neither gains any, the faster one is kept.
   claim if (old @trials).get(tried) is some(earlier) {
-    if earlier.upwind == trial.upwind or (earlier.upwind <= 0 and trial.upwind <= 0) {
+    if earlier.gain == trial.gain {
       @trials.get(tried)?.headway == max(earlier.headway, trial.headway)
     }
   }
@@ -67,28 +81,28 @@ pub fn Logbook.record(edit self, trial: Trial) {
 
 // Whether the trial's heading has a point that gains as much ground as the trial did, if any.
 pub spec fn Logbook.remembers(self, trial: Trial) -> Bool {
-  @trials.get(trial.setting.heading) is some(kept) and max(kept.upwind, 0) >= trial.upwind
+  @trials.get(trial.setting.heading) is some(kept) and kept.gain >= trial.gain
 }
 
 // The tested heading with the best progress upwind, if any makes progress at all.
 pub fn Logbook.recommended(self) -> Trial? {
-  claim (result is none) == (every _, trial in @trials { trial.upwind <= 0 })
+  claim (result is none) == (every _, trial in @trials { trial.gain == 0.0 })
   claim if result is some(best) { @trials.get(best.setting.heading) == best }
   claim if result is some(best) {
-    every _, trial in @trials { trial.upwind <= best.upwind }
+    every _, trial in @trials { trial.gain <= best.gain }
   }
 
   // A tie goes to the faster boat.
   claim if result is some(best) {
-    every _, trial in @trials { trial.upwind < best.upwind or trial.headway <= best.headway }
+    every _, trial in @trials { trial.gain < best.gain or trial.headway <= best.headway }
   }
 
   // Nobody is told to sail a heading that loses ground.
-  claim if result is some(best) { best.upwind > 0 }
+  claim if result is some(best) { best.gain > 0.0 }
 
   var leader: Trial? = none
   for _, trial in @trials {
-    if trial.upwind <= 0 { continue }
+    if trial.gain == 0.0 { continue }
     if leader is some(ahead) and not trial.beats(ahead) { continue }
     leader = trial
   }

@@ -26,7 +26,7 @@ pub fn Notes.add_trials(edit self, settings: [Setting]) {
 // Whether a saved run has this setting's heading, and gains as much ground as it does, if any.
 spec fn stands_for(saved: [Setting], setting: Setting) -> Bool {
   any kept in saved {
-    kept.heading == setting.heading and max(trial_of(kept).upwind, 0) >= trial_of(setting).upwind
+    kept.heading == setting.heading and trial_of(kept).gain >= trial_of(setting).gain
   }
 }
 
@@ -48,10 +48,10 @@ fn trial_of(setting: Setting) -> Trial { Trial.of(boat.settle(setting)) }
 // The whole rule, from the runs that were tried to the heading that's recommended.
 pub proof fn the_best_run_tried_is_recommended(tried: [Setting]) {
   spec advice = logbook_of(tried).recommended()
-  claim (advice is none) == (every setting in tried { trial_of(setting).upwind <= 0 })
+  claim (advice is none) == (every setting in tried { trial_of(setting).gain == 0.0 })
   claim if advice is some(best) { tried.has(best.setting) and best == trial_of(best.setting) }
   claim if advice is some(best) {
-    every setting in tried { trial_of(setting).upwind <= best.upwind }
+    every setting in tried { trial_of(setting).gain <= best.gain }
   }
 }
 
@@ -76,13 +76,13 @@ fn after_saving(notes: Notes, settings: [Setting]) -> Notes {
 pub proof fn saving_keeps_the_best_run(notes: Notes, settings: [Setting]) {
   spec advice = logbook_of(after_saving(notes, settings).tried).recommended()
   spec all_runs = notes.tried + settings
-  claim (advice is none) == (every setting in all_runs { trial_of(setting).upwind <= 0 })
+  claim (advice is none) == (every setting in all_runs { trial_of(setting).gain == 0.0 })
   claim if advice is some(best) {
     all_runs.has(best.setting) and best == trial_of(best.setting)
   }
 
   claim if advice is some(best) {
-    every setting in all_runs { trial_of(setting).upwind <= best.upwind }
+    every setting in all_runs { trial_of(setting).gain <= best.gain }
   }
 
   saved = after_saving(notes, settings).tried

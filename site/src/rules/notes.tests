@@ -30,8 +30,12 @@ fn Choice.setting(self) -> Setting {
 // The README's rule, by sorting every run: most ground gained, then fastest, then earliest.
 fn best_first(tried: [Setting]) -> List<Trial> {
   tried
-    .map(setting => Trial.of(boat.settle(setting)))
-    .sorted_by(trial => (-max(trial.upwind, 0), -trial.headway))
+    .map(setting => boat.settle(setting))
+    .sorted_by(run => {
+      shown = Trial.of(run)
+      (if shown.upwind > 0 { -run.upwind() } else { 0.0 }, -shown.headway)
+    })
+    .map(run => Trial.of(run))
 }
 
 test "after each save and reload, the diagram has just the best run tried on each heading" (

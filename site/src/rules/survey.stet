@@ -18,9 +18,9 @@ pub data Pace { degrees_off_wind: Int, knots: F64 }
 // Sails each heading from 0° to 180°, well trimmed and with the centerboard all the way down.
 pub fn Survey.new() -> Survey {
   // The rival's heading gains ground, and no other heading gains more.
-  spec gain = Trial.of(result.best).upwind
-  claim gain > 0
-  claim every heading in 0..=180 { Trial.of(best_trim(heading, 100)).upwind <= gain }
+  spec gain = Trial.of(result.best).gain
+  claim gain > 0.0
+  claim every heading in 0..=180 { Trial.of(best_trim(heading, 100)).gain <= gain }
 
   runs = List.filled_by(181, heading => best_trim(heading, 100))
 
