@@ -79,3 +79,11 @@ test "the dark water opens from the first leg that's too close" {
   expect numbers(tab, ".no-go", "points")[2..4] == [200, -100]
   expect tab.has_text(css(".callout"), "Leg 2 is too close")
 }
+
+test "a course is still there after a reload" {
+  tab = open_chapter("The race")
+  click_at(tab, (330, -200))
+  tab.reload()
+  tab.click("The race")
+  expect readings(tab)[2] == "360 s"
+}
