@@ -1,0 +1,73 @@
+import test_tabs { BrowserTab, css }
+import ./reading { center, click_at, open_chapter }
+
+with test_tabs
+
+type Edit = click | drag | add | nudge | delete | remove | clear | undo
+
+fn make(tab: BrowserTab, change: Edit) {
+  match change {
+    :click => click_at(tab, (300, -200))
+    :drag => reading.drag(tab, (200, -100), (250, -120))
+    :add => tab.click("Add turn")
+    :nudge => tab.press_in("Turn 1", "left")
+    :delete => tab.press_in("Turn 1", "delete")
+    :remove => tab.click("Remove turn")
+    :clear => tab.click("Clear")
+    :undo => tab.click("Undo")
+  }
+}
+
+fn turns(tab: BrowserTab) -> List<(Int, Int)> {
+  List.filled_by(tab.count(css(".turn")), turn => center(tab, "#turn-{turn}"))
+}
+
+fn open_with_two_turns() -> BrowserTab {
+  tab = open_chapter("The race")
+  for _ in 0..2 { tab.click("Add turn") }
+  tab
+}
+
+test "every kind of change to the course lasts through a reload" {
+  set_time_limit(120s)
+  tab = open_with_two_turns()
+  before = turns(tab)
+  make(tab, Edit.all[each(0..Edit.all.size)])
+  after = turns(tab)
+  tab.reload()
+  tab.click("The race")
+  expect after != before and turns(tab) == after
+}
+
+test "two tabs draw the same course, and neither can undo the other's work" {
+  one = open_with_two_turns()
+  other = open_chapter("The race")
+  expect turns(other) == turns(one)
+  make(other, :delete)
+  expect turns(one) == [(-200, -300)]
+  expect one.is_disabled("Undo") and one.is_disabled("Remove turn")
+}
+
+test "a drag stops if another tab changes the course" {
+  tab = open_with_two_turns()
+  tab.point_at(css(".stage"), -200.0, -300.0)
+  tab.pointer_down()
+  tab.store(:local, "jangada-course", `{"turns":[{"across":330,"upwind":200}]}`)
+  tab.point_at(css(".stage"), -100.0, -300.0)
+  tab.pointer_up()
+  expect turns(tab) == [(330, -200)]
+}
+
+test "a course can be drawn when nothing can be saved" {
+  tab = open_chapter("The race")
+  tab.set_storage_full(true)
+  for change in [Edit.add, :add, :clear, :undo] { make(tab, change) }
+  expect turns(tab) == [(200, -100), (-200, -300)]
+}
+
+test "a saved course that leaves the bay is set aside" {
+  tab = open_chapter("The race")
+  tab.store(:local, "jangada-course", `{"turns":[{"across":999,"upwind":200}]}`)
+  make(tab, :add)
+  expect turns(tab) == [(200, -100)]
+}
