@@ -2,6 +2,7 @@
 import browser
 import widgets/dialog
 import ./notebook
+import ./plan
 import ./rules/boat
 
 pub view About() {
@@ -42,6 +43,7 @@ action start_over() {
   detail = "This erases your speed diagram, your course and your ticks."
   if await dialog.confirm("Start over?", detail: detail, accept: "Erase", is_destructive: true) {
     notebook.erase()
+    plan.clear()
     window.location.reload()
   }
 }

@@ -1,8 +1,10 @@
 import test_tabs { css }
 import ./reading { open_chapter, slide }
 
-test "starting over asks first, and then erases the points and the ticks" with test_tabs {
-  tab = open_chapter("Speed diagram")
+test "starting over asks first, and then erases all that the reader made" with test_tabs {
+  tab = open_chapter("The race")
+  tab.click("Add turn")
+  tab.click("Speed diagram")
   slide(tab, "Heading", 48)
   tab.click("Start over for the next sailor")
   tab.click("Cancel")
@@ -12,4 +14,6 @@ test "starting over asks first, and then erases the points and the ticks" with t
   expect tab.is_visible("The sail only knows the wind it feels")
   tab.click("Speed diagram")
   expect tab.count(css(".point")) == 0 and tab.count(css(".done")) == 0
+  tab.click("The race")
+  expect tab.count(css(".turn")) == 0
 }

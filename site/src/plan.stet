@@ -1,39 +1,43 @@
-// The course that the reader is drawing.
+// The course that the reader is drawing, which lasts through a reload.
+import storage
 import extra/undo
 import ./notebook
 import ./rules/course { Course, Spot }
 import ./rules/timetable
 import ./rules/vector { Vector }
 
-pub var drawn = Course {}
+live saved = storage.slot("jangada-course", Course {}, on.outside_change: forget_edits())
 
 // The position of the turn that was last touched.
 pub var selected: Int? = none
 
 var history = undo.History<Course>.new()
 
-// This is the course from before the present drag, so that a whole drag is one step to undo.
-var before_drag: Course? = none
+// The course in the middle of a drag. It's saved at the end, so a whole drag is one step to undo.
+var dragged: Course? = none
 
+pub live drawn = @dragged else @saved.value
 pub live legs = @drawn.legs(notebook.model)
 pub live finish = timetable.finish(@legs)
 pub live is_full = @drawn.turns.size == course.most_turns
-pub live is_dragging = @before_drag is not none
+pub live is_dragging = @dragged is not none
 pub live can_undo = @history.can_undo()
 
 // Takes hold of a turn, or of a new one at `point` if none is given.
 pub fn start_drag(turn: Int?, point: Vector) {
   end_drag()
-  @before_drag = @drawn
-  @selected = if turn is none { @drawn.add(Spot.nearest(point)) } else { turn }
+  var held = @drawn
+  @selected = if turn is none { held.add(Spot.nearest(point)) } else { turn }
+  @dragged = held
 }
 
 pub fn drag(point: Vector) {
-  if @is_dragging and @selected is some(turn) { @drawn.turns[turn] = Spot.nearest(point) }
+  turn = @selected else return
+  if edit @dragged is some(held) { held.turns[turn] = Spot.nearest(point) }
 }
 
 pub fn end_drag() {
-  if @before_drag.take() is some(before) and before != @drawn { @history.record(before) }
+  if @dragged.take() is some(dropped) { save(dropped) }
 }
 
 pub fn select(turn: Int) {
@@ -49,31 +53,51 @@ pub fn add_turn() {
   across = if last.x > 0.0 { -200.0 } else { 200.0 }
   spot = Spot.nearest(Vector { x: across, y: last.y - (across - last.x).abs() / 2.0 })
 
-  @history.record(@drawn)
-  @selected = @drawn.add(spot)
+  var next = @drawn
+  @selected = next.add(spot)
+  save(next)
 }
 
 pub fn nudge(turn: Int, step: Vector) {
   end_drag()
-  @history.change(edit @drawn, it => it.turns[turn] = Spot.nearest(it.turns[turn].point() + step))
+  var next = @drawn
+  next.turns[turn] = Spot.nearest(next.turns[turn].point() + step)
+  save(next)
 }
 
 pub fn remove(turn: Int) {
   let_go()
-  @history.change(edit @drawn, it => _ = it.turns.remove(turn))
+  var next = @drawn
+  _ = next.turns.remove(turn)
+  save(next)
 }
 
 pub fn clear() {
   let_go()
-  @history.change(edit @drawn, it => it.turns.clear())
+  save(Course {})
 }
 
 pub fn step_back() {
   let_go()
-  @history.undo(edit @drawn)
+  var earlier = copy @drawn
+  if @history.undo(edit earlier) { @saved.set(earlier) }
 }
 
 fn let_go() {
   end_drag()
+  @selected = none
+}
+
+// Saves a changed course, as one step to undo.
+fn save(take next: Course) {
+  if next == @saved.value { return }
+  @history.record(@saved.value)
+  @saved.set(next)
+}
+
+// Once another tab has changed the course, an undo or a drag from before would erase its work.
+fn forget_edits() {
+  @history.clear()
+  @dragged = none
   @selected = none
 }

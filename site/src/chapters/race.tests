@@ -36,9 +36,11 @@ test "one tack at the best angle beats three" {
     == [0, 0, -110, -67, 110, -200, -110, -333, 0, -400]
 }
 
-test "her own course is a dead heat, and more tacks lose" {
+test "her own course is a dead heat" {
   expect result_of([(110, -66), (-110, -199), (111, -333)]) == ["A dead heat!"]
+}
 
+test "more tacks lose" {
   // These legs take 35 + 4 × 70 + 35 seconds, with five tacks between them.
   busy = [(66, -40), (-66, -120), (66, -200), (-66, -280), (66, -360)]
   expect result_of(busy) == ["Iracema wins by 18 seconds."]
@@ -95,4 +97,11 @@ test "a double click doesn't skip the race" {
   tab = open_chapter("The race")
   tab.double_click(css(".tools .primary"))
   expect tab.is_visible("Skip to the end")
+}
+
+test "touching a turn without moving it leaves the result up" {
+  tab = start_race([(330, -200)])
+  tab.click("Skip to the end")
+  click_at(tab, (330, -200))
+  expect tab.count(css(".result")) == 1
 }

@@ -1,4 +1,5 @@
 // A zigzag from the beach to the mark. Distances are in meters, and the start is at the origin.
+import json { Json }
 import ./survey { Survey }
 import ./timetable { Leg }
 import ./vector { Vector }
@@ -15,6 +16,7 @@ type Upwind = Int where 0 <= it <= furthest
 
 // A place in the racing area.
 pub data Spot { across: Across, upwind: Upwind }
+pub Spot is Json
 
 pub fn Spot.nearest(point: Vector) -> Spot {
   Spot {
@@ -26,6 +28,7 @@ pub fn Spot.nearest(point: Vector) -> Spot {
 pub fn Spot.point(self) -> Vector { Vector { x: F64(@across), y: F64(-@upwind) } }
 
 pub data Course { turns: List<Spot> = [] } where turns.size <= most_turns
+pub Course is Json
 
 // Puts a turn before the first one that's further upwind, and returns its position. It's none if
 // the course is full.
