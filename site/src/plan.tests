@@ -71,3 +71,14 @@ test "a saved course that leaves the bay is set aside" {
   make(tab, :add)
   expect turns(tab) == [(200, -100)]
 }
+
+test "a turn that's still held when the chapter changes is kept" {
+  tab = open_chapter("The race")
+  tab.point_at(css(".stage"), 170.0, -100.0)
+  tab.pointer_down()
+  tab.press_in("The race", "left")
+  tab.pointer_up()
+  tab.click("The race")
+  expect not tab.is_disabled("Undo")
+  expect turns(open_chapter("The race")) == [(170, -100)]
+}
