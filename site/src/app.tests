@@ -37,3 +37,25 @@ test "no chapter breaks under random use" {
   set_time_limit(120s)
   reading.open_chapter(Chapter.all[each(0..4)].title).run_random_steps(30)
 }
+
+test "in every chapter, a drag that's cut short saves just what letting go would" {
+  set_time_limit(120s)
+  (title, x, y) = each(
+    ("Drive and slip", 222.0, -90.0),
+    ("Speed diagram", 43.0, -61.0),
+    ("The race", 170.0, -50.0),
+  )
+
+  var saved = List<List<Text>>()
+  for ending in ["lift", "cancel", "leave"] {
+    tab = open_tab("/", browser: ending)
+    tab.click(role(:tab, title))
+    tab.finger_down(css(".stage"), x, y)
+    tab.finger_move(css(".stage"), 200.0, -150.0)
+    if ending == "leave" { tab.press_in(role(:tab, title), "left") }
+    if ending == "cancel" { tab.cancel_touch() } else { tab.finger_up() }
+    saved.push(["jangada-notes", "jangada-course"].filter_map(key => tab.stored(:local, key)))
+  }
+
+  expect saved[0].size == 1 and saved[1] == saved[0] and saved[2] == saved[0]
+}
