@@ -36,6 +36,19 @@ pub view Stage(
     on.release()
   }
 
+  // A key or a second finger can change the chapter in the middle of a drag.
+  task let_go_on_leaving {
+    on_exit(() => if @pointer is not none { release_once_gone() })
+    await sleep(forever)
+  }
+
+  // Once the view has gone, its handler only runs if it's awaited.
+  action release_once_gone() {
+    skip if running
+
+    await on.release()
+  }
+
   <svg
     class="stage"
     viewBox="{-origin.x} {-origin.y} {width} {height}"
