@@ -105,3 +105,7 @@ test "touching a turn without moving it leaves the result up" {
   click_at(tab, (330, -200))
   expect tab.count(css(".result")) == 1
 }
+
+test "a zigzag that's ended with a click on the mark reaches the mark" {
+  expect result_of([(330, -200), (1, -397)]) == ["You win by 22 seconds!"]
+}
