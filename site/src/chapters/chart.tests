@@ -87,3 +87,21 @@ test "a course is still there after a reload" {
   tab.click("The race")
   expect readings(tab)[2] == "360 s"
 }
+
+test "a click anywhere on the mark, the boat or the beach behind it leaves the course as it was" {
+  set_time_limit(120s)
+  y = each(-400, 0, 80)
+  tab = open_chapter("The race")
+  click_at(tab, (330, -200))
+  for (right, down) in [(0, 0), (2, -1), (-20, 0), (14, 14), (0, -20), (-3, 19)] {
+    click_at(tab, (right, y + down))
+    expect tab.count(css(".turn")) == 1 and readings(tab)[2] == "360 s"
+  }
+}
+
+test "a turn that was dragged onto the mark can be dragged off again" {
+  tab = open_chapter("The race")
+  reading.drag(tab, (330, -200), (5, -400))
+  reading.drag(tab, (0, -400), (330, -200))
+  expect center(tab, ".turn") == (330, -200)
+}
