@@ -76,6 +76,7 @@ speed with little slip. The model's numbers are plausible, and weren't measured 
 - Each leg is rounded up to a whole second. Changing sides costs 10 seconds, even with the wind
   behind, and any other change of heading costs 2. A course has at most 12 turns, and changing it
   calls off a race. Straight upwind is on neither side, so turning to it or from it costs 2.
+- A click within 40 m of the start or the mark adds no turn, though one can be dragged there.
 - A course that passes over the mark and goes on isn't finished until its last leg ends there.
 - A felt wind that's 2.5° or less off the bow counts as straight ahead.
 

@@ -13,11 +13,18 @@ const meters_per_key = 5.0
 
 fn press(point: Vector) {
   turn = stage.nearest_handle(plan.drawn.turns.map(spot => spot.point()), point)
-  if turn is none and plan.is_full {
+  if turn is none and is_at_an_end(point) {
+    toasts.show("Your course already runs from the boat to the mark. Click open sea to add a turn.")
+  } else if turn is none and plan.is_full {
     toasts.show("A course has room for {course.most_turns} turns.")
   } else {
     plan.start_drag(turn, point)
   }
+}
+
+// A turn here would hide a leg of a few meters, which could cost a tack or strand the boat.
+fn is_at_an_end(point: Vector) -> Bool {
+  stage.nearest_handle([Vector {}, course.mark], Spot.nearest(point).point()) is not none
 }
 
 pub view Chart(children: view()) {

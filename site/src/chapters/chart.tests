@@ -97,6 +97,8 @@ test "a click anywhere on the mark, the boat or the beach behind it leaves the c
     click_at(tab, (right, y + down))
     expect tab.count(css(".turn")) == 1 and readings(tab)[2] == "360 s"
   }
+
+  expect tab.has_text(css("body"), "Your course already runs from the boat to the mark.")
 }
 
 test "a turn that was dragged onto the mark can be dragged off again" {
