@@ -77,3 +77,11 @@ test "the advice says that no trim works just where none gains ground" {
     expect advice(trimmed).starts_with("You’re too close") == (trimmed.upwind() <= 0.0)
   }
 }
+
+test "touching the force's ring doesn't haul in a loose sail" with test_tabs {
+  tab = open_chapter("Drive and slip")
+  tab.type("Sail", "60")
+  (x, y) = center(tab, ".grip-force circle")
+  reading.drag(tab, (x, y), (x, y + 1))
+  expect tab.value("Sail") == "60"
+}
