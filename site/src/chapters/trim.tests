@@ -85,3 +85,20 @@ test "touching the force's ring doesn't haul in a loose sail" with test_tabs {
   reading.drag(tab, (x, y), (x, y + 1))
   expect tab.value("Sail") == "60"
 }
+
+test "moving any ring by a pixel changes no setting by more than a pixel's worth" with test_tabs {
+  set_time_limit(120s)
+  sliders = ["Heading", "Sail", "Centerboard"]
+
+  // The sail is stalled, drawing, nearly flapping, flapping, and pushed from behind.
+  start = each([68, 17, 10], [-48, 22, 100], [68, 45, 50], [-30, 80, 0], [170, 85, 100])
+  tab = open_chapter("Drive and slip")
+  for grip in Grip.all {
+    for i, slider in sliders { reading.slide(tab, slider, start[i]) }
+    (x, y) = center(tab, ".grip-{grip.name} circle")
+    reading.drag(tab, (x, y), (x + 1, y))
+    for i, slider in sliders {
+      expect tab.value(slider).to_int() is some(amount) and (amount - start[i]).abs() <= 1
+    }
+  }
+}
