@@ -19,6 +19,9 @@ const pixels_per_knot = 34.0
 
 type Grip = bow | boom | force | board
 
+// The boom swings round the mast as far as the pointer does, so it keeps the angle between them.
+data Hold { grip: Grip, degrees_to_boom: F64 }
+
 // The lesson starts with something to mend: the sail is too tight, and the board is nearly up.
 var setting = Setting { heading: 68, sheet: 17, board: 10 }
 
@@ -82,17 +85,25 @@ fn handle_of(grip: Grip) -> Vector {
   }
 }
 
-fn drag(grip: Grip, point: Vector) {
-  match grip {
+fn bearing_from_mast(point: Vector) -> F64 { (point - @rig.mast(boat_size)).bearing() }
+
+fn take_hold(point: Vector) -> Hold? {
+  nearest = try stage.nearest_handle(Grip.all.map(grip => handle_of(grip)), point)
+  to_boom = bearing_from_mast(handle_of(:boom)) - bearing_from_mast(point)
+  Hold { grip: Grip.all[nearest], degrees_to_boom: to_boom }
+}
+
+fn drag(hold: Hold, point: Vector) {
+  match hold.grip {
     :bow => @setting.heading = boat.nearest_heading(point.bearing())
-    :boom => @setting.sheet = @rig.sheet_for((point - @rig.mast(boat_size)).bearing())
-    :force => @setting.sheet = @rig.sheet_for((point - @split.start).bearing() + @rig.side * 90.0)
+    :boom | :force =>
+      @setting.sheet = @rig.sheet_for(bearing_from_mast(point) + hold.degrees_to_boom)
     :board => @setting.board = board.depth_at(point)
   }
 }
 
 view Deck() {
-  var grip: Grip? = none
+  var hold: Hold? = none
 
   live bow = handle_of(:bow)
   live motion = survey.velocity(@run) * pixels_per_knot
@@ -101,12 +112,9 @@ view Deck() {
   <Stage
     label="A jangada from above, with the sail’s force split into drive and a sideways push"
     origin={Vector { x: 360.0, y: 285.0 }}
-    on.press={
-      @grip = stage.nearest_handle(Grip.all.map(each_grip => handle_of(each_grip)), value)
-        .map(i => Grip.all[i])
-    }
-    on.move={if @grip is some(grip) { drag(grip, value) }}
-    on.release={if @grip is not none { log_run() }}
+    on.press={@hold = take_hold(value)}
+    on.move={if @hold is some(hold) { drag(hold, value) }}
+    on.release={if @hold is not none { log_run() }}
   >
     <MovingWater velocity={survey.velocity(@run)}/>
     <TradeWind at={Vector { x: 218.0, y: -265.0 }}/>

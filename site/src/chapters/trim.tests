@@ -50,7 +50,15 @@ test "the boom and the force's arrow both trim the sail" with test_tabs {
   // The mast is at (-44, 0).
   reading.drag(tab, center(tab, ".grip-boom circle"), (56, 100))
   expect tab.value("Sail") == "45"
-  reading.drag(tab, center(tab, ".grip-force circle"), (-183, 134))
+
+  // This takes the arrow 15° further round the mast.
+  (x, y) = center(tab, ".grip-force circle")
+  swung = toward(Vector { x: F64(x + 44), y: F64(y) }.bearing() + 15.0, 180.0)
+  reading.drag(
+    tab,
+    (x, y),
+    (swung.x.round().to_int_clamped() - 44, swung.y.round().to_int_clamped()),
+  )
   expect tab.value("Sail") == "60"
   reading.drag(tab, center(tab, ".grip-boom circle"), (100, -100))
   expect tab.value("Sail") == "5"
