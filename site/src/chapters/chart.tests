@@ -107,3 +107,12 @@ test "a turn that was dragged onto the mark can be dragged off again" {
   reading.drag(tab, (0, -400), (330, -200))
   expect center(tab, ".turn") == (330, -200)
 }
+
+test "the gold lines stay out of the dark water when the best run had a loose sail" {
+  tab = open_chapter("Speed diagram")
+  slide(tab, "Sail", 18)
+  tab.click("The race")
+
+  // Both open from the start, so the wider one ends further to the right.
+  expect numbers(tab, ".no-go + .layline", "points")[4] >= numbers(tab, ".no-go", "points")[4]
+}
