@@ -7,6 +7,7 @@ import ../notebook
 import ../plan
 import ../regatta
 import ../rules/course { Spot }
+import ../rules/logbook { Trial }
 import ../rules/vector { Vector }
 
 const meters_per_key = 5.0
@@ -54,10 +55,12 @@ fn guided_corner() -> Vector {
   plan.legs.first_where(leg => leg.seconds is none)?.from else points[points.size - 2]
 }
 
+fn guide_degrees(best: Trial) -> F64 { best.velocity().bearing().abs() }
+
 view Guides() {
   <NoGoZone from={guided_corner()} degrees={notebook.model.closest_track()}/>
   if notebook.logbook.recommended() is some(best) {
-    <Laylines from={guided_corner()} to={course.mark} degrees={best.velocity().bearing().abs()}/>
+    <Laylines from={guided_corner()} to={course.mark} degrees={guide_degrees(best)}/>
   }
 }
 

@@ -1,5 +1,7 @@
 import test_tabs { css }
 import ../reading { center, click_at, numbers, open_chapter, readings, slide }
+import ../rules/boat { Setting }
+import ../rules/survey { Survey }
 
 with test_tabs
 
@@ -115,4 +117,20 @@ test "the gold lines stay out of the dark water when the best run had a loose sa
 
   // Both open from the start, so the wider one ends further to the right.
   expect numbers(tab, ".no-go + .layline", "points")[4] >= numbers(tab, ".no-go", "points")[4]
+}
+
+test "whichever run is recommended, its gold lines can be sailed, on the heading that's named" {
+  model = Survey()
+  board = each(0, 50, 90, 100)
+  for heading in -90..=90 {
+    for sheet in 5..=90 {
+      best = Trial.of(boat.settle(Setting { heading, sheet, board }))
+      if best.upwind <= 0 { continue }
+      pace = model.pace_along(vector.toward(guide_degrees(best) + 1e-9, 100.0))
+      expect pace is not none
+
+      // Any higher, a boat slips onto the track of a faster heading, which the race sails instead.
+      if heading.abs() >= 36 { expect pace?.degrees_off_wind == heading.abs() }
+    }
+  }
 }
