@@ -64,15 +64,17 @@ speed with little slip. The model's numbers are plausible, and weren't measured 
 ## What was decided where the brief is silent
 
 - The rival, Iracema, holds the best of all the whole headings that the model tests by itself, which
-  is 48°. Your own best heading appears in the race as guide lines. She tacks three times, so a
-  course with a good angle and fewer tacks beats her.
+  is 48°. Your own best heading appears in the race as guide lines, along the track that it takes
+  with the race's trim. She tacks three times, so a course with a good angle and fewer tacks beats
+  her.
 - After the first chapter the wind is a steady 14 knots. Runs in the second and third chapters add
   points. The first adds none, since there you choose the boat's speed yourself.
 - A heading that's tried again keeps its better run. That's the one with more progress upwind, or
   the faster one if they're level or neither gains any. Progress is compared before it's rounded,
   so 49° is recommended over 50° though both show 2.22 knots. What shows as 0.00 counts as none.
 - In the race, both boats are well trimmed, have their boards down, and point high enough to cancel
-  their slip. A boat gets stuck at a leg that's within about 53° of the wind, which no heading holds.
+  their slip. A boat gets stuck at a leg that's within about 53° of the wind, which no heading holds
+  with that trim. A looser sail could hold 51.5°, more slowly.
 - Each leg is rounded up to a whole second. Changing sides costs 10 seconds, even with the wind
   behind, and any other change of heading costs 2. A course has at most 12 turns, and changing it
   calls off a race. Straight upwind is on neither side, so turning to it or from it costs 2.

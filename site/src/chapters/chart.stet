@@ -8,6 +8,7 @@ import ../plan
 import ../regatta
 import ../rules/course { Spot }
 import ../rules/logbook { Trial }
+import ../rules/survey
 import ../rules/vector { Vector }
 
 const meters_per_key = 5.0
@@ -55,7 +56,10 @@ fn guided_corner() -> Vector {
   plan.legs.first_where(leg => leg.seconds is none)?.from else points[points.size - 2]
 }
 
-fn guide_degrees(best: Trial) -> F64 { best.velocity().bearing().abs() }
+// Where a run's heading goes in the race, which has the crew's trim and the board down.
+fn guide_degrees(best: Trial) -> F64 {
+  survey.velocity(survey.best_trim(best.setting.heading, 100)).bearing().abs()
+}
 
 view Guides() {
   <NoGoZone from={guided_corner()} degrees={notebook.model.closest_track()}/>

@@ -70,8 +70,8 @@ test "the gold lines follow the recommended heading's track, with its slip" {
   slide(tab, "Heading", -48)
   tab.click("The race")
 
-  // That run gains 2.23 knots for each 3.67 across, and the lines are 1500 long.
-  expect numbers(tab, ".layline + .layline", "points") == [-1282, 379, 0, -400, 1282, 379]
+  // That run gains 2.2254 knots for each 3.6736 across, and the lines are 1500 long.
+  expect numbers(tab, ".layline + .layline", "points") == [-1283, 377, 0, -400, 1283, 377]
 }
 
 test "the dark water opens from the first leg that's too close" {
@@ -127,10 +127,10 @@ test "whichever run is recommended, its gold lines can be sailed, on the heading
       best = Trial.of(boat.settle(Setting { heading, sheet, board }))
       if best.upwind <= 0 { continue }
       pace = model.pace_along(vector.toward(guide_degrees(best) + 1e-9, 100.0))
-      expect pace is not none
+      expect pace is some(held) and held.degrees_off_wind >= heading.abs()
 
-      // Any higher, a boat slips onto the track of a faster heading, which the race sails instead.
-      if heading.abs() >= 36 { expect pace?.degrees_off_wind == heading.abs() }
+      // Any higher, a boat can slip onto the track of a faster heading, which the race then sails.
+      if heading.abs() >= 37 { expect pace?.degrees_off_wind == heading.abs() }
     }
   }
 }

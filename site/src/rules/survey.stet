@@ -70,7 +70,7 @@ fn merit(run: Run) -> F64 {
   run.headway * angle.cos() - run.slip * angle.sin()
 }
 
-// No boat can hold a track that's closer to the wind than this many degrees.
+// With the crew's trim, no boat holds a track that's closer to the wind than this many degrees.
 pub fn Survey.closest_track(self) -> F64 {
   var closest = 180.0
   for run in @runs { closest = min(closest, velocity(run).bearing()) }
