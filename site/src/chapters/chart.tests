@@ -134,3 +134,11 @@ test "whichever run is recommended, its gold lines can be sailed, on the heading
     }
   }
 }
+
+test "Add turn goes on from the last turn, even if that's been dragged below another" {
+  tab = open_chapter("The race")
+  click_at(tab, (330, -200))
+  reading.drag(tab, (-100, -300), (-20, -60))
+  tab.click("Add turn")
+  expect center(tab, "#turn-0") == (330, -200) and center(tab, "#turn-2") == (200, -170)
+}
