@@ -46,15 +46,10 @@ pub fn select(turn: Int) {
 
 // Each of the changes below can come from a key in the middle of a drag, so it ends that first.
 
-// Adds a turn on the far side from the last one, at an angle that can be sailed.
 pub fn add_turn() {
   end_drag()
-  last = @drawn.turns.last()?.point() else Vector {}
-  across = if last.x > 0.0 { -200.0 } else { 200.0 }
-  spot = Spot.nearest(Vector { x: across, y: last.y - (across - last.x).abs() / 2.0 })
-
   var next = @drawn
-  @selected = next.add(spot)
+  @selected = next.add_tack()
   save(next)
 }
 

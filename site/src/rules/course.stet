@@ -39,6 +39,22 @@ pub fn Course.add(edit self, spot: Spot) -> Int? {
   position
 }
 
+// Adds a last turn on the far side from the one before, at an angle that can be sailed, and returns
+// its position. It's none if the course is full.
+pub fn Course.add_tack(edit self) -> Int? {
+  claim (result is none) == (old @turns.size == most_turns)
+  claim if result is some(position) {
+    position == @turns.size - 1 and @turns[..position] == old @turns
+  } else {
+    @turns == old @turns
+  }
+
+  last = @turns.last()?.point() else Vector {}
+  across = if last.x > 0.0 { -200.0 } else { 200.0 }
+  spot = Spot.nearest(Vector { x: across, y: last.y - (across - last.x).abs() / 2.0 })
+  @add(spot)
+}
+
 pub fn Course.points(self) -> List<Vector> {
   [Vector {}] + @turns.map(turn => turn.point()) + [mark]
 }

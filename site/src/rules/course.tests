@@ -99,4 +99,11 @@ test "turns are added in order from the beach, until the course is full" {
   expect drawn.add(Spot { across: 0, upwind: 400 }) is none
 }
 
+test "the leg to an added tack can be sailed, whatever came before" (spots: Scatter) {
+  var drawn = Course { turns: spots }
+  position = drawn.add_tack() else panic("it's full")
+  points = drawn.points()
+  expect Survey().pace_along(points[position + 1] - points[position]) is not none
+}
+
 expect Spot.nearest(Vector { x: -999.0, y: 50.0 }) == Spot { across: -340, upwind: 0 }
