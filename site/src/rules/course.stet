@@ -49,10 +49,12 @@ pub fn Course.add_tack(edit self) -> Int? {
     @turns == old @turns
   }
 
+  if @turns.size >= most_turns { return none }
   last = @turns.last()?.point() else Vector {}
   across = if last.x > 0.0 { -200.0 } else { 200.0 }
   spot = Spot.nearest(Vector { x: across, y: last.y - (across - last.x).abs() / 2.0 })
-  @add(spot)
+  @turns.push(spot)
+  @turns.size - 1
 }
 
 pub fn Course.points(self) -> List<Vector> {
