@@ -75,3 +75,21 @@ test "a winning course that's drawn after a lost race still has to be raced" {
   click_at(tab, (330, -200))
   expect ticked(tab) == []
 }
+
+test "a run that passes 6 knots counts, though its heading keeps a slower one that gains more" {
+  tab = open_chapter("Speed diagram")
+  slide(tab, "Sail", 53)
+  slide(tab, "Heading", 84)
+  expect ticked(tab) == []
+  slide(tab, "Sail", 40)
+  expect reading.readings(tab)[1] == "6.18 kn" and ticked(tab) == [:top_speed]
+}
+
+test "a slip of 1.00 knots isn't under 1" {
+  tab = open_chapter("Drive and slip")
+  for (slider, amount) in [("Heading", 46), ("Sail", 20), ("Centerboard", 77)] {
+    slide(tab, slider, amount)
+  }
+
+  expect reading.readings(tab)[2..] == ["4.01 kn", "1.00 kn"] and ticked(tab) == []
+}
