@@ -93,3 +93,16 @@ test "a slip of 1.00 knots isn't under 1" {
 
   expect reading.readings(tab)[2..] == ["4.01 kn", "1.00 kn"] and ticked(tab) == []
 }
+
+test "whatever was tried before, 6 knots is ticked off just when it has been shown" {
+  tab = open_chapter("Speed diagram")
+  slide(tab, "Sail", 60)
+  slide(tab, "Heading", each(70, -79, 82, 86, 100))
+  var has_passed = false
+  for sheet in [60, 52, 46, 42, 37, 30] {
+    slide(tab, "Sail", sheet)
+    knots = reading.readings(tab)[1].cut(' ').0.replace("−", "-").to_float() else panic("no speed")
+    if knots > 6.0 { has_passed = true }
+    expect ticked(tab).has(:top_speed) == has_passed
+  }
+}

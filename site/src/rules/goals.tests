@@ -1,0 +1,34 @@
+// A goal is met just when the figures that the page prints do what it asks.
+import ../figures
+import ./boat { Setting }
+
+fn read_back(figure: Str) -> F64 {
+  figure.cut(' ').0.replace("−", "-").to_float() else panic("it isn't a figure")
+}
+
+fn printed(knots: F64) -> F64 { read_back(figures.knots(logbook.hundredths(knots))) }
+
+test "the felt wind's goals agree with its figures" {
+  wind_knots = each(4.0, 9.9, 14.0, 15.0)
+  for heading in 0..=180 {
+    for tenths in 0..=80 {
+      now = Winds { wind_knots, wind_from: 0, boat_knots: F64(tenths) / 10.0, heading }
+      felt = read_back(figures.rough_knots(now.on_deck().speed()))
+      expect met_by_winds(now).has(:strong_wind) == (felt >= 20.0)
+      expect met_by_winds(now).has(:soft_wind) == (2.0 * felt < wind_knots)
+    }
+  }
+}
+
+test "a run's goals agree with its figures" {
+  heading = each(0..=36) * 5
+  for sheet in 5..=90 {
+    for board in 0..=100 {
+      run = boat.settle(Setting { heading, sheet, board })
+      drive = read_back(figures.newtons(run.force().drive))
+      grips = heading <= 70 and printed(run.headway) > 4.0 and printed(run.slip) < 1.0
+      expect met_by_run(run).has(:good_trim) == (drive >= 400.0)
+      expect met_by_run(run).has(:good_grip) == grips
+    }
+  }
+}
