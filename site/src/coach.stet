@@ -1,5 +1,6 @@
 // Iracema's list of things to try, which ticks itself off.
 import icons { Icon }
+import ./chapters/diagram
 import ./chapters/feel
 import ./chapters/trim
 import ./notebook
@@ -12,7 +13,7 @@ fn met_now(chapter: Chapter) -> List<Goal> {
   match chapter {
     :feel => goals.met_by_winds(feel.now)
     :trim => goals.met_by_run(trim.run)
-    :diagram => goals.met_by_logbook(notebook.logbook, Trial.of(notebook.model.best))
+    :diagram => goals.met_by_diagram(notebook.logbook, diagram.trial, Trial.of(notebook.model.best))
     :race if regatta.is_over => goals.met_by_race(plan.finish, regatta.rival_finish)
     :race => []
   }

@@ -25,7 +25,7 @@ live run = if @crew_trims {
   boat.settle(@setting)
 }
 
-live trial = Trial.of(@run)
+pub live trial = Trial.of(@run)
 
 fn log_run() { notebook.add_trials([@run.setting]) }
 

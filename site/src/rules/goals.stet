@@ -1,4 +1,5 @@
-// The things that Iracema asks the reader to try, and what she says once each is done.
+// The things that Iracema asks the reader to try, and what she says once each is done. Each is
+// judged by the figures that the page prints.
 import json { Json }
 import ./boat { Run }
 import ./logbook { Logbook, Trial }
@@ -50,27 +51,30 @@ pub fn met_by_winds(now: Winds) -> List<Goal> {
   claim result.has(:head_to_wind) == now.on_deck().is_head_on()
 
   felt = now.on_deck()
+  felt_knots = felt.speed().round_to(1)
   var met = List<Goal>()
-  if felt.speed().round_to(1) >= 20.0 { met.push(:strong_wind) }
-  if felt.speed() < now.wind_knots / 2.0 { met.push(:soft_wind) }
+  if felt_knots >= 20.0 { met.push(:strong_wind) }
+  if felt_knots < now.wind_knots / 2.0 { met.push(:soft_wind) }
   if felt.is_head_on() { met.push(:head_to_wind) }
   met
 }
 
 pub fn met_by_run(run: Run) -> List<Goal> {
+  shown = Trial.of(run)
   var met = List<Goal>()
   if run.force().drive.round() >= 400.0 { met.push(:good_trim) }
-  if run.setting.heading.abs() <= 70 and run.headway > 4.0 and run.slip < 1.0 {
+  if run.setting.heading.abs() <= 70 and shown.headway > 400 and shown.slip < 100 {
     met.push(:good_grip)
   }
 
   met
 }
 
-pub fn met_by_logbook(book: Logbook, best: Trial) -> List<Goal> {
+// The run that's shown counts too, since its heading may keep a slower one that gains more.
+pub fn met_by_diagram(book: Logbook, shown: Trial, best: Trial) -> List<Goal> {
   var met = List<Goal>()
   if book.trials.size >= 8 { met.push(:many_points) }
-  if book.trials.any((_, trial) => trial.headway > 600) { met.push(:top_speed) }
+  if (book.trials.values() + [shown]).any(trial => trial.headway > 600) { met.push(:top_speed) }
   if book.trials.any((_, trial) => trial.upwind >= best.upwind - 2) { met.push(:best_angle) }
   met
 }
