@@ -142,3 +142,10 @@ test "Add turn goes on from the last turn, even if that's been dragged below ano
   tab.click("Add turn")
   expect center(tab, "#turn-0") == (330, -200) and center(tab, "#turn-2") == (200, -170)
 }
+
+test "with Shift, an arrow key moves a turn by one meter" {
+  tab = open_chapter("The race")
+  tab.press_in("Add turn", "enter")
+  tab.press("shift+right")
+  expect center(tab, ".turn") == (201, -100)
+}
