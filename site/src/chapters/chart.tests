@@ -1,4 +1,4 @@
-import test_tabs { css }
+import test_tabs { BrowserTab, css }
 import ../reading { center, click_at, numbers, open_chapter, readings, slide }
 import ../rules/boat { Setting }
 import ../rules/survey { Survey }
@@ -148,4 +148,20 @@ test "with Shift, an arrow key moves a turn by one meter" {
   tab.press_in("Add turn", "enter")
   tab.press("shift+right")
   expect center(tab, ".turn") == (201, -100)
+}
+
+// Presses one of two opposite keys until the turn has moved this far.
+fn move_by(tab: BrowserTab, meters: Int, less: Str, more: Str) {
+  key = if meters < 0 { less } else { more }
+  for _ in 0..meters.abs() / 5 { tab.press(key) }
+  for _ in 0..meters.abs() % 5 { tab.press("shift+{key}") }
+}
+
+test "the keys reach each spot between their long steps, in every direction" {
+  offset = each(-6..=6)
+  tab = open_chapter("The race")
+  tab.press_in("Add turn", "enter")
+  move_by(tab, offset, "left", "right")
+  move_by(tab, 2 * offset, "up", "down")
+  expect center(tab, ".turn") == (200 + offset, -100 + 2 * offset)
 }
