@@ -10,9 +10,9 @@ been tried in Chromium.
 4. **The race.** Click a zigzag onto the bay, and race it against the model's best steady angle.
 
 In the first three chapters, sliders do all that dragging does. In the race, the arrow keys move the
-turn that has the focus, and Delete removes it. The browser keeps your diagram, your course and the
-goals that you've met, and its tabs share them. Undo goes back as far as the last reload, or the last
-change in another tab.
+turn that has the focus by 5 m, or by 1 m with Shift, and Delete removes it. The browser keeps your
+diagram, your course and the goals that you've met, and its tabs share them. Undo goes back as far
+as the last reload, or the last change in another tab.
 
     stet run --watch    # serves the page, and needs Node 22.15 or later
     stet test           # runs the tests, and needs Chromium

@@ -70,11 +70,12 @@ view Guides() {
 
 view TurnHandle(turn: Int, spot: Spot) {
   fn press_key(event: KeyEvent) {
+    step = if event.shift { 1.0 } else { meters_per_key }
     match event.key {
-      "ArrowLeft" => plan.nudge(turn, Vector { x: -meters_per_key })
-      "ArrowRight" => plan.nudge(turn, Vector { x: meters_per_key })
-      "ArrowUp" => plan.nudge(turn, Vector { y: -meters_per_key })
-      "ArrowDown" => plan.nudge(turn, Vector { y: meters_per_key })
+      "ArrowLeft" => plan.nudge(turn, Vector { x: -step })
+      "ArrowRight" => plan.nudge(turn, Vector { x: step })
+      "ArrowUp" => plan.nudge(turn, Vector { y: -step })
+      "ArrowDown" => plan.nudge(turn, Vector { y: step })
       "Delete" | "Backspace" => plan.remove(turn)
       else => return
     }
@@ -92,7 +93,7 @@ view TurnHandle(turn: Int, spot: Spot) {
     role="button"
     tabindex="0"
     aria-label="Turn {turn + 1}"
-    aria-description="{spot.upwind} m upwind, {spot.across} m across. The arrow keys move it, and Delete removes it."
+    aria-description="{spot.upwind} m upwind, {spot.across} m across. The arrow keys move it, finely with Shift, and Delete removes it."
     on.focus={plan.select(turn)}
     on.keydown={press_key(event)}
   />

@@ -15,8 +15,9 @@ pub view Race() {
     <h2>"Race Mestra Iracema to the mark"</h2>
     <p>
       "She holds the best steady angle that the model found. Click the sea to add your own turns, "
-      "and drag to move them. Tacking from one side of the wind to the other costs "
-      "{Turn.tack.seconds} seconds, and any other turn costs {Turn.bend.seconds}."
+      "and move them by dragging or with the arrow keys (Shift for small steps). Tacking from one "
+      "side of the wind to the other costs {Turn.tack.seconds} seconds, and any other turn costs "
+      "{Turn.bend.seconds}."
     </p>
   </div>
   <figure>
