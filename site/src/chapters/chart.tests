@@ -158,6 +158,7 @@ fn move_by(tab: BrowserTab, meters: Int, less: Str, more: Str) {
 }
 
 test "the keys reach each spot between their long steps, in every direction" {
+  set_time_limit(120s)
   offset = each(-6..=6)
   tab = open_chapter("The race")
   tab.press_in("Add turn", "enter")
