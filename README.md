@@ -33,10 +33,11 @@ as the last reload, or the last change in another tab.
 **The recommended heading is the tested one with the best progress upwind after sideways slip.**
 
 - Proved: each point of the diagram is a run that was tried, and each heading tried has a point.
-  There's a recommendation just when some run gains ground. It's one of those runs, and none gains
-  more. Saving new runs among the old keeps one for each heading, invents none, and loses no
-  heading and no ground that was gained (`notes.stet`). A tie goes to the faster boat
-  (`logbook.stet`). None of the runs that the model surveys gains more than its best (`survey.stet`).
+  There's a recommendation just when some run gains ground, at 0.005 knots or more. It's one of
+  those runs, and none gains more, by however little. Saving new runs among the old keeps one for
+  each heading, invents none, and loses no heading and no ground that was gained (`notes.stet`). An
+  exact tie goes to the faster boat (`logbook.stet`). None of the runs that the model surveys gains
+  more than its best (`survey.stet`).
 - Only tested: the trigonometry that takes the slip off a run's progress, that each control saves
   the run that it shows, and the trip to the browser's storage and back.
 
@@ -49,7 +50,8 @@ as the last reload, or the last change in another tab.
   every leg has a time (`timetable.stet`). In the replay, a boat ends each leg on the second that
   the sum gives, and finishes on the second of its finish time and no sooner (`replay.stet`).
 - Only tested: the heading, speed and time that a track is given, where a boat is partway along a
-  leg, that the rival's zigzag holds her best heading, editing the course, and running the clock.
+  leg, that the rival's zigzag holds her best heading, editing and saving the course, and running
+  the clock.
 - Checked as the page runs: that the model can sail upwind, and that the rival's course has finite
   points and can be sailed.
 
@@ -81,6 +83,15 @@ speed with little slip. The model's numbers are plausible, and weren't measured 
 - A click within 40 m of the start or the mark adds no turn, though one can be dragged there.
 - A course that passes over the mark and goes on isn't finished until its last leg ends there.
 - A felt wind that's 2.5° or less off the bow counts as straight ahead.
+
+## Questions for the owner
+
+- Should Iracema tack just once? With her three tacks, a course with one tack beats her even at 41°,
+  which blurs the lesson about the angle. With one she'd take 360 seconds, and could only be tied.
+- Should a race end when a boat first touches the mark? It now ends with the last leg, so a boat can
+  pass over the mark before Iracema and still lose.
+- Are 180° left and 180° right one heading? They're now two points, since the sail is on opposite
+  sides, and count as two of the eight that Iracema asks for.
 
 ## The code
 
