@@ -67,8 +67,12 @@ speed with little slip. The model's numbers are plausible, and weren't measured 
 
 - The rival, Iracema, holds the best of all the whole headings that the model tests by itself, which
   is 48°. Your own best heading appears in the race as guide lines, along the track that it takes
-  with the race's trim. She tacks three times, so a course with a good angle and fewer tacks beats
-  her.
+  with the race's trim.
+- She starts to the left and tacks twice, at a quarter and at three quarters of the way upwind, which
+  takes 371 seconds. So one tack beats her, but only near the best angle. A tick that's been earned
+  is never taken back.
+- When both boats finish, the result says how many more or fewer seconds you spent sailing, and how
+  many turning, or that you were level. A stuck boat gets no such comparison.
 - After the first chapter the wind is a steady 14 knots. Runs in the second and third chapters add
   points. The first adds none, since there you choose the boat's speed yourself.
 - A heading that's tried again keeps its better run. That's the one with more progress upwind, or
@@ -81,17 +85,13 @@ speed with little slip. The model's numbers are plausible, and weren't measured 
   behind, and any other change of heading costs 2. A course has at most 12 turns, and changing it
   calls off a race. Straight upwind is on neither side, so turning to it or from it costs 2.
 - A click within 40 m of the start or the mark adds no turn, though one can be dragged there.
-- A course that passes over the mark and goes on isn't finished until its last leg ends there.
+- Touching the mark doesn't end the race. A course that passes over it and goes on isn't finished
+  until its last leg ends there.
+- 180° left and 180° right are one heading on the diagram, with one point and one row, which shows
+  the side that its better run was sailed on. In the race they're still two sides.
+- The diagram's spokes measure the track. Its line joins neighboring headings that are at most 30°
+  apart, and breaks at a run that drifts backward, which is one whose speed ahead shows as negative.
 - A felt wind that's 2.5° or less off the bow counts as straight ahead.
-
-## Questions for the owner
-
-- Should Iracema tack just once? With her three tacks, a course with one tack beats her even at 41°,
-  which blurs the lesson about the angle. With one she'd take 360 seconds, and could only be tied.
-- Should a race end when a boat first touches the mark? It now ends with the last leg, so a boat can
-  pass over the mark before Iracema and still lose.
-- Are 180° left and 180° right one heading? They're now two points, since the sail is on opposite
-  sides, and count as two of the eight that Iracema asks for.
 
 ## The code
 
