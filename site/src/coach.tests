@@ -106,3 +106,10 @@ test "whatever was tried before, 6 knots is ticked off just when it has been sho
     expect ticked(tab).has(:top_speed) == has_passed
   }
 }
+
+test "her advice on the best angle gives both the heading and the track" {
+  tab = open_chapter("Speed diagram")
+  slide(tab, "Heading", 48)
+  said = tab.texts(css(".done q"))[0]
+  expect said.contains("bow about 48°") and said.contains("track about 59°")
+}

@@ -166,3 +166,12 @@ test "the keys reach each spot between their long steps, in every direction" {
   move_by(tab, 2 * offset, "up", "down")
   expect center(tab, ".turn") == (200 + offset, -100 + 2 * offset)
 }
+
+test "a leg that's drawn at 50° is too close, and shows its track and no heading" {
+  tab = open_chapter("The race")
+  click_at(tab, (238, -200))
+  expect tab.texts(css(".leg-label"))[0] == "too close track 50°"
+  tab.click("Your legs, one by one")
+  expect tab.texts(css("thead tr")) == ["Leg Heading Track Turn Sailing Clock"]
+  expect tab.texts(css("tbody tr"))[0] == "1 too close 50° 0 s – –"
+}
