@@ -38,3 +38,11 @@ pub fn slide(tab: BrowserTab, slider: Str, amount: Int) {
 }
 
 pub fn click_at(tab: BrowserTab, point: (Int, Int)) { drag(tab, point, point) }
+
+// The angles in some words, such as the 48 of "48° left".
+pub fn angles_in(words: Str) -> List<Int> {
+  words.words()
+    .list()
+    .filter(word => word.contains("°"))
+    .filter_map(word => word.cut_text("°").0.to_int())
+}

@@ -1,5 +1,9 @@
+import json
 import test_tabs { BrowserTab, css, wait }
-import ../reading { click_at, numbers, open_chapter, readings }
+import ../reading { angles_in, click_at, numbers, open_chapter, readings, slide }
+import ../rules/course { Course }
+import ../rules/survey { Survey }
+import ../rules/vector { Vector, toward }
 
 with test_tabs
 
@@ -108,4 +112,51 @@ test "touching a turn without moving it leaves the result up" {
 
 test "a zigzag that's ended with a click on the mark reaches the mark" {
   expect result_of([(330, -200), (1, -397)]) == ["You win by 22 seconds!"]
+}
+
+// Worked out from the share of the leg that goes upwind, which isn't how the page does it.
+fn drawn_angle(step: Vector) -> Int {
+  (-step.y / step.length()).acos().to_degrees().round().to_int_clamped()
+}
+
+test "on any course, each row and label gives the leg's heading, if it has one, and its track" (
+  drawn: Course,
+) {
+  set_time_limit(120s)
+  tab = open_chapter("The race")
+  tab.store(:local, "jangada-course", json.encode(drawn))
+  tab.click("Your legs, one by one")
+
+  var angles = List<List<Int>>(), labels = List<Text>()
+  for leg in drawn.legs(Survey()) {
+    (heading, track) = (leg.heading.abs(), drawn_angle(leg.to - leg.from))
+    if leg.seconds is some(seconds) {
+      angles.push([heading, track])
+      labels.push("heading {heading}° track {track}° · {seconds} s")
+    } else {
+      angles.push([track])
+      labels.push("too close track {track}°")
+    }
+  }
+
+  expect tab.texts(css("tbody tr")).map(row => angles_in(row)) == angles
+  shown = tab.texts(css(".leg-label"))
+  expect not shown.is_empty() and shown.all(label => labels.has(label))
+}
+
+test "wherever the race names a heading to follow, it gives the track to draw for it" {
+  best = each(42, -48, 60)
+  tab = open_chapter("Speed diagram")
+  slide(tab, "Heading", best)
+  tab.click("The race")
+  hint = angles_in(tab.texts(css(".callout"))[0])
+  tab.click("Start the race")
+  tab.click("Skip to the end")
+  story = angles_in(tab.texts(css(".callout"))[0])
+
+  for (said, heading) in [(hint, best.abs()), (story, 48)] {
+    expect said.size == 2 and said[0] == heading
+    expect (F64(said[1]) - survey.velocity(survey.best_trim(heading, 100)).bearing()).abs() <= 0.5
+    expect Survey().pace_along(toward(F64(said[1]), 100.0)) is not none
+  }
 }

@@ -1,6 +1,9 @@
 // A goal is met just when the figures that the page prints do what it asks.
 import ../figures
+import ../reading
 import ./boat { Setting }
+import ./survey { Survey }
+import ./vector
 
 fn read_back(figure: Str) -> F64 {
   figure.cut(' ').0.replace("−", "-").to_float() else panic("it isn't a figure")
@@ -30,5 +33,16 @@ test "a run's goals agree with its figures" {
       expect met_by_run(run).has(:good_trim) == (drive >= 400.0)
       expect met_by_run(run).has(:good_grip) == grips
     }
+  }
+}
+
+test "a lesson that names an angle gives the best heading, and then the track that sails it" {
+  model = Survey()
+  advice = Goal.all.map(goal => reading.angles_in(lesson(goal))).filter(said => said.size > 0)
+  expect not advice.is_empty()
+  for said in advice {
+    drawn = vector.toward(F64(said[said.size - 1]), 100.0)
+    expect model.pace_along(drawn)?.degrees_off_wind == model.best.setting.heading
+    expect said.size == 2 and said[0] == model.best.setting.heading
   }
 }
