@@ -27,8 +27,9 @@ pub view About() {
       <h2>"The words"</h2>
       <p>
         "A knot (kn) is 1.85 km/h. Ten newtons (N) is about the weight of a liter of water. Your "
-        "heading is where the bow points. Books call the felt wind "<em>"apparent wind"</em>
-        ", and progress upwind "<em>"velocity made good"</em>"."
+        "heading is where the bow points, and your track is where the boat really goes once it has "
+        "slipped sideways. Both are measured from the wind. Books call the felt wind "
+        <em>"apparent wind"</em>", and progress upwind "<em>"velocity made good"</em>"."
       </p>
     </section>
     <button class="small" on.click={start_over()}>"Start over for the next sailor"</button>

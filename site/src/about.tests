@@ -17,3 +17,8 @@ test "starting over asks first, and then erases all that the reader made" with t
   tab.click("The race")
   expect tab.count(css(".turn")) == 0
 }
+
+test "the page's words explain the track beside the heading" with test_tabs {
+  words = open_chapter("The race").texts(css("footer p"))[2]
+  expect words.contains("heading is where the bow points, and your track is where the boat really")
+}

@@ -57,7 +57,7 @@ fn guided_corner() -> Vector {
 }
 
 // Where a run's heading goes in the race, which has the crew's trim and the board down.
-fn guide_degrees(best: Trial) -> F64 {
+pub fn guide_degrees(best: Trial) -> F64 {
   survey.velocity(survey.best_trim(best.setting.heading, 100)).bearing().abs()
 }
 

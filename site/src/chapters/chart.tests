@@ -7,9 +7,10 @@ with test_tabs
 
 test "the straight line is too close, and one click makes a course that can be sailed" {
   tab = open_chapter("The race")
-  expect tab.texts(css(".leg-label")) == ["too close"] and readings(tab)[2] == "–"
+  expect tab.texts(css(".leg-label")) == ["too close track 0°"] and readings(tab)[2] == "–"
   click_at(tab, (330, -200))
-  expect tab.texts(css(".leg-label")) == ["48° · 175 s", "48° · 175 s"]
+  expect tab.texts(css(".leg-label"))
+    == ["heading 48° track 59° · 175 s", "heading 48° track 59° · 175 s"]
   expect readings(tab)[..3] == ["350 s", "10 s", "360 s"]
   expect numbers(tab, ".leg + .leg", "points") == [330, -200, 0, -400]
 }
@@ -39,7 +40,8 @@ test "a course can be drawn with the keys" {
   tab = open_chapter("The race")
   tab.press_in("Add turn", "enter")
   for key in ["right", "right", "up"] { tab.press(key) }
-  expect center(tab, ".turn") == (210, -105) and tab.texts(css(".leg-label"))[0] != "too close"
+  expect center(tab, ".turn") == (210, -105)
+  expect tab.texts(css(".leg-label"))[0].starts_with("heading")
   tab.press("delete")
   expect tab.count(css(".turn")) == 0
 }

@@ -112,7 +112,8 @@ fn progress() -> Text {
 fn guide_hint() -> Text {
   best = notebook.logbook.recommended()
     else return "Find a heading on the speed diagram to get guide lines."
-  "The gold lines show where your best heading, {best.setting.heading.abs()}°, goes after slip."
+  (heading, track) = (best.setting.heading.abs(), figures.degrees(chart.guide_degrees(best)))
+  "Your best heading, {heading}°, makes a track of {track} after slip. The gold lines show that track."
 }
 
 fn verdict() -> Text {
@@ -125,6 +126,6 @@ fn verdict() -> Text {
 }
 
 fn rival_story() -> Text {
-  (times, heading) = (regatta.rival_finish, notebook.model.best.setting.heading)
-  "Iracema held {heading}° off the wind, sailing for {times.sailing} s and tacking for {times.turning} s."
+  (times, leg) = (regatta.rival_finish, regatta.rival_legs[0])
+  "Iracema held a heading of {leg.heading.abs()}° on a track of {leg.track()}°, sailing for {times.sailing} s and tacking for {times.turning} s."
 }

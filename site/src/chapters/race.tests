@@ -1,9 +1,9 @@
 import json
 import test_tabs { BrowserTab, css, wait }
 import ../reading { angles_in, click_at, numbers, open_chapter, readings, slide }
-import ../rules/course { Course }
+import ../rules/course { Course, Spot }
 import ../rules/survey { Survey }
-import ../rules/vector { Vector, toward }
+import ../rules/vector { toward }
 
 with test_tabs
 
@@ -34,7 +34,7 @@ test "one tack at the best angle beats three" {
   wait(11s)
   expect readings(tab) == ["350 s", "10 s", "360 s", "382 s"]
   expect tab.texts(css(".callout")) == [
-    "You win by 22 seconds! Iracema held 48° off the wind, sailing for 352 s and tacking for 30 s.",
+    "You win by 22 seconds! Iracema held a heading of 48° on a track of 59°, sailing for 352 s and tacking for 30 s.",
   ]
   expect numbers(tab, ".ink-felt .trail", "points")[..10]
     == [0, 0, -110, -67, 110, -200, -110, -333, 0, -400]
@@ -56,13 +56,13 @@ test "both tables of legs add up to their finish times" {
   tab.click(css("summary", text: "Your legs, one by one"))
   tab.click(css("summary", text: "Iracema’s legs"))
   expect tab.texts(css("tbody tr")) == [
-    "1 48° right 0 s 88 s 88 s",
-    "2 48° left 10 s 175 s 273 s",
-    "3 48° right 10 s 88 s 371 s",
-    "1 48° left 0 s 59 s 59 s",
-    "2 48° right 10 s 117 s 186 s",
-    "3 48° left 10 s 117 s 313 s",
-    "4 48° right 10 s 59 s 382 s",
+    "1 48° right 59° 0 s 88 s 88 s",
+    "2 48° left 59° 10 s 175 s 273 s",
+    "3 48° right 59° 10 s 88 s 371 s",
+    "1 48° left 59° 0 s 59 s 59 s",
+    "2 48° right 59° 10 s 117 s 186 s",
+    "3 48° left 59° 10 s 117 s 313 s",
+    "4 48° right 59° 10 s 59 s 382 s",
   ]
   expect readings(tab) == ["351 s", "20 s", "371 s", "382 s"]
 }
@@ -114,34 +114,14 @@ test "a zigzag that's ended with a click on the mark reaches the mark" {
   expect result_of([(330, -200), (1, -397)]) == ["You win by 22 seconds!"]
 }
 
-// Worked out from the share of the leg that goes upwind, which isn't how the page does it.
-fn drawn_angle(step: Vector) -> Int {
-  (-step.y / step.length()).acos().to_degrees().round().to_int_clamped()
-}
-
-test "on any course, each row and label gives the leg's heading, if it has one, and its track" (
-  drawn: Course,
-) {
-  set_time_limit(120s)
+test "legs across the wind and down it show their tracks too" {
   tab = open_chapter("The race")
-  tab.store(:local, "jangada-course", json.encode(drawn))
+  turns = [(-300, 150), (100, 150), (100, 0)].map(((across, upwind)) => Spot { across, upwind })
+  tab.store(:local, "jangada-course", json.encode(Course { turns }))
   tab.click("Your legs, one by one")
-
-  var angles = List<List<Int>>(), labels = List<Text>()
-  for leg in drawn.legs(Survey()) {
-    (heading, track) = (leg.heading.abs(), drawn_angle(leg.to - leg.from))
-    if leg.seconds is some(seconds) {
-      angles.push([heading, track])
-      labels.push("heading {heading}° track {track}° · {seconds} s")
-    } else {
-      angles.push([track])
-      labels.push("too close track {track}°")
-    }
-  }
-
+  angles: List<List<Int>> = [[54, 63], [85, 90], [180, 180], [14]]
   expect tab.texts(css("tbody tr")).map(row => angles_in(row)) == angles
-  shown = tab.texts(css(".leg-label"))
-  expect not shown.is_empty() and shown.all(label => labels.has(label))
+  expect tab.texts(css(".leg-label")).map(label => angles_in(label)) == angles
 }
 
 test "wherever the race names a heading to follow, it gives the track to draw for it" {

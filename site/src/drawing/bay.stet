@@ -56,14 +56,27 @@ pub view LegLabels(legs: List<Leg>) {
     if (leg.to - leg.from).length() < shortest_labeled_leg { continue }
     middle = (leg.from + leg.to) * 0.5
     below = toward((leg.to - leg.from).bearing() + 90.0, if leg.heading < 0 { -1.0 } else { 1.0 })
-    <g class="leg-label">
-      if leg.seconds is some(seconds) {
-        <Label ink={:plain} text="{leg.heading.abs()}° · {seconds} s" at={middle} away={below}/>
-      } else {
-        <Label ink={:slip} text="too close" at={middle} away={below}/>
-      }
-    </g>
+    <LegLabel
+      leg={leg}
+      at={middle + below * 30.0}
+      anchor={if below.x < 0.0 { "end" } else { "start" }}
+    />
   }
+}
+
+pub fn label_lines(leg: Leg) -> (Text, Text) {
+  seconds = leg.seconds else return ("too close", "track {leg.track()}°")
+  ("heading {leg.heading.abs()}°", "track {leg.track()}° · {seconds} s")
+}
+
+view LegLabel(leg: Leg, at: Vector, anchor: Literal) {
+  live ink = if leg.seconds is none { Ink.slip } else { Ink.plain }
+  live lines = label_lines(leg)
+
+  <text class="leg-label ink-{@ink.name}" y={at.y} text-anchor={anchor}>
+    <tspan x={at.x} dy="-0.55em">"{@lines.0} "</tspan>
+    <tspan x={at.x} dy="1.1em">{@lines.1}</tspan>
+  </text>
 }
 
 // A boat in the race, and the water that it has covered.

@@ -37,7 +37,7 @@ pub table lesson(goal: Goal) -> Str {
   :good_grip    => "The sail still shoves sideways, but now the board pushes back."
   :many_points  => "Point too high and you crawl. Point too low and you race off to one side."
   :top_speed    => "Across the wind is the fastest way to sail, and it hardly nears the mark."
-  :best_angle   => "There it is, about 50° from the mark. Now zigzag at that angle."
+  :best_angle   => "There it is. Point the bow about 48° off the wind, and slip makes the track about 59°. Draw your zigzag along that track."
   :finish       => "No leg went straight upwind, and still you got there."
   :win          => "I tack three times to stay near the middle. Fewer turns win races."
 }

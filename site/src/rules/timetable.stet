@@ -26,6 +26,10 @@ pub type SailingTime = Int where it >= 1
 // A leg begins with its turn. It has no time if it's too close to the wind to be sailed.
 pub data Leg { from: Vector, to: Vector, heading: Int, turn: Turn, seconds: SailingTime? }
 
+// The angle between the drawn leg and the wind, to the nearest degree. Slip makes it differ from
+// the heading, which is where the bow points.
+pub fn Leg.track(self) -> Int { (@to - @from).bearing().abs().round().to_int_clamped() }
+
 pub spec fn legs_and_penalties(legs: [Leg]) -> Int {
   legs.sum(leg => leg.seconds else 0) + legs.sum(leg => leg.turn.seconds)
 }
