@@ -82,7 +82,8 @@ speed with little slip. The model's numbers are plausible, and weren't measured 
   their slip. A boat gets stuck at a leg that's within about 53° of the wind, which no heading holds
   with that trim. A looser sail could hold 51.5°, more slowly.
 - A leg's heading is where the bow points, and its track is the drawn leg's angle to the wind, to the
-  nearest degree. Labels and tables give both, and a leg that's too close has only a track.
+  nearest degree. Labels and tables give both, and a leg that's too close has only a track. A leg
+  that's under 110 m, or whose label has no room clear of other words, is left to the table.
 - Each leg is rounded up to a whole second. Changing sides costs 10 seconds, even with the wind
   behind, and any other change of heading costs 2. A course has at most 12 turns, and changing it
   calls off a race. Straight upwind is on neither side, so turning to it or from it costs 2.

@@ -46,3 +46,16 @@ pub fn angles_in(words: Str) -> List<Int> {
     .filter(word => word.contains("°"))
     .filter_map(word => word.cut_text("°").0.to_int())
 }
+
+// Whether each of these labels is large enough to read, inside the drawing, and clear of all its
+// other words.
+pub fn are_readable(tab: BrowserTab, selector: Str) -> Bool {
+  stage = tab.bounding_box(css(".stage"))
+  words = tab.bounding_boxes(css(".stage text"))
+  tab.bounding_boxes(css(selector)).all(label => {
+    label.height >= 12.0
+      and stage.x <= label.x <= stage.x + stage.width - label.width
+      and stage.y <= label.y <= stage.y + stage.height - label.height
+      and words.count(other => other.overlaps(label)) == 1
+  })
+}

@@ -1,7 +1,8 @@
 // The chart that the course is drawn on, with the pointer or the keys.
 import widgets/toasts
 import ../drawing/arrows { TradeWind }
-import ../drawing/bay { Beach, Laylines, LegLabels, NoGoZone, Route }
+import ../drawing/bay { Beach, Laylines, NoGoZone, Route }
+import ../drawing/leg_labels { LegLabels }
 import ../drawing/stage { Mark, Stage, Waves }
 import ../notebook
 import ../plan
@@ -42,9 +43,9 @@ pub view Chart(children: view()) {
     <Beach/>
     <TradeWind at={Vector { x: -332.0, y: -470.0 }}/>
     <Route legs={plan.legs}/>
-    if not regatta.is_running { <LegLabels legs={plan.legs}/> }
     <Mark at={course.mark}/>
     children()
+    if not regatta.is_running { <LegLabels legs={plan.legs}/> }
     for i, spot in plan.drawn.turns key i { <TurnHandle turn={i} spot={spot}/> }
   </Stage>
 }

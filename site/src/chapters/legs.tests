@@ -1,4 +1,4 @@
-import ../drawing/bay
+import ../drawing/leg_labels
 import ../rules/course { Course }
 import ../rules/survey { Survey }
 import ../rules/vector { Vector }
@@ -19,11 +19,12 @@ test "on any course, each row and label gives the leg's heading, if it has one, 
     expect rows[i].track == "{track}°"
     if leg.seconds is some(seconds) {
       expect rows[i].heading == figures.direction(leg.heading)
-      expect bay.label_lines(leg).0 == "heading {leg.heading.abs()}°"
-      expect bay.label_lines(leg).1 == "track {track}° · {seconds} s"
+      expect leg_labels.lines_of(leg).0 == "heading {leg.heading.abs()}°"
+      expect leg_labels.lines_of(leg).1 == "track {track}° · {seconds} s"
     } else {
       expect rows[i].heading == "too close"
-      expect bay.label_lines(leg).0 == "too close" and bay.label_lines(leg).1 == "track {track}°"
+      expect leg_labels.lines_of(leg).0 == "too close"
+        and leg_labels.lines_of(leg).1 == "track {track}°"
     }
   }
 }

@@ -7,7 +7,6 @@ import ./jangada { Jangada, Rig }
 import ./stage { points_text }
 
 const beyond_the_edge = 1500.0
-const shortest_labeled_leg = 110.0
 
 pub view Beach() {
   <path class="shallows" d="M-360 44 Q-200 26 -40 46 T360 36 V120 H-360 Z"/>
@@ -49,34 +48,6 @@ pub view Route(legs: List<Leg>) {
       points={points_text([leg.from, leg.to])}
     />
   }
-}
-
-pub view LegLabels(legs: List<Leg>) {
-  for i, leg in legs key i {
-    if (leg.to - leg.from).length() < shortest_labeled_leg { continue }
-    middle = (leg.from + leg.to) * 0.5
-    below = toward((leg.to - leg.from).bearing() + 90.0, if leg.heading < 0 { -1.0 } else { 1.0 })
-    <LegLabel
-      leg={leg}
-      at={middle + below * 30.0}
-      anchor={if below.x < 0.0 { "end" } else { "start" }}
-    />
-  }
-}
-
-pub fn label_lines(leg: Leg) -> (Text, Text) {
-  seconds = leg.seconds else return ("too close", "track {leg.track()}°")
-  ("heading {leg.heading.abs()}°", "track {leg.track()}° · {seconds} s")
-}
-
-view LegLabel(leg: Leg, at: Vector, anchor: Literal) {
-  live ink = if leg.seconds is none { Ink.slip } else { Ink.plain }
-  live lines = label_lines(leg)
-
-  <text class="leg-label ink-{@ink.name}" y={at.y} text-anchor={anchor}>
-    <tspan x={at.x} dy="-0.55em">"{@lines.0} "</tspan>
-    <tspan x={at.x} dy="1.1em">{@lines.1}</tspan>
-  </text>
 }
 
 // A boat in the race, and the water that it has covered.

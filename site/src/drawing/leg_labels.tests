@@ -1,0 +1,57 @@
+import json
+import test_tabs { css }
+import ../reading { are_readable, open_chapter }
+import ../rules/course { Course, Spot }
+import ../rules/survey { Survey }
+
+fn course_of(turns: [(Int, Int)]) -> Course {
+  Course { turns: turns.map(((across, upwind)) => Spot { across, upwind }) }
+}
+
+test "on a phone, the labels can be read before a race and after it" with test_tabs {
+  set_time_limit(120s)
+  (drawn, labels) = each(
+    (course_of([]), 1),
+    (course_of([(330, 200)]), 2),
+    (course_of([(-238, 200)]), 2),
+    (course_of([(165, 100), (-165, 300)]), 3),
+    (course_of([(-340, 0), (-340, 440), (340, 440), (340, 0)]), 5),
+    (course_of([(66, 40), (-66, 120), (66, 200), (-66, 280), (66, 360)]), 4),
+  )
+
+  tab = open_chapter("The race")
+  tab.resize(390, 800)
+  tab.store(:local, "jangada-course", json.encode(drawn))
+  expect tab.count(css(".leg-label")) == labels and are_readable(tab, ".leg-label")
+  tab.click("Start the race")
+  tab.click("Skip to the end")
+  expect tab.count(css(".leg-label")) == labels and are_readable(tab, ".leg-label")
+}
+
+test "on any course, the labels stay on the chart and off each other" (drawn: Course) {
+  labels = place_labels(drawn.legs(Survey()))
+  for label in labels {
+    expect -360.0 < label.area.left and label.area.right < 360.0
+    expect -490.0 < label.area.top and label.area.bottom < 110.0
+    expect labels.count(other => other.area.overlaps(label.area)) == 1
+  }
+}
+
+fn is_fully_labeled(legs: [Leg]) -> Bool {
+  place_labels(legs).size == legs.count(leg => (leg.to - leg.from).length() >= 110.0)
+}
+
+test "with one tack or two, every long leg of a course that can be sailed has room for its label" {
+  model = Survey()
+  first = each(-17..=17) * 20
+  for low in 0..=440 by 40 {
+    for second in -340..=340 by 40 {
+      for high in 0..=440 by 40 {
+        for drawn in [course_of([(first, low)]), course_of([(first, low), (second, high)])] {
+          legs = drawn.legs(model)
+          if legs.all(leg => leg.seconds is not none) { expect is_fully_labeled(legs) }
+        }
+      }
+    }
+  }
+}
