@@ -113,3 +113,11 @@ test "her advice on the best angle gives both the heading and the track" {
   said = tab.texts(css(".done q"))[0]
   expect said.contains("bow about 48°") and said.contains("track about 59°")
 }
+
+test "across the wind, she says that it's fast and loses ground, as the figures do" {
+  tab = open_chapter("Speed diagram")
+  slide(tab, "Heading", 90)
+  expect reading.readings(tab) == ["90° right", "6.24 kn", "0.48 kn", "−0.48 kn"]
+  expect tab.texts(css(".done q"))
+    == ["Sailing across the wind is fast, but straight across it, the slip loses ground."]
+}
