@@ -46,3 +46,15 @@ test "a lesson that names an angle gives the best heading, and then the track th
     expect said.size == 2 and said[0] == model.best.setting.heading
   }
 }
+
+test "what a lesson says of sailing across the wind is true of every run straight across it" {
+  said = Goal.all.map(goal => lesson(goal).lower_ascii()).filter(words => words.contains("across"))
+  expect not said.is_empty()
+  heading = each(90, -90)
+  for sheet in 5..=90 {
+    for board in 0..=100 {
+      loses_ground = printed(boat.settle(Setting { heading, sheet, board }).upwind()) < 0.0
+      for words in said { expect words.contains("loses ground") == loses_ground }
+    }
+  }
+}
