@@ -36,7 +36,7 @@ pub table lesson(goal: Goal) -> Str {
   :good_trim    => "Letting the boom out swings its push forward, until the cloth starts to flap."
   :good_grip    => "The sail still shoves sideways, but now the board pushes back."
   :many_points  => "Point too high and you crawl. Point too low and you race off to one side."
-  :top_speed    => "Across the wind is the fastest way to sail, and it hardly nears the mark."
+  :top_speed    => "Sailing across the wind is fast, but straight across it, the slip loses ground."
   :best_angle   => "There it is. Point the bow about 48° off the wind, and slip makes the track about 59°. Draw your zigzag along that track."
   :finish       => "No leg went straight upwind, and still you got there."
   :win          => "I tack three times to stay near the middle. Fewer turns win races."
