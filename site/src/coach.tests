@@ -121,3 +121,14 @@ test "across the wind, she says that it's fast and loses ground, as the figures 
   expect tab.texts(css(".done q"))
     == ["Sailing across the wind is fast, but straight across it, the slip loses ground."]
 }
+
+test "180° left and right are one of the eight headings, and not two" {
+  tab = open_chapter("Speed diagram")
+  for heading in [40, 60, 70, 90, 120, 150, 180, -180] { slide(tab, "Heading", heading) }
+  expect tab.count(css(".point")) == 7 and ticked(tab) == [:top_speed]
+  tab.click("Your best run on each heading (7)")
+  expect tab.count(css("tbody tr")) == 7
+  slide(tab, "Heading", 48)
+  expect ticked(tab) == [:many_points, :top_speed, :best_angle]
+  expect reading.angles_in(tab.texts(css(".done q"))[2]) == [48, 59]
+}

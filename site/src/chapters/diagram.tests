@@ -105,3 +105,23 @@ test "of two headings that both show 2.22 knots, the one that gains more is reco
   for heading in each([49, 50], [50, 49]) { slide(tab, "Heading", heading) }
   expect advice(tab).starts_with("Recommended: 49° right.")
 }
+
+test "a saved diagram with both sides of 180° opens with the better one, and keeps its ticks" {
+  slow = `{"heading":-180,"sheet":30,"board":100}`
+  fast = `{"heading":180,"sheet":90,"board":100}`
+  best = `{"heading":48,"sheet":22,"board":100}`
+  tried = each([slow, fast, best], [fast, best, slow]).join(",")
+  tab = test_tabs.open_blank_tab()
+  tab.store(:local, "jangada-notes", "\{\"tried\":[{tried}],\"done\":[\"many_points\",\"win\"]}")
+  tab.visit("/")
+  tab.click("Speed diagram")
+  expect tab.count(css(".point")) == 2 and advice(tab).starts_with("Recommended: 48° right.")
+  tab.click("Your best run on each heading (2)")
+  expect tab.texts(css("tbody tr")) == [
+    "48° right 2.23 kn 4.22 kn 0.80 kn 22° 100%",
+    "180° right −4.79 kn 4.79 kn 0.00 kn 90° 100%",
+  ]
+  expect tab.texts(css(".done span"))[0] == "Try eight different headings."
+  tab.click("The race")
+  expect tab.texts(css(".done span")) == ["Beat me to it."]
+}
