@@ -93,3 +93,6 @@ pub fn leeward_side(heading: Int) -> F64 {
 }
 
 pub fn nearest_heading(degrees: F64) -> Heading { degrees.round().to_int_clamped(-180, 180) }
+
+// Whether two headings put the bow in the same place, as those a full circle apart do.
+pub spec fn point_the_same_way(one: Int, other: Int) -> Bool { (one - other) % 360 == 0 }

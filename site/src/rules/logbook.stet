@@ -50,6 +50,12 @@ fn Trial.beats(self, other: Trial) -> Bool {
 // The best trial so far on each heading.
 pub type Logbook { pub readonly trials: Map<Heading, Trial> = Map() }
   claim every heading, trial in @trials { trial.setting.heading == heading }
+  // No heading has two points, however it was steered to.
+  claim every heading, trial in @trials {
+    every other, rival in @trials {
+      other == heading or not boat.point_the_same_way(trial.setting.heading, rival.setting.heading)
+    }
+  }
 
 pub fn Logbook.new() -> Logbook { Logbook {} }
 

@@ -12,7 +12,9 @@ pub fn Notes.add_trials(edit self, settings: [Setting]) {
   // Nothing is saved that wasn't tried, and no heading is saved twice.
   claim every saved in @tried { (old @tried).has(saved) or settings.has(saved) }
   claim every later in 0..@tried.size {
-    every earlier in 0..later { @tried[earlier].heading != @tried[later].heading }
+    every earlier in 0..later {
+      not boat.point_the_same_way(@tried[earlier].heading, @tried[later].heading)
+    }
   }
 
   // Saving loses no heading and no progress upwind, from a new run or an old one.
