@@ -96,7 +96,7 @@ test "a diagram with every heading on it still takes a better run" {
   tried = List.filled_by(361, i => "\{\"heading\":{i - 180},\"sheet\":40,\"board\":50}")
   tab.store(:local, "jangada-notes", "\{\"tried\":[{tried.join(",")}]}")
   slide(tab, "Heading", 48)
-  expect tab.count(css(".point")) == 361 and advice(tab).starts_with("Recommended: 48° right.")
+  expect tab.count(css(".point")) == 360 and advice(tab).starts_with("Recommended: 48° right.")
 }
 
 test "of two headings that both show 2.22 knots, the one that gains more is recommended" {
@@ -124,4 +124,13 @@ test "a saved diagram with both sides of 180° opens with the better one, and ke
   expect tab.texts(css(".done span"))[0] == "Try eight different headings."
   tab.click("The race")
   expect tab.texts(css(".done span")) == ["Beat me to it."]
+}
+
+test "180° can be sailed with the sail on either side, and its line goes to both neighbors" {
+  side = each(1, -1)
+  tab = open_chapter("Speed diagram")
+  for heading in [150, -150, side * 180] { slide(tab, "Heading", heading) }
+  expect readings(tab)[0] == if side == 1 { "180° right" } else { "180° left" }
+  expect reading.numbers(tab, ".jangada", "transform")[2..4] == [side * 180, side]
+  expect tab.count(css(".point")) == 3 and tab.count(css(".join")) == 2
 }

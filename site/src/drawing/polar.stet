@@ -33,16 +33,27 @@ pub view ModelCurve(model: Survey) {
   }
 }
 
-pub view Points(logbook: Logbook) {
-  live trials = logbook.by_heading()
-
-  for i in 1..@trials.size {
-    (left, right) = (@trials[i - 1], @trials[i])
-    if right.setting.heading - left.setting.heading <= widest_joined_gap {
-      <polyline class="join" points={points_text([place(left), place(right)])}/>
+// The neighboring runs that have a line between them. The one at 180° has a neighbor on each side.
+fn joins(logbook: Logbook) -> List<(Trial, Trial)> {
+  var pairs = List<(Trial, Trial)>()
+  var last = logbook.trials.get(180).map(trial => (-180, trial))
+  for trial in logbook.trials.values().sorted_by(trial => trial.setting.bearing()) {
+    bearing = Int(trial.setting.bearing())
+    if last is some((from, left)) and bearing - from <= widest_joined_gap {
+      pairs.push((left, trial))
     }
+
+    last = (bearing, trial)
   }
-  for trial in @trials key trial.setting.heading {
+
+  pairs
+}
+
+pub view Points(logbook: Logbook) {
+  for i, (left, right) in joins(logbook) key i {
+    <polyline class="join" points={points_text([place(left), place(right)])}/>
+  }
+  for trial in logbook.by_heading() key trial.setting.heading {
     <circle class="point" cx={place(trial).x} cy={place(trial).y} r="6"/>
   }
   if logbook.recommended() is some(best) { <Record best={best}/> }

@@ -14,6 +14,16 @@ pub type Board = Int where 0 <= it <= 100
 pub data Setting { heading: Heading, sheet: Sheet, board: Board }
 pub Setting is Json
 
+// A heading with one name for each way that the bow can point. Straight downwind is 180, whichever
+// side the sail is on.
+pub type Bearing = Int where -179 <= it <= 180
+
+pub fn Setting.bearing(self) -> Bearing {
+  claim point_the_same_way(result, @heading)
+
+  if @heading == -180 { 180 } else { @heading }
+}
+
 // Headway is the speed toward the bow, and slip is the speed to leeward, both in knots.
 pub data Run { setting: Setting, headway: F64, slip: F64 }
 

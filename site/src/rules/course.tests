@@ -107,3 +107,9 @@ test "the leg to an added tack can be sailed, whatever came before" (spots: Scat
 }
 
 expect Spot.nearest(Vector { x: -999.0, y: 50.0 }) == Spot { across: -340, upwind: 0 }
+
+test "a run straight downwind keeps its side, so leaving it for the other side is a tack" {
+  side = each(1, -1)
+  legs = legs_of([(side * 300, 150), (side * 300, 50), (0, 50)])
+  expect legs[1].heading == side * 180 and legs[1].turn == :bend and legs[2].turn == :tack
+}

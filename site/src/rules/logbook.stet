@@ -1,5 +1,5 @@
 // The headings that have been tested, and which of them to recommend.
-import ./boat { Heading, Run, Setting }
+import ./boat { Bearing, Run, Setting }
 import ./vector { Vector }
 
 // Less progress than this is printed as 0.00 knots, and counts as none.
@@ -48,8 +48,8 @@ fn Trial.beats(self, other: Trial) -> Bool {
 }
 
 // The best trial so far on each heading.
-pub type Logbook { pub readonly trials: Map<Heading, Trial> = Map() }
-  claim every heading, trial in @trials { trial.setting.heading == heading }
+pub type Logbook { pub readonly trials: Map<Bearing, Trial> = Map() }
+  claim every heading, trial in @trials { trial.setting.bearing() == heading }
   // No heading has two points, however it was steered to.
   claim every heading, trial in @trials {
     every other, rival in @trials {
@@ -60,12 +60,12 @@ pub type Logbook { pub readonly trials: Map<Heading, Trial> = Map() }
 pub fn Logbook.new() -> Logbook { Logbook {} }
 
 pub fn Logbook.record(edit self, trial: Trial) {
-  spec tried = trial.setting.heading
+  spec tried = trial.setting.bearing()
 
   // The heading has a point, which is either this trial or the one that it had.
   claim @trials.has(tried)
   claim @trials.get(tried) == trial or @trials.get(tried) == (old @trials).get(tried)
-  claim every other: Heading {
+  claim every other: Bearing {
     other == tried or @trials.get(other) == (old @trials).get(other)
   }
 
@@ -80,20 +80,20 @@ pub fn Logbook.record(edit self, trial: Trial) {
     }
   }
 
-  heading = trial.setting.heading
+  heading = trial.setting.bearing()
   if @trials.get(heading) is some(kept) and not trial.beats(kept) { return }
   @trials[heading] = trial
 }
 
 // Whether the trial's heading has a point that gains as much ground as the trial did, if any.
 pub spec fn Logbook.remembers(self, trial: Trial) -> Bool {
-  @trials.get(trial.setting.heading) is some(kept) and kept.gain >= trial.gain
+  @trials.get(trial.setting.bearing()) is some(kept) and kept.gain >= trial.gain
 }
 
 // The tested heading with the best progress upwind, if any makes progress at all.
 pub fn Logbook.recommended(self) -> Trial? {
   claim (result is none) == (every _, trial in @trials { trial.gain == 0.0 })
-  claim if result is some(best) { @trials.get(best.setting.heading) == best }
+  claim if result is some(best) { @trials.get(best.setting.bearing()) == best }
   claim if result is some(best) {
     every _, trial in @trials { trial.gain <= best.gain }
   }

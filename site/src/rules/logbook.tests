@@ -1,3 +1,5 @@
+import ./boat { Heading }
+
 fn trial(heading: Heading, headway: F64, slip: F64) -> Trial {
   Trial.of(Run { setting: Setting { heading, sheet: 20, board: 100 }, headway, slip })
 }

@@ -28,7 +28,8 @@ pub fn Notes.add_trials(edit self, settings: [Setting]) {
 // Whether a saved run has this setting's heading, and gains as much ground as it does, if any.
 spec fn stands_for(saved: [Setting], setting: Setting) -> Bool {
   any kept in saved {
-    kept.heading == setting.heading and trial_of(kept).gain >= trial_of(setting).gain
+    boat.point_the_same_way(kept.heading, setting.heading)
+      and trial_of(kept).gain >= trial_of(setting).gain
   }
 }
 

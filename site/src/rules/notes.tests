@@ -11,17 +11,18 @@ test "what's saved recommends the best of all the runs, though it keeps only som
   runs = tried + tried.map(setting => Setting { ..setting, sheet: 22 })
   gains = runs.map(setting => Trial.of(boat.settle(setting)).upwind).filter(upwind => upwind > 0)
   expect logbook_of(notes.tried).recommended()?.upwind == gains.max()
-  expect notes.tried.size == Set.of(tried.map(setting => setting.heading)).size
+  expect notes.tried.size == Set.of(tried.map(setting => Int(setting.heading).floor_mod(360))).size
 }
 
 // There are few enough of these that a heading is often tried twice. They drift back, gain ground
-// and run downwind, and at 0° every trim ties.
-data Choice { heading: Pick, sheet: Pick, board: Pick }
+// and run downwind, at 0° every trim ties, and 180° is steered to from both sides.
+data Choice { heading: HeadingPick, sheet: Pick, board: Pick }
+type HeadingPick = Int where 0 <= it <= 5
 type Pick = Int where 0 <= it <= 3
 
 fn Choice.setting(self) -> Setting {
   Setting {
-    heading: [48, -48, 0, 150][@heading],
+    heading: [48, -48, 0, 150, 180, -180][@heading],
     sheet: [10, 22, 30, 90][@sheet],
     board: [100, 99, 50, 0][@board],
   }
@@ -49,9 +50,10 @@ test "after each save and reload, the diagram has just the best run tried on eac
     all_runs.extend(settings)
 
     ranked = best_first(all_runs)
-    points = [-48, 0, 48, 150].filter_map(
-      heading => ranked.first_where(trial => trial.setting.heading == heading)
-    )
+    ways: List<List<Int>> = [[-48], [0], [48], [150], [180, -180]]
+    points = ways
+      .filter_map(way => ranked.first_where(trial => way.has(trial.setting.heading)))
+      .sorted_by(trial => trial.setting.heading)
     expect logbook_of(notes.tried).by_heading() == points
     expect notes.tried.size == points.size and notes.done == [:win]
   }
