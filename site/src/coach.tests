@@ -56,7 +56,7 @@ test "the diagram's goals follow the points" {
 
 test "a race counts only once it's over, and a dead heat isn't a win" {
   tab = open_chapter("The race")
-  for turn in [(110, -66), (-110, -199), (111, -333)] { click_at(tab, turn) }
+  for turn in [(165, -100), (-165, -300)] { click_at(tab, turn) }
   tab.click("Start the race")
   expect ticked(tab) == []
   tab.click("Skip to the end")
@@ -131,4 +131,17 @@ test "180° left and right are one of the eight headings, and not two" {
   slide(tab, "Heading", 48)
   expect ticked(tab) == [:many_points, :top_speed, :best_angle]
   expect reading.angles_in(tab.texts(css(".done q"))[2]) == [48, 59]
+}
+
+test "one tack that pinches doesn't beat her, and losing takes back no tick" {
+  tab = open_chapter("The race")
+  click_at(tab, (290, -200))
+  for (from, to, goals_met) in [(290, 290, 1), (290, 330, 2), (330, 290, 2)] {
+    reading.drag(tab, (from, -200), (to, -200))
+    tab.click("Start the race")
+    tab.click("Skip to the end")
+    expect ticked(tab) == [Goal.finish, :win][..goals_met]
+  }
+
+  expect tab.texts(css(".done q"))[1].starts_with("I tack twice")
 }

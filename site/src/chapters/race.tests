@@ -21,7 +21,7 @@ fn result_of(turns: [(Int, Int)]) -> List<Text> {
   tab.texts(css(".callout strong"))
 }
 
-test "one tack at the best angle beats three" {
+test "one tack at the best angle beats two" {
   tab = start_race([(330, -200)])
   wait(4s)
 
@@ -32,22 +32,21 @@ test "one tack at the best angle beats three" {
   expect readings(tab)[3] == "?"
 
   wait(11s)
-  expect readings(tab) == ["350 s", "10 s", "360 s", "382 s"]
+  expect readings(tab) == ["350 s", "10 s", "360 s", "371 s"]
   expect tab.texts(css(".callout")) == [
-    "You win by 22 seconds! Iracema held a heading of 48° on a track of 59°, sailing for 352 s and tacking for 30 s.",
+    "You win by 11 seconds! Iracema held a heading of 48° on a track of 59°, sailing for 351 s and tacking for 20 s.",
   ]
-  expect numbers(tab, ".ink-felt .trail", "points")[..10]
-    == [0, 0, -110, -67, 110, -200, -110, -333, 0, -400]
+  expect numbers(tab, ".ink-felt .trail", "points")[..8] == [0, 0, -165, -100, 165, -300, 0, -400]
 }
 
 test "her own course is a dead heat" {
-  expect result_of([(110, -66), (-110, -199), (111, -333)]) == ["A dead heat!"]
+  expect result_of([(-165, -100), (165, -300)]) == ["A dead heat!"]
 }
 
 test "more tacks lose" {
   // These legs take 35 + 4 × 70 + 35 seconds, with five tacks between them.
   busy = [(66, -40), (-66, -120), (66, -200), (-66, -280), (66, -360)]
-  expect result_of(busy) == ["Iracema wins by 18 seconds."]
+  expect result_of(busy) == ["Iracema wins by 29 seconds."]
 }
 
 test "both tables of legs add up to their finish times" {
@@ -59,17 +58,16 @@ test "both tables of legs add up to their finish times" {
     "1 48° right 59° 0 s 88 s 88 s",
     "2 48° left 59° 10 s 175 s 273 s",
     "3 48° right 59° 10 s 88 s 371 s",
-    "1 48° left 59° 0 s 59 s 59 s",
-    "2 48° right 59° 10 s 117 s 186 s",
-    "3 48° left 59° 10 s 117 s 313 s",
-    "4 48° right 59° 10 s 59 s 382 s",
+    "1 48° left 59° 0 s 88 s 88 s",
+    "2 48° right 59° 10 s 175 s 273 s",
+    "3 48° left 59° 10 s 88 s 371 s",
   ]
-  expect readings(tab) == ["351 s", "20 s", "371 s", "382 s"]
+  expect readings(tab) == ["351 s", "20 s", "371 s", "371 s"]
 }
 
 test "the clock stops on the slower boat's finish time, with both boats at the mark" {
   busy: List<(Int, Int)> = [(66, -40), (-66, -120), (66, -200), (-66, -280), (66, -360)]
-  (turns, clock) = each((busy, "400 s"), ([(330, -200)], "382 s"))
+  (turns, clock) = each((busy, "400 s"), ([(330, -200)], "371 s"))
   tab = start_race(turns)
   tab.click("Skip to the end")
   expect tab.texts(css(".clock")) == [clock]
@@ -111,7 +109,7 @@ test "touching a turn without moving it leaves the result up" {
 }
 
 test "a zigzag that's ended with a click on the mark reaches the mark" {
-  expect result_of([(330, -200), (1, -397)]) == ["You win by 22 seconds!"]
+  expect result_of([(330, -200), (1, -397)]) == ["You win by 11 seconds!"]
 }
 
 test "legs across the wind and down it show their tracks too" {

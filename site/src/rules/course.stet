@@ -102,20 +102,15 @@ spec fn follows_its_track(leg: Leg, survey: Survey) -> Bool {
   leg.heading.abs() == pace.degrees_off_wind and leg.seconds == seconds_for(track, pace.knots)
 }
 
-// The points of a course that holds one angle to the wind, and stays near the middle by tacking
-// three times.
+// The points of a course that holds one angle to the wind. It starts to the left, and stays near
+// the middle by tacking at a quarter and at three quarters of the way upwind.
 pub fn steady_zigzag(velocity: Vector) -> List<Vector> {
   claim result.first() == Vector {} and result.last() == mark
+  claim result.size == 4 and result[1].y == -100.0 and result[2].y == -300.0
 
-  sixth = mark.y / 6.0
-  reach = sixth * velocity.x / velocity.y
-  [
-    Vector {},
-    Vector { x: -reach, y: sixth },
-    Vector { x: reach, y: 3.0 * sixth },
-    Vector { x: -reach, y: 5.0 * sixth },
-    mark,
-  ]
+  quarter = mark.y / 4.0
+  reach = quarter * velocity.x / velocity.y
+  [Vector {}, Vector { x: -reach, y: quarter }, Vector { x: reach, y: 3.0 * quarter }, mark]
 }
 
 // Times each leg, rounding up to a whole second. Two points in the same place make no leg.

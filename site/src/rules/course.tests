@@ -15,8 +15,22 @@ test "one tack at the best angle takes two legs and one penalty" {
 test "the steady zigzag holds the best heading all the way" {
   found = Survey()
   legs = legs_through(steady_zigzag(survey.velocity(found.best)), found)
-  expect legs.map(leg => leg.heading) == [-48, 48, -48, 48]
-  expect timetable.finish(legs)?.total == 59 + 117 + 117 + 59 + 3 * 10
+  expect legs.map(leg => leg.heading) == [-48, 48, -48]
+  expect timetable.finish(legs)?.total == 88 + 175 + 88 + 2 * 10
+}
+
+test "one tack beats the steady zigzag only near the best heading" {
+  found = Survey()
+  rival = timetable.finish(legs_through(steady_zigzag(survey.velocity(found.best)), found))
+  var winners = List<Int>()
+  for across in 0..=widest {
+    legs = Course { turns: [Spot { across, upwind: 200 }] }.legs(found)
+    if timetable.finish(legs) is some(mine) and rival is some(hers) and mine.total < hers.total {
+      winners.push(legs[0].heading)
+    }
+  }
+
+  expect winners.min() == 43 and winners.has(48)
 }
 
 test "the straight line to the mark can't be sailed" {

@@ -39,7 +39,7 @@ pub table lesson(goal: Goal) -> Str {
   :top_speed    => "Sailing across the wind is fast, but straight across it, the slip loses ground."
   :best_angle   => "There it is. Point the bow about 48° off the wind, and slip makes the track about 59°. Draw your zigzag along that track."
   :finish       => "No leg went straight upwind, and still you got there."
-  :win          => "I tack three times to stay near the middle. Fewer turns win races."
+  :win          => "I tack twice to stay near the middle. One tack is quicker, but only if you hold a good angle."
 }
 
 pub fn met_by_winds(now: Winds) -> List<Goal> {
