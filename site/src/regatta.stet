@@ -17,6 +17,9 @@ pub live rival_legs =
 
 pub live rival_finish = timetable.finish(@rival_legs) else panic("the best angle can't be sailed")
 
+// This is none if the reader's boat gets stuck.
+pub live margin = plan.finish.map(mine => mine.compared_to(@rival_finish))
+
 pub live pose = replay.pose_at(plan.legs, @clock else 0.0)
 pub live rival_pose = replay.pose_at(@rival_legs, @clock else 0.0)
 

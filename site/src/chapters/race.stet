@@ -6,7 +6,7 @@ import ../notebook
 import ../plan
 import ../regatta
 import ../rules/replay
-import ../rules/timetable { Turn }
+import ../rules/timetable { Margin, Turn }
 import ./chart { Chart, ChartTools }
 import ./legs { Legs }
 
@@ -53,7 +53,13 @@ pub view Race() {
       <ChartTools/>
     </div>
     <p class="callout" class.result={regatta.is_over} role="status">
-      if regatta.is_over { <strong>{verdict()}</strong>" {rival_story()}" } else { {progress()} }
+      if regatta.is_over {
+        <strong>{verdict()}</strong>
+        if regatta.margin is some(margin) { " {where_the_seconds_went(margin)}" }
+        " {rival_story()}"
+      } else {
+        {progress()}
+      }
     </p>
     <Legs label="Your legs, one by one" legs={plan.legs}/>
     if regatta.is_over { <Legs label="Iracema’s legs" legs={regatta.rival_legs}/> }
@@ -117,12 +123,25 @@ fn guide_hint() -> Text {
 }
 
 fn verdict() -> Text {
-  mine = plan.finish
+  margin = regatta.margin
     else return "You got stuck on leg {regatta.pose.legs_done + 1}, too close to the wind."
-  lead = regatta.rival_finish.total - mine.total
-  if lead == 0 { return "A dead heat!" }
-  margin = lead.abs().with_noun("second", "seconds")
-  if lead > 0 { "You win by {margin}!" } else { "Iracema wins by {margin}." }
+  if margin.total == 0 { return "A dead heat!" }
+  lead = margin.total.abs().with_noun("second", "seconds")
+  if margin.total < 0 { "You win by {lead}!" } else { "Iracema wins by {lead}." }
+}
+
+fn where_the_seconds_went(margin: Margin) -> Text {
+  (sailing, turning) = (more_or_less(margin.sailing), more_or_less(margin.turning))
+  match (margin.sailing, margin.turning) {
+    (0, 0) => "You were level in both sailing and turning."
+    (0, _) => "You were level in sailing, and spent {turning} turning."
+    (_, 0) => "You spent {sailing} sailing, and were level in turning."
+    else => "You spent {sailing} sailing, and {turning} turning."
+  }
+}
+
+fn more_or_less(seconds: Int) -> Text {
+  "{seconds.abs()} s {if seconds > 0 { "more" } else { "less" }}"
 }
 
 fn rival_story() -> Text {

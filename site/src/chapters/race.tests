@@ -4,6 +4,7 @@ import ../reading { angles_in, click_at, numbers, open_chapter, readings, slide 
 import ../rules/course { Course, Spot }
 import ../rules/survey { Survey }
 import ../rules/vector { toward }
+import ../rules/zigzags { Scatter }
 
 with test_tabs
 
@@ -34,7 +35,7 @@ test "one tack at the best angle beats two" {
   wait(11s)
   expect readings(tab) == ["350 s", "10 s", "360 s", "371 s"]
   expect tab.texts(css(".callout")) == [
-    "You win by 11 seconds! Iracema held a heading of 48° on a track of 59°, sailing for 351 s and tacking for 20 s.",
+    "You win by 11 seconds! You spent 1 s less sailing, and 10 s less turning. Iracema held a heading of 48° on a track of 59°, sailing for 351 s and tacking for 20 s.",
   ]
   expect numbers(tab, ".ink-felt .trail", "points")[..8] == [0, 0, -165, -100, 165, -300, 0, -400]
 }
@@ -137,4 +138,66 @@ test "wherever the race names a heading to follow, it gives the track to draw fo
     expect (F64(said[1]) - survey.velocity(survey.best_trim(heading, 100)).bearing()).abs() <= 0.5
     expect Survey().pace_along(toward(F64(said[1]), 100.0)) is not none
   }
+}
+
+// The result, up to the story of Iracema's race.
+fn outcome_of(turns: [(Int, Int)]) -> Text {
+  tab = start_race(turns)
+  tab.click("Skip to the end")
+  tab.texts(css(".result"))[0].cut_text(" Iracema held").0
+}
+
+test "a boat that pinches loses more in sailing than it saves in turning" {
+  tab = start_race([(290, -200)])
+  tab.click("Skip to the end")
+  expect tab.texts(css(".leg-label")) == List.filled(2, "heading 42° track 55° · 183 s")
+  expect readings(tab) == ["366 s", "10 s", "376 s", "371 s"]
+  expect tab.texts(css(".result"))[0]
+    .starts_with("Iracema wins by 5 seconds. You spent 15 s more sailing, and 10 s less turning.")
+}
+
+test "her course's mirror image is level in both sailing and turning" {
+  expect outcome_of([(165, -100), (-165, -300)])
+    == "A dead heat! You were level in both sailing and turning."
+}
+
+test "a dead heat that isn't level says where the seconds went" {
+  expect outcome_of([(294, -201)])
+    == "A dead heat! You spent 10 s more sailing, and 10 s less turning."
+}
+
+test "the result says so when just the sailing is level" {
+  expect outcome_of([(321, -201)])
+    == "You win by 10 seconds! You were level in sailing, and spent 10 s less turning."
+}
+
+test "the result says so when just the turning is level" {
+  expect outcome_of([(145, -100), (-145, -300)])
+    == "Iracema wins by 16 seconds. You spent 16 s more sailing, and were level in turning."
+}
+
+test "a stuck boat's result compares no seconds" {
+  expect outcome_of([(238, -200)]) == "You got stuck on leg 1, too close to the wind."
+}
+
+// The seconds that a result's words give for sailing or for turning. Fewer are negative.
+fn seconds_said(said: Str, doing: Str) -> Int {
+  words = said.cut_text(" {doing}").0.words().list()
+  match words[words.size - 1] {
+    "more" => words[words.size - 3].to_int() else panic("it isn't a number")
+    "less" => -(words[words.size - 3].to_int() else panic("it isn't a number"))
+    else => if said.contains("level") { 0 } else { panic("it says nothing") }
+  }
+}
+
+test "for any two finishes, the differences in the words add up to the margin" (
+  one: Scatter,
+  other: Scatter,
+) {
+  model = Survey()
+  mine = timetable.finish(zigzags.sailable(one).legs(model)) else panic("it can't be sailed")
+  hers = timetable.finish(zigzags.sailable(other).legs(model)) else panic("it can't be sailed")
+  said = where_the_seconds_went(mine.compared_to(hers))
+  expect seconds_said(said, "sailing") == mine.sailing - hers.sailing
+  expect seconds_said(said, "sailing") + seconds_said(said, "turning") == mine.total - hers.total
 }

@@ -79,6 +79,18 @@ pub fn finish(legs: [Leg]) -> Finish? {
   Finish { sailing, turning, total: sailing + turning }
 }
 
+// How many more seconds one boat took than another. Fewer seconds are negative.
+pub type Margin { pub readonly sailing: Int, pub readonly turning: Int, pub readonly total: Int }
+  claim @total == @sailing + @turning
+
+pub fn Finish.compared_to(self, other: Finish) -> Margin {
+  claim result.total == @total - other.total
+  claim result.sailing == @sailing - other.sailing and result.turning == @turning - other.turning
+
+  (sailing, turning) = (@sailing - other.sailing, @turning - other.turning)
+  Margin { sailing, turning, total: sailing + turning }
+}
+
 // The last row of the table of legs shows the finish time.
 pub proof fn last_arrival_is_the_finish(legs: [Leg]) {
   claim if finish(legs) is some(times) and legs.size > 0 { arrivals(legs).last() == times.total }
