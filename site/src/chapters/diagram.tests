@@ -134,3 +134,10 @@ test "180° can be sailed with the sail on either side, and its line goes to bot
   expect reading.numbers(tab, ".jangada", "transform")[2..4] == [side * 180, side]
   expect tab.count(css(".point")) == 3 and tab.count(css(".join")) == 2
 }
+
+test "a run that drifts backward has a point, but no line" {
+  tab = open_chapter("Speed diagram")
+  for heading in [10, 20, 35, 48] { slide(tab, "Heading", heading) }
+  expect tab.count(css(".point")) == 4 and tab.count(css(".join")) == 1
+  expect reading.numbers(tab, ".join", "points") == [121, -92, 191, -116]
+}

@@ -40,7 +40,8 @@ fn joins(logbook: Logbook) -> List<(Trial, Trial)> {
   for trial in logbook.trials.values().sorted_by(trial => trial.setting.bearing()) {
     bearing = Int(trial.setting.bearing())
     if last is some((from, left)) and bearing - from <= widest_joined_gap {
-      pairs.push((left, trial))
+      // A line to a run that drifts backward would double back through the boat.
+      if left.headway >= 0 and trial.headway >= 0 { pairs.push((left, trial)) }
     }
 
     last = (bearing, trial)
