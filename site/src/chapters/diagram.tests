@@ -141,3 +141,31 @@ test "a run that drifts backward has a point, but no line" {
   expect tab.count(css(".point")) == 4 and tab.count(css(".join")) == 1
   expect reading.numbers(tab, ".join", "points") == [121, -92, 191, -116]
 }
+
+test "each spoke is labeled with its angle, which the page says is the track" {
+  tab = open_chapter("Speed diagram")
+  slide(tab, "Heading", 48)
+  expect tab.has_text(css(".intro"), "The spokes measure the track")
+  expect tab.has_text(css(".intro"), "the point for a heading of 48° lies by the 60° spoke")
+  (x, y) = center(tab, ".point")
+  expect Vector { x: F64(x), y: F64(y) }.bearing().is_near(60.0, 2.0)
+
+  spokes = [-150, -120, -90, -60, -30, 0, 30, 60, 90, 120, 150, 180]
+  expect tab.texts(css(".spoke")) == spokes.map(degrees => "{degrees.abs()}°")
+  for i, degrees in spokes {
+    label = ".spoke:nth-of-type({i + 1})"
+    (across, down) = (reading.numbers(tab, label, "x")[0], reading.numbers(tab, label, "y")[0])
+    expect Vector { x: F64(across), y: F64(down) }.bearing().is_near(F64(degrees), 4.0)
+  }
+}
+
+test "on a phone, the spokes' labels can be read wherever the best run is" {
+  set_time_limit(120s)
+  side = each(1, -1)
+  tab = open_chapter("Speed diagram")
+  tab.resize(390, 800)
+  for heading in [84, 75, 65, 48] {
+    slide(tab, "Heading", side * heading)
+    expect tab.count(css(".best")) == 1 and reading.are_readable(tab, ".spoke, .spokes-key")
+  }
+}

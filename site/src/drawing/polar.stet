@@ -13,11 +13,28 @@ const widest_joined_gap = 30
 
 fn place(trial: Trial) -> Vector { trial.velocity() * pixels_per_knot }
 
+// Each spoke's label lies clear of the mark, of the model's curve and of the best run's label.
+fn spoke_label_at(degrees: Int) -> Vector {
+  match degrees.abs() {
+    0 => toward(0.0, 210.0)
+    30 => toward(F64(degrees), 275.0)
+    90 => toward(F64(degrees), 272.0) + Vector { y: 16.0 }
+    150 => toward(F64(degrees), 310.0)
+    180 => toward(180.0, 276.0)
+    else => toward(F64(degrees), 355.0)
+  }
+}
+
 pub view Rings() {
   <rect class="shading" x="-360" y="-400" width="720" height="400"/>
   for spoke in 0..6 {
-    <path class="grid" d="M0 -312 V312" transform="rotate({spoke * 30})"/>
+    <path class="grid" d="M0 -335 V335" transform="rotate({spoke * 30})"/>
   }
+  for spoke in -5..=6 {
+    at = spoke_label_at(spoke * 30)
+    <text class="spoke" x={at.x} y={at.y} text-anchor="middle">"{spoke.abs() * 30}°"</text>
+  }
+  <text class="spokes-key" x="345" y="-275" text-anchor="end">"spokes: track"</text>
   for knots in [2, 4, 6] {
     label = toward(-135.0, F64(knots) * pixels_per_knot)
     <circle class="grid" r={F64(knots) * pixels_per_knot}/>
