@@ -132,11 +132,17 @@ view Deck() {
     <Arrow ink={:motion} to={@motion}/>
     <Jangada rig={@rig} size={boat_size}/>
     if @run.speed() > 3.5 {
+      // Off the wind, the drive's arrow takes the room to leeward.
+      (at, angle) = if @setting.heading.abs() > 75 {
+        (toward(@motion.bearing(), 140.0), -90.0)
+      } else {
+        (@motion, 50.0)
+      }
       <Label
         ink={:motion}
         text="motion"
-        at={@motion}
-        away={toward(@motion.bearing() + @rig.side * 50.0, 1.0)}
+        at={at}
+        away={toward(@motion.bearing() + @rig.side * angle, 1.0)}
         gap={26.0}
       />
     }

@@ -20,10 +20,10 @@ test "the arrows show the figures, on either side" with test_tabs {
   tab.type("Sail", "45")
   tab.type("Centerboard", "100")
 
-  // From the middle of the sail at (10, 34), drive is 126 long, and the sideways push is 146.
-  expect tip(tab, ".ink-drive") == (side * 136, 34)
-  expect tip(tab, ".ink-slip") == (side * 10, 180)
-  expect tip(tab, ".ink-plain") == (side * 136, 180)
+  // From the belly of the sail at (37, 61), drive is 161 long, and the sideways push is 185.
+  expect tip(tab, ".ink-drive") == (side * 198, 61)
+  expect tip(tab, ".ink-slip") == (side * 37, 246)
+  expect tip(tab, ".ink-plain") == (side * 198, 246)
   expect tip(tab, ".ink-motion") == (side * 214, 18)
 
   // The felt wind is 65° off the bow, and the boat is mirrored when its sail is on the left.
@@ -108,5 +108,54 @@ test "moving any ring by a pixel changes no setting by more than a pixel's worth
     for i, slider in sliders {
       expect tab.value(slider).to_int() is some(amount) and (amount - start[i]).abs() <= 1
     }
+  }
+}
+
+test "the chapter opens with a bold arrow of drive, clear of the hull" with test_tabs {
+  tab = open_chapter("Drive and slip")
+  expect readings(tab)[..2] == ["181 N", "767 N"]
+  from = ["x1", "y1"].map(name => F64(numbers(tab, ".bold.ink-drive line", name)[0]))
+  (start, (x, y)) = (Vector { x: from[0], y: from[1] }, tip(tab, ".ink-drive"))
+  expect (Vector { x: F64(x), y: F64(y) } - start).length() >= 50.0
+
+  // The hull and its foam reach 36 from the centerline, and the arrow's head 13 from its own.
+  expect toward(68.0, 1.0).cross(start) > 36.0 + 13.0
+}
+
+test "at every setting, the force's parts are in proportion, and their arrows fit the drawing" {
+  heading = each(-36..=36) * 5
+  for sheet in 5..=90 {
+    for board in [0, 10, 50, 100] {
+      shown = boat.settle(Setting { heading, sheet, board })
+      (force, parts) = (shown.force(), Split.of(shown.force(), Rig.of(shown), boat_size))
+      expect (parts.drive.length() * force.side.abs()).is_near(
+        parts.side.length() * force.drive.abs(),
+        1e-6,
+      )
+      for end in [parts.start + parts.drive, parts.start + parts.side, parts.tip()] {
+        expect end.x.abs() < 360.0 and -285.0 < end.y < 315.0
+      }
+    }
+  }
+}
+
+test "on a phone, the force's labels can be read, from the opening to the hardest push"
+    with test_tabs {
+  set_time_limit(120s)
+  side = each(1, -1)
+  tab = open_chapter("Drive and slip")
+  tab.resize(390, 800)
+  for setting in [
+    [68, 17, 10],
+    [40, 9, 100],
+    [60, 20, 100],
+    [90, 45, 100],
+    [120, 70, 100],
+    [180, 90, 100],
+  ] {
+    reading.slide(tab, "Heading", side * setting[0])
+    reading.slide(tab, "Sail", setting[1])
+    reading.slide(tab, "Centerboard", setting[2])
+    expect reading.are_readable(tab, ".forces ~ text")
   }
 }

@@ -1,5 +1,6 @@
 .arrow { fill: var(--ink); filter: drop-shadow(0 1px 1.5px #03202acc); }
 .arrow line { stroke: var(--ink); stroke-width: 5.5; }
+.arrow.bold line { stroke-width: 10; }
 .arrow.dashed line { stroke-width: 3.5; stroke-dasharray: 8 6; }
 
 .handle {

@@ -5,14 +5,20 @@ import ../rules/vector { Vector }
 // A quantity has one color wherever it's shown. The colors are in style.css.
 pub type Ink = plain | motion | felt | drive | slip
 
-pub view Arrow(ink: Ink, to: Vector, from: Vector = Vector {}, is_dashed: Bool = false) {
+pub view Arrow(
+  ink: Ink,
+  to: Vector,
+  from: Vector = Vector {},
+  is_dashed: Bool = false,
+  is_bold: Bool = false,
+) {
   live span = to - from
 
   // A short arrow has a smaller head, so that the head never pokes out behind the tail.
-  live head = min(20.0, @span.length())
+  live head = min(if is_bold { 28.0 } else { 20.0 }, @span.length())
   live neck = to - vector.toward(@span.bearing(), @head * 0.7)
 
-  <g class="arrow ink-{ink.name}" class.dashed={is_dashed}>
+  <g class="arrow ink-{ink.name}" class.dashed={is_dashed} class.bold={is_bold}>
     <line x1={from.x} y1={from.y} x2={@neck.x} y2={@neck.y}/>
     <path
       d="M0 0 L9 20 L0 16 L-9 20 Z"
