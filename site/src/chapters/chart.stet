@@ -1,7 +1,7 @@
 // The chart that the course is drawn on, with the pointer or the keys.
 import widgets/toasts
 import ../drawing/arrows { TradeWind }
-import ../drawing/bay { Beach, Laylines, NoGoZone, Route }
+import ../drawing/bay { Beach, Laylines, NoGoZone, Route, Scale }
 import ../drawing/leg_labels { LegLabels }
 import ../drawing/stage { Mark, Stage, Waves }
 import ../notebook
@@ -41,6 +41,7 @@ pub view Chart(children: view()) {
     <Waves/>
     if regatta.clock is none { <Guides/> }
     <Beach/>
+    <Scale/>
     <TradeWind at={Vector { x: -332.0, y: -470.0 }}/>
     <Route legs={plan.legs}/>
     <Mark at={course.mark}/>

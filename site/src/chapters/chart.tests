@@ -177,3 +177,12 @@ test "a leg that's drawn at 50° is too close, and shows its track and no headin
   expect tab.texts(css("thead tr")) == ["Leg Heading Track Turn Sailing Clock"]
   expect tab.texts(css("tbody tr"))[0] == "1 too close 50° 0 s – –"
 }
+
+test "the scale's 100 m are as long as 100 m between two turns, and can be read on a phone" {
+  tab = open_chapter("The race")
+  tab.resize(390, 800)
+  for across in [100, 200] { click_at(tab, (across, -100)) }
+  turns = tab.bounding_boxes(css(".turn"))
+  expect tab.texts(css(".scale")) == ["100 m"] and reading.are_readable(tab, ".scale text")
+  expect tab.bounding_box(css(".scale path")).width.is_near(turns[1].x - turns[0].x, 2.0)
+}

@@ -7,6 +7,7 @@ import ./jangada { Jangada, Rig }
 import ./stage { points_text }
 
 const beyond_the_edge = 1500.0
+const scale_meters = 100
 
 pub view Beach() {
   <path class="shallows" d="M-360 44 Q-200 26 -40 46 T360 36 V120 H-360 Z"/>
@@ -18,6 +19,14 @@ pub view Beach() {
       }
     </g>
   }
+}
+
+// It lies on the sand, where no leg or label can cover it.
+pub view Scale() {
+  <g class="scale" transform="translate(-90 90)">
+    <path d="M0 -7 V7 M0 0 H{scale_meters} M{scale_meters} -7 V7"/>
+    <text x={scale_meters + 10}>"{scale_meters} m"</text>
+  </g>
 }
 
 // A V that opens from a point, `degrees` to each side of the wind.
