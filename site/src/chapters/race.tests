@@ -201,3 +201,15 @@ test "for any two finishes, the differences in the words add up to the margin" (
   expect seconds_said(said, "sailing") == mine.sailing - hers.sailing
   expect seconds_said(said, "sailing") + seconds_said(said, "turning") == mine.total - hers.total
 }
+
+test "on a phone, every column of both tables shows without scrolling" {
+  tab = start_race([(340, -20), (-340, -190), (340, -440)])
+  tab.resize(390, 800)
+  tab.click("Skip to the end")
+  for table in ["Your legs, one by one", "Iracema’s legs"] {
+    tab.click(css("summary", text: table))
+  }
+
+  expect tab.count(css("table")) == 2
+  for cell in tab.bounding_boxes(css("th, td")) { expect cell.x + cell.width <= 390.0 }
+}
