@@ -35,9 +35,10 @@ as the last reload, or the last change in another tab.
 - Proved: each point of the diagram is a run that was tried, and each heading tried has a point.
   There's a recommendation just when some run gains ground, at 0.005 knots or more. It's one of
   those runs, and none gains more, by however little. Saving new runs among the old keeps one for
-  each heading, invents none, and loses no heading and no ground that was gained (`notes.stet`). An
-  exact tie goes to the faster boat (`logbook.stet`). None of the runs that the model surveys gains
-  more than its best (`survey.stet`).
+  each heading, invents none, and loses no heading and no ground that was gained (`notes.stet`). No
+  heading has two points, with 180° left and right counted as one, and an exact tie goes to the
+  faster boat (`logbook.stet`). None of the runs that the model surveys gains more than its best
+  (`survey.stet`).
 - Only tested: the trigonometry that takes the slip off a run's progress, that each control saves
   the run that it shows, and the trip to the browser's storage and back.
 
@@ -49,14 +50,18 @@ as the last reload, or the last change in another tab.
   finish time and the clock after each leg are the sums, and a course has a finish time just when
   every leg has a time (`timetable.stet`). In the replay, a boat ends each leg on the second that
   the sum gives, and finishes on the second of its finish time and no sooner (`replay.stet`).
-- Only tested: the heading, speed and time that a track is given, where a boat is partway along a
-  leg, that the rival's zigzag holds her best heading, editing and saving the course, and running
-  the clock.
+- Proved: between any two finishes, the differences in sailing and in turning are exact, and add up
+  to the margin (`timetable.stet`). The rival's course has two turns, 100 and 300 m upwind
+  (`course.stet`).
+- Only tested: the angle of a leg's track, the heading, speed and time that a track is given, where
+  a boat is partway along a leg, that the rival's zigzag starts left and holds her best heading,
+  the words of the result, editing and saving the course, and running the clock.
 - Checked as the page runs: that the model can sail upwind, and that the rival's course has finite
   points and can be sailed.
 
 No proof covers what's drawn, or a call that panics. Page tests read back the figures, arrows,
-points, tables and results.
+points, tables and results, and measure the labels of legs, spokes, forces and the scale on a phone
+that's 390 pixels wide. Tests also check the angles in Iracema's advice against the model.
 
 Two more things are only tested, but at every heading from 0° to 180°, with every sheet and depth of
 board: that the boat settles where its forces balance, and that no sheet does better than the crew's
@@ -73,14 +78,16 @@ speed with little slip. The model's numbers are plausible, and weren't measured 
   is never taken back.
 - When both boats finish, the result says how many more or fewer seconds you spent sailing, and how
   many turning, or that you were level. A stuck boat gets no such comparison.
+- The second chapter draws the force from the belly of the sail, with all three arrows at one scale.
 - After the first chapter the wind is a steady 14 knots. Runs in the second and third chapters add
   points. The first adds none, since there you choose the boat's speed yourself.
 - A heading that's tried again keeps its better run. That's the one with more progress upwind, or
   the faster one if they're level or neither gains any. Progress is compared before it's rounded,
   so 49° is recommended over 50° though both show 2.22 knots. What shows as 0.00 counts as none.
 - In the race, both boats are well trimmed, have their boards down, and point high enough to cancel
-  their slip. A boat gets stuck at a leg that's within about 53° of the wind, which no heading holds
-  with that trim. A looser sail could hold 51.5°, more slowly.
+  their slip. A boat gets stuck at a track within about 53° of the wind, which no heading holds
+  with that trim. The edge is at 52.8°, so a track that shows as 53° may be on either side of it.
+  A looser sail could hold 51.5°, more slowly.
 - A leg's heading is where the bow points, and its track is the drawn leg's angle to the wind, to the
   nearest degree. Labels and tables give both, and a leg that's too close has only a track. A leg
   that's under 110 m, or whose label has no room clear of other words, is left to the table.
