@@ -73,9 +73,9 @@ speed with little slip. The model's numbers are plausible, and weren't measured 
 - The rival, Iracema, holds the best of all the whole headings that the model tests by itself, which
   is 48°. Your own best heading appears in the race as guide lines, along the track that it takes
   with the race's trim.
-- She starts to the left and tacks twice, at a quarter and at three quarters of the way upwind, which
+- She starts to the left and tacks twice, at a quarter and at three quarters of the way upwind, and
   takes 371 seconds. So one tack beats her, but only near the best angle. A tick that's been earned
-  is never taken back.
+  stays until you start over.
 - When both boats finish, the result says how many more or fewer seconds you spent sailing, and how
   many turning, or that you were level. A stuck boat gets no such comparison.
 - The second chapter draws the force from the belly of the sail, with all three arrows at one scale.
@@ -88,9 +88,9 @@ speed with little slip. The model's numbers are plausible, and weren't measured 
   their slip. A boat gets stuck at a track within about 53° of the wind, which no heading holds
   with that trim. The edge is at 52.8°, so a track that shows as 53° may be on either side of it.
   A looser sail could hold 51.5°, more slowly.
-- A leg's heading is where the bow points, and its track is the drawn leg's angle to the wind, to the
-  nearest degree. Labels and tables give both, and a leg that's too close has only a track. A leg
-  that's under 110 m, or whose label has no room clear of other words, is left to the table.
+- A leg's heading is where the bow points, and its track is the drawn leg's angle to the wind, to
+  the nearest degree. Labels and tables give both, and a leg that's too close has only a track. A
+  leg that's under 110 m, or whose label has no room clear of other words, is left to the table.
 - Each leg is rounded up to a whole second. Changing sides costs 10 seconds, even with the wind
   behind, and any other change of heading costs 2. A course has at most 12 turns, and changing it
   calls off a race. Straight upwind is on neither side, so turning to it or from it costs 2.
