@@ -7,12 +7,13 @@ been tried in Chromium.
 1. **The felt wind.** Drag the true wind and the boat's motion, and see what they add up to.
 2. **Drive and slip.** Steer, trim the sail and lower the centerboard, and watch the force split.
 3. **Speed diagram.** Each heading that you try adds a point, and the highest is recommended.
-4. **The race.** Click a zigzag onto the bay, and race it against the model's best steady angle.
+4. **The race.** Place the mark, set a current, click a zigzag onto the bay, and race it against the
+   model's best steady angle.
 
 In the first three chapters, sliders do all that dragging does. In the race, the arrow keys move the
-turn that has the focus by 5 m, or by 1 m with Shift, and Delete removes it. The browser keeps your
-diagram, your course and the goals that you've met, and its tabs share them. Undo goes back as far
-as the last reload, or the last change in another tab.
+turn or the mark that has the focus by 5 m, or by 1 m with Shift, and Delete removes a turn. The
+browser keeps your diagram, your course with its mark and current, and the goals that you've met,
+and its tabs share them. Undo goes back as far as the last reload, or the last change in another tab.
 
     stet run --watch    # serves the page, and needs Node 22.15 or later
     stet test           # runs the tests, and needs Chromium
@@ -68,14 +69,42 @@ board: that the boat settles where its forces balance, and that no sheet does be
 trim. Up to 60°, better means more progress upwind, and further off it's the crew's own measure of
 speed with little slip. The model's numbers are plausible, and weren't measured on a real jangada.
 
+## Setting a race
+
+- The mark stays within 340 m to either side, and from 100 to 440 m upwind. Moving it leaves the
+  turns where they are. A press takes the nearer of a turn and the mark, and the turn if they're level.
+- The current runs straight across the bay, at up to 1.0 knots either way, in tenths. The wind is
+  measured from the moving water, so the first three chapters don't depend on it.
+- The current carries a boat only while it sails. A leg's track is over the ground, and the boat takes
+  the quickest heading that holds it. Tacks go by the side that the bow points to. The dark water and
+  the gold lines allow for the current.
+- Iracema starts on the side where she must sail for longer, or the left if they're level. She sails
+  half of that, all of the other side, and then the rest. She takes one straight leg instead if no
+  such zigzag reaches the mark, or if that leg can be sailed and finishes no later.
+- Changing the mark or the current calls off a race, and is one step to undo, even a whole drag.
+  "Clear" removes only the turns, "Usual race" puts the mark 400 m dead upwind with no current, and
+  starting over resets all three. A course that was saved without a mark opens in the usual race.
+- Beating her with the mark 100 m or more to one side earns a tick, and so does beating her in a
+  current of 0.5 knots or more. One win can earn both, and the other goals count in any race.
+- "Add turn" never goes further upwind than the mark, and the leg to its turn can always be sailed.
+
+These must always hold:
+
+- In every race that can be set, Iracema reaches the mark without leaving the racing area, timed by
+  the same rules as the reader.
+- Mirroring the mark, the current and the turns, left for right, changes neither finish time.
+- In the usual race, every course and Iracema take the times that they did before there was a current.
+
 ## What was decided where the brief is silent
 
 - The rival, Iracema, holds the best of all the whole headings that the model tests by itself, which
   is 48°. Your own best heading appears in the race as guide lines, along the track that it takes
   with the race's trim.
-- She starts to the left and tacks twice, at a quarter and at three quarters of the way upwind, and
-  takes 371 seconds. So one tack beats her, but only near the best angle. A tick that's been earned
-  stays until you start over.
+- In the usual race she tacks at a quarter and at three quarters of the way upwind, and takes 371
+  seconds. So one tack beats her, but only near the best angle. A tick that's been earned stays until
+  you start over.
+- The third chapter's introduction names 48° only once the best angle's tick has been earned.
+- After a race, each leg's label says that it's yours, since it may lie across Iracema's trail.
 - When both boats finish, the result says how many more or fewer seconds you spent sailing, and how
   many turning, or that you were level. A stuck boat gets no such comparison.
 - The second chapter draws the force from the belly of the sail, with all three arrows at one scale.
@@ -85,9 +114,9 @@ speed with little slip. The model's numbers are plausible, and weren't measured 
   the faster one if they're level or neither gains any. Progress is compared before it's rounded,
   so 49° is recommended over 50° though both show 2.22 knots. What shows as 0.00 counts as none.
 - In the race, both boats are well trimmed, have their boards down, and point high enough to cancel
-  their slip. A boat gets stuck at a track within about 53° of the wind, which no heading holds
-  with that trim. The edge is at 52.8°, so a track that shows as 53° may be on either side of it.
-  A looser sail could hold 51.5°, more slowly.
+  their slip. With no current, a boat gets stuck at a track within about 53° of the wind, which no
+  heading holds with that trim. The edge is at 52.8°, so a track that shows as 53° may be on either
+  side of it. A looser sail could hold 51.5°, more slowly.
 - A leg's heading is where the bow points, and its track is the drawn leg's angle to the wind, to
   the nearest degree. Labels and tables give both, and a leg that's too close has only a track. A
   leg that's under 110 m, or whose label has no room clear of other words, is left to the table.
