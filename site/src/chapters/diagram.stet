@@ -47,8 +47,10 @@ pub view Diagram() {
       "out, but the mark is straight upwind, so the one to look for is the "<em>"highest"</em>". "
       "The spokes measure the "
       <em>"track"</em>
-      ", where the boat really goes after slip. That’s why "
-      "the point for a heading of 48° lies by the 60° spoke."
+      ", where the boat really goes after slip."
+      if notebook.done.has(:best_angle) {
+        " That’s why the point for a heading of 48° lies by the 60° spoke."
+      }
     </p>
   </div>
   <figure>

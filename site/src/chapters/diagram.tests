@@ -169,3 +169,12 @@ test "on a phone, the spokes' labels can be read wherever the best run is" {
     expect tab.count(css(".best")) == 1 and reading.are_readable(tab, ".spoke, .spokes-key")
   }
 }
+
+test "the introduction keeps 48° back until the best angle's tick is earned" {
+  tab = open_chapter("Speed diagram")
+  slide(tab, "Heading", 60)
+  expect not tab.has_text(css("main"), "48°")
+  expect tab.texts(css(".intro p"))[0].ends_with("where the boat really goes after slip.")
+  slide(tab, "Heading", 50)
+  expect tab.has_text(css(".intro"), "after slip. That’s why the point for a heading of 48°")
+}
