@@ -13,7 +13,7 @@ const seconds_to_watch = 14.0
 pub var clock: F64? = none
 
 pub live rival_legs =
-  course.legs_through(course.steady_zigzag(survey.velocity(notebook.model.best)), notebook.model)
+  course.legs_through(course.steady_zigzag(survey.velocity(notebook.model.best)), 0, notebook.model)
 
 pub live rival_finish = timetable.finish(@rival_legs) else panic("the best angle can't be sailed")
 

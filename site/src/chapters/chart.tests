@@ -128,7 +128,7 @@ test "whichever run is recommended, its gold lines can be sailed, on the heading
     for sheet in 5..=90 {
       best = Trial.of(boat.settle(Setting { heading, sheet, board }))
       if best.upwind <= 0 { continue }
-      pace = model.pace_along(vector.toward(guide_degrees(best) + 1e-9, 100.0))
+      pace = model.pace_along(vector.toward(guide_degrees(best) + 1e-9, 100.0), 0)
       expect pace is some(held) and held.degrees_off_wind >= heading.abs()
 
       // Any higher, a boat can slip onto the track of a faster heading, which the race then sails.

@@ -136,7 +136,7 @@ test "wherever the race names a heading to follow, it gives the track to draw fo
   for (said, heading) in [(hint, best.abs()), (story, 48)] {
     expect said.size == 2 and said[0] == heading
     expect (F64(said[1]) - survey.velocity(survey.best_trim(heading, 100)).bearing()).abs() <= 0.5
-    expect Survey().pace_along(toward(F64(said[1]), 100.0)) is not none
+    expect Survey().pace_along(toward(F64(said[1]), 100.0), 0) is not none
   }
 }
 

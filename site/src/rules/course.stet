@@ -1,5 +1,6 @@
 // A zigzag from the beach to the mark. Distances are in meters, and the start is at the origin.
 import json { Json }
+import ./current { Current }
 import ./survey { Survey }
 import ./timetable { Leg }
 import ./vector { Vector }
@@ -27,7 +28,7 @@ pub fn Spot.nearest(point: Vector) -> Spot {
 
 pub fn Spot.point(self) -> Vector { Vector { x: F64(@across), y: F64(-@upwind) } }
 
-pub data Course { turns: List<Spot> = [] } where turns.size <= most_turns
+pub data Course { turns: List<Spot> = [], current: Current = 0 } where turns.size <= most_turns
 pub Course is Json
 
 // Puts a turn before the first one that's further upwind, and returns its position. It's none if
@@ -65,7 +66,7 @@ pub fn Course.legs(self, survey: Survey) -> List<Leg> {
   // There's a leg for each move from the start, through every turn in order, to the mark.
   claim ends_of(result) == moves([Vector {}] + @turns.map(turn => turn.point()) + [mark])
   claim is_charged_for_each_turn(result)
-  claim every leg in result { follows_its_track(leg, survey) }
+  claim every leg in result { follows_its_track(leg, @current, survey) }
 
   // The boat never jumps, stops short or misses a turn.
   claim result.first()?.from == Vector {} and result.last()?.to == mark
@@ -74,7 +75,7 @@ pub fn Course.legs(self, survey: Survey) -> List<Leg> {
     turn.point() == Vector {} or any leg in result { leg.to == turn.point() }
   }
 
-  legs_through(@points(), survey)
+  legs_through(@points(), @current, survey)
 }
 
 spec fn ends_of(legs: [Leg]) -> [(Vector, Vector)] { legs.map(leg => (leg.from, leg.to)) }
@@ -94,11 +95,12 @@ spec fn is_charged_for_each_turn(legs: [Leg]) -> Bool {
   }
 }
 
-// A leg points to the side that it goes to, and has the heading and the time for its own track.
-spec fn follows_its_track(leg: Leg, survey: Survey) -> Bool {
+// A leg has the side, the heading and the time that its own track takes in this current.
+spec fn follows_its_track(leg: Leg, current: Current, survey: Survey) -> Bool {
   track = leg.to - leg.from
-  if (track.x < 0.0 and leg.heading > 0) or (track.x > 0.0 and leg.heading < 0) { return false }
-  pace = survey.pace_along(track) else return leg.seconds is none
+  side = survey.bow_side(track, current)
+  if (side < 0.0 and leg.heading > 0) or (side > 0.0 and leg.heading < 0) { return false }
+  pace = survey.pace_along(track, current) else return leg.seconds is none
   leg.heading.abs() == pace.degrees_off_wind and leg.seconds == seconds_for(track, pace.knots)
 }
 
@@ -114,12 +116,12 @@ pub fn steady_zigzag(velocity: Vector) -> List<Vector> {
 }
 
 // Times each leg, rounding up to a whole second. Two points in the same place make no leg.
-pub fn legs_through(points: [Vector], survey: Survey) -> List<Leg> {
+pub fn legs_through(points: [Vector], current: Current, survey: Survey) -> List<Leg> {
   require not points.is_empty(), points.all(point => point.is_finite())
 
   claim identical(ends_of(result), moves(points))
   claim is_charged_for_each_turn(result)
-  claim every leg in result { follows_its_track(leg, survey) }
+  claim every leg in result { follows_its_track(leg, current, survey) }
   claim every i in 1..result.size { result[i].from == result[i - 1].to }
   claim if result.is_empty() {
     points.first() == points.last()
@@ -138,24 +140,31 @@ pub fn legs_through(points: [Vector], survey: Survey) -> List<Leg> {
     invariant (legs.last()?.to else points[0]) == points[i - 1]
 
     if points[i - 1] == points[i] { continue }
-    legs.push(leg_between(points[i - 1], points[i], legs.last()?.heading, survey))
+    legs.push(leg_between(points[i - 1], points[i], legs.last()?.heading, current, survey))
   }
 
   legs
 }
 
-fn leg_between(from: Vector, to: Vector, last_heading: Int?, survey: Survey) -> Leg {
+fn leg_between(
+  from: Vector,
+  to: Vector,
+  last_heading: Int?,
+  current: Current,
+  survey: Survey,
+) -> Leg {
   claim identical(result.from, from) and identical(result.to, to)
   claim result.turn == timetable.turn_between(last_heading else result.heading, result.heading)
-  claim follows_its_track(result, survey)
+  claim follows_its_track(result, current, survey)
 
   track = to - from
-  pace = survey.pace_along(track)
+  pace = survey.pace_along(track, current)
   off_wind = pace?.degrees_off_wind else track.bearing().abs().round().to_int_clamped(0, 180)
 
   // Straight downwind, the sail stays on the side where it was.
-  goes_left = track.x < 0.0 or (track.x == 0.0 and (last_heading else 0) < 0)
-  heading = if goes_left { -off_wind } else { off_wind }
+  side = survey.bow_side(track, current)
+  points_left = side < 0.0 or (side == 0.0 and (last_heading else 0) < 0)
+  heading = if points_left { -off_wind } else { off_wind }
   turn = timetable.turn_between(last_heading else heading, heading)
   Leg { from, to, heading, turn, seconds: pace.map(held => seconds_for(track, held.knots)) }
 }

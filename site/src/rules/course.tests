@@ -1,7 +1,7 @@
-import ./zigzags { Scatter }
+import ./zigzags { Scatter, Turns }
 
-fn legs_of(turns: [(Across, Upwind)]) -> List<Leg> {
-  drawn = Course { turns: turns.map(((across, upwind)) => Spot { across, upwind }) }
+fn legs_of(turns: [(Across, Upwind)], current: Current = 0) -> List<Leg> {
+  drawn = Course { turns: turns.map(((across, upwind)) => Spot { across, upwind }), current }
   drawn.legs(Survey())
 }
 
@@ -14,14 +14,14 @@ test "one tack at the best angle takes two legs and one penalty" {
 
 test "the steady zigzag holds the best heading all the way" {
   found = Survey()
-  legs = legs_through(steady_zigzag(survey.velocity(found.best)), found)
+  legs = legs_through(steady_zigzag(survey.velocity(found.best)), 0, found)
   expect legs.map(leg => leg.heading) == [-48, 48, -48]
   expect timetable.finish(legs)?.total == 88 + 175 + 88 + 2 * 10
 }
 
 test "one tack beats the steady zigzag only near the best heading" {
   found = Survey()
-  rival = timetable.finish(legs_through(steady_zigzag(survey.velocity(found.best)), found))
+  rival = timetable.finish(legs_through(steady_zigzag(survey.velocity(found.best)), 0, found))
   var winners = List<Int>()
   for across in 0..=widest {
     legs = Course { turns: [Spot { across, upwind: 200 }] }.legs(found)
@@ -51,8 +51,8 @@ test "turning straight upwind costs the same from either side" {
   expect legs.map(leg => leg.turn) == [:straight, :tack, :bend]
 }
 
-test "no course beats the best angle with a single tack" (drawn: Course) {
-  legs = drawn.legs(Survey())
+test "in the usual race, no course beats the best angle with a single tack" (turns: Turns) {
+  legs = Course { turns }.legs(Survey())
   expect legs.first()?.from == Vector {} and legs.last()?.to == mark
   if timetable.finish(legs) is some(times) { expect times.total >= 360 }
 }
@@ -63,7 +63,9 @@ test "nor does a single tack anywhere else" {
   for across in 0..=widest by 5 {
     for upwind in 0..=furthest by 5 {
       points = Course { turns: [Spot { across, upwind }] }.points()
-      if timetable.finish(legs_through(points, found)) is some(finish) { times.push(finish.total) }
+      if timetable.finish(legs_through(points, 0, found)) is some(finish) {
+        times.push(finish.total)
+      }
     }
   }
 
@@ -91,15 +93,16 @@ test "a course that can be sailed pays for every meter, and for every change of 
   // A leg's time is just enough to cover it. A knot is 1852 meters an hour.
   for leg in legs {
     track = leg.to - leg.from
-    knots = found.pace_along(track)?.knots else panic("it has no pace")
+    knots = found.pace_along(track, 0)?.knots else panic("it has no pace")
     needed = (track.x * track.x + track.y * track.y).sqrt() / 1852.0 / knots * 3600.0
     expect leg.seconds is some(seconds) and F64(seconds - 1) < needed <= F64(seconds)
   }
 }
 
-test "a course and its mirror image take the same times" (spots: Scatter) {
-  (drawn, found) = (zigzags.sailable(spots), Survey())
-  mirrored = Course { turns: drawn.turns.map(turn => Spot { ..turn, across: -turn.across }) }
+test "a course and its mirror image take the same times" (spots: Scatter, current: Current) {
+  (drawn, found) = (Course { ..zigzags.sailable(spots), current }, Survey())
+  turns = drawn.turns.map(turn => Spot { ..turn, across: -turn.across })
+  mirrored = Course { turns, current: -current }
   expect mirrored.legs(found).map(leg => (-leg.heading, leg.turn, leg.seconds))
     == drawn.legs(found).map(leg => (leg.heading, leg.turn, leg.seconds))
 }
@@ -117,7 +120,7 @@ test "the leg to an added tack can be sailed, whatever came before" (spots: Scat
   var drawn = Course { turns: spots }
   position = drawn.add_tack() else panic("it's full")
   points = drawn.points()
-  expect Survey().pace_along(points[position + 1] - points[position]) is not none
+  expect Survey().pace_along(points[position + 1] - points[position], 0) is not none
 }
 
 expect Spot.nearest(Vector { x: -999.0, y: 50.0 }) == Spot { across: -340, upwind: 0 }
@@ -126,4 +129,56 @@ test "a run straight downwind keeps its side, so leaving it for the other side i
   side = each(1, -1)
   legs = legs_of([(side * 300, 150), (side * 300, 50), (0, 50)])
   expect legs[1].heading == side * 180 and legs[1].turn == :bend and legs[2].turn == :tack
+}
+
+test "a current narrows the track against it, and widens the track with it" {
+  side = each(1, -1)
+  legs = legs_of([(side * -305, 255)], current: side * 10)
+  expect legs.map(leg => (side * leg.heading, leg.track(), leg.seconds else 0))
+    == [(-48, 50, 223), (48, 65, 127)]
+  expect timetable.finish(legs)?.total == 360
+}
+
+test "the leg that wins the usual race is too close when the current runs with it" {
+  leg = legs_of([(330, 200)], current: 10)[0]
+  expect leg.track() == 59 and leg.seconds is none
+}
+
+test "tacks go by the side that the bow points to, and not the side that the leg goes to" {
+  side = each(1, -1)
+  legs = legs_of([(side * 300, 120), (side * 310, 20), (0, 200)], current: side * 10)[..3]
+  expect legs.map(leg => (side * leg.heading, leg.turn.seconds, leg.seconds else 0))
+    == [(55, 0, 110), (-174, 10, 41), (-57, 2, 171)]
+}
+
+// The heading and the time of a leg that goes to the right, as they were before there was a
+// current.
+fn in_still_water(track: Vector, diagram: [(Int, Vector)]) -> (Int, Int)? {
+  direction = vector.toward(track.bearing().abs(), 1.0)
+  for i in reverse 1..diagram.size {
+    (higher, lower) = (diagram[i - 1].1, diagram[i].1)
+    if higher.cross(direction) < 0.0 { continue }
+    nearer = if higher.cross(direction) < direction.cross(lower) { i - 1 } else { i }
+    knots = higher.cross(lower) / direction.cross(lower - higher)
+    seconds = (track.length() / (knots * (1852.0 / 3600.0))).ceil().to_int_clamped(1)
+    return (diagram[nearer].0, seconds)
+  }
+
+  none
+}
+
+test "with no current, every leg that can be drawn has the heading and time that it always had" {
+  set_time_limit(5m)
+  found = Survey()
+  diagram = found.runs.map(run => (Int(run.setting.heading), survey.velocity(run)))
+  for across in -2 * widest..=2 * widest {
+    for down in -furthest..=furthest {
+      if across == 0 and down == 0 { continue }
+      track = Vector { x: F64(across), y: F64(down) }
+      leg = leg_between(Vector {}, track, none, 0, found)
+      side = if across < 0 { -1 } else { 1 }
+      expect leg.seconds.map(seconds => (side * leg.heading, Int(seconds)))
+        == in_still_water(track, diagram)
+    }
+  }
 }

@@ -42,7 +42,7 @@ test "a lesson that names an angle gives the best heading, and then the track th
   expect not advice.is_empty()
   for said in advice {
     drawn = vector.toward(F64(said[said.size - 1]), 100.0)
-    expect model.pace_along(drawn)?.degrees_off_wind == model.best.setting.heading
+    expect model.pace_along(drawn, 0)?.degrees_off_wind == model.best.setting.heading
     expect said.size == 2 and said[0] == model.best.setting.heading
   }
 }

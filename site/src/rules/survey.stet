@@ -1,5 +1,6 @@
 // What the model finds when it tests every whole heading itself.
 import ./boat { Board, Heading, Run, Setting }
+import ./current { Current, drift }
 import ./logbook { Logbook, Trial }
 import ./sail { Sheet }
 import ./vector { Vector }
@@ -12,7 +13,7 @@ pub type Survey {
 }
   claim every run in @runs { run.setting.heading >= 0 }
 
-// How to hold a track: the nearest whole heading off the wind, and the speed that it gives.
+// How to hold a track: the nearest whole heading off the wind, and its speed over the ground.
 pub data Pace { degrees_off_wind: Int, knots: F64 }
 
 // Sails each heading from 0° to 180°, well trimmed and with the centerboard all the way down.
@@ -42,6 +43,8 @@ pub fn Survey.new() -> Survey {
 
 // How the boat moves over the water, in a drawing that has the wind at the top.
 pub fn velocity(run: Run) -> Vector { Vector { x: run.crosswind(), y: -run.upwind() } }
+
+pub fn ground_velocity(run: Run, current: Current) -> Vector { velocity(run) + drift(current) }
 
 // Trims as a crew would, by starting from a rule of thumb and then easing or hauling in for as long
 // as that helps.
@@ -77,18 +80,42 @@ pub fn Survey.closest_track(self) -> F64 {
   closest
 }
 
-// The quickest way along a track, for a boat that points high enough to cancel its slip. It's none
-// if the track is so close to the wind that no heading holds it.
-pub fn Survey.pace_along(self, track: Vector) -> Pace? {
-  direction = vector.toward(track.bearing().abs(), 1.0)
+// This is negative if the bow has to point left to follow a track, and positive if right. The sides
+// meet where the current carries a boat that points straight downwind. Further upwind, a boat
+// crosses the bay faster than any current does.
+pub fn Survey.bow_side(self, track: Vector, current: Current) -> F64 {
+  claim if current == 0 or track.y <= 0.0 { identical(result, track.x) }
+
+  if current == 0 or track.y <= 0.0 { return track.x }
+  dead_run = @runs.last() else panic("the model can't sail downwind")
+  track.x - drift(current).x * track.y / velocity(dead_run).y
+}
+
+// The quickest way along a track over the ground, for a boat that steers to cancel its slip and the
+// current. It's none if the track is so close to the wind that no heading holds it.
+pub fn Survey.pace_along(self, track: Vector, current: Current) -> Pace? {
+  if @bow_side(track, current) < 0.0 {
+    @pace_pointing_right(Vector { ..track, x: -track.x }, -current)
+  } else {
+    @pace_pointing_right(track, current)
+  }
+}
+
+fn Survey.pace_pointing_right(self, track: Vector, current: Current) -> Pace? {
+  off_wind = track.bearing().abs()
+  direction = vector.toward(if track.x < 0.0 { -off_wind } else { off_wind }, 1.0)
 
   // A boat that points too high slips sideways along the same track as a faster one, so the search
   // starts from the downwind end.
   for i in reverse 1..@runs.size {
-    (higher, lower) = (velocity(@runs[i - 1]), velocity(@runs[i]))
+    higher = ground_velocity(@runs[i - 1], current)
     if higher.cross(direction) < 0.0 { continue }
 
+    // A current can carry a boat that runs downwind along the track's line, but the wrong way.
+    if higher.dot(direction) < 0.0 { continue }
+
     // The track crosses the line between these two points of the diagram.
+    lower = ground_velocity(@runs[i], current)
     nearer = if higher.cross(direction) < direction.cross(lower) { i - 1 } else { i }
     knots = higher.cross(lower) / direction.cross(lower - higher)
     return Pace { degrees_off_wind: @runs[nearer].setting.heading, knots }

@@ -15,6 +15,8 @@ pub fn Vector.length(self) -> F64 { @x.hypot(@y) }
 
 pub fn Vector.is_finite(self) -> Bool { @x.is_finite() and @y.is_finite() }
 
+pub fn Vector.dot(self, other: Vector) -> F64 { @x * other.x + @y * other.y }
+
 // This is positive if `other` lies clockwise of this vector.
 pub fn Vector.cross(self, other: Vector) -> F64 { @x * other.y - @y * other.x }
 

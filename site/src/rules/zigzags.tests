@@ -1,6 +1,7 @@
 // Courses for generated tests. Turns that are simply scattered seldom make one that can be sailed.
 import ./course { Course, Spot }
 
+pub type Turns = List<Spot> where it.size <= course.most_turns
 pub type Scatter = List<Spot> where it.size <= course.most_turns - 2
 
 // Pulls each spot back until its leg gains at most a meter for every two across, and then crosses
