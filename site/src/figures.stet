@@ -26,6 +26,10 @@ pub fn direction(bearing: Int) -> Text {
   }
 }
 
+pub fn side(to_the_right: Int) -> Str {
+  if to_the_right < 0 { "left" } else { "right" }
+}
+
 fn minus(number: Int) -> Str {
   if number < 0 { "−" } else { "" }
 }

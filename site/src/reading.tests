@@ -1,5 +1,7 @@
 // Helpers that read figures and drawings back from the page.
+import json
 import test_tabs { BrowserTab, css, open_tab, role }
+import ./rules/course { Course, Spot }
 
 pub fn open_chapter(title: Str) -> BrowserTab {
   tab = open_tab("/")
@@ -38,6 +40,25 @@ pub fn slide(tab: BrowserTab, slider: Str, amount: Int) {
 }
 
 pub fn click_at(tab: BrowserTab, point: (Int, Int)) { drag(tab, point, point) }
+
+// Sets a race as another tab would. A place is (meters to the right, meters upwind), and the current
+// is in tenths of a knot.
+pub fn set_race(tab: BrowserTab, mark: (Int, Int), current: Int, turns: [(Int, Int)]) {
+  drawn = Course {
+    turns: turns.map(((across, upwind)) => Spot { across, upwind }),
+    mark: Spot { across: mark.0, upwind: mark.1 },
+    current,
+  }
+
+  tab.store(:local, "jangada-course", json.encode(drawn))
+}
+
+// Races to the end, and returns the result.
+pub fn run_race(tab: BrowserTab) -> Text {
+  tab.click("Start the race")
+  tab.click("Skip to the end")
+  tab.texts(css(".result"))[0]
+}
 
 // The angles in some words, such as the 48 of "48° left".
 pub fn angles_in(words: Str) -> List<Int> {

@@ -1,9 +1,8 @@
 // The race between the reader's course and the model's best steady angle.
 import ./notebook
 import ./plan
-import ./rules/course
 import ./rules/replay
-import ./rules/survey
+import ./rules/rival
 import ./rules/timetable
 
 // However long a race is, it's shown in this many seconds.
@@ -12,10 +11,8 @@ const seconds_to_watch = 14.0
 // This is none before the start.
 pub var clock: F64? = none
 
-pub live rival_legs =
-  course.legs_through(course.steady_zigzag(survey.velocity(notebook.model.best)), 0, notebook.model)
-
-pub live rival_finish = timetable.finish(@rival_legs) else panic("the best angle can't be sailed")
+pub live rival_legs = rival.legs_to(plan.drawn.mark, plan.drawn.current, notebook.model)
+pub live rival_finish = timetable.finish(@rival_legs) else panic("Iracema can't reach the mark")
 
 // This is none if the reader's boat gets stuck.
 pub live margin = plan.finish.map(mine => mine.compared_to(@rival_finish))

@@ -27,7 +27,7 @@ fn press(point: Vector) {
 
 // A turn here would hide a leg of a few meters, which could cost a tack or strand the boat.
 fn is_at_an_end(point: Vector) -> Bool {
-  stage.nearest_handle([Vector {}, course.mark], Spot.nearest(point).point()) is not none
+  stage.nearest_handle([Vector {}, plan.drawn.mark.point()], Spot.nearest(point).point()) is not none
 }
 
 pub view Chart(children: view()) {
@@ -44,7 +44,7 @@ pub view Chart(children: view()) {
     <Scale/>
     <TradeWind at={Vector { x: -332.0, y: -470.0 }}/>
     <Route legs={plan.legs}/>
-    <Mark at={course.mark}/>
+    <Mark at={plan.drawn.mark.point()}/>
     children()
     if not regatta.is_running { <LegLabels legs={plan.legs}/> }
     for i, spot in plan.drawn.turns key i { <TurnHandle turn={i} spot={spot}/> }
@@ -66,7 +66,7 @@ pub fn guide_degrees(best: Trial) -> F64 {
 view Guides() {
   <NoGoZone from={guided_corner()} degrees={notebook.model.closest_track()}/>
   if notebook.logbook.recommended() is some(best) {
-    <Laylines from={guided_corner()} to={course.mark} degrees={guide_degrees(best)}/>
+    <Laylines from={guided_corner()} to={plan.drawn.mark.point()} degrees={guide_degrees(best)}/>
   }
 }
 

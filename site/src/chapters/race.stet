@@ -14,7 +14,8 @@ pub view Race() {
   <div class="intro">
     <h2>"Race Mestra Iracema to the mark"</h2>
     <p>
-      "She holds the best steady angle that the model found. Click the sea to add your own turns, "
+      "She zigzags at the best steady angle that the model found, unless one straight leg will do. "
+      "Click the sea to add your own turns, "
       "and move them by dragging or with the arrow keys (Shift for small steps). Tacking from one "
       "side of the wind to the other costs {Turn.tack.seconds} seconds, and any other turn costs "
       "{Turn.bend.seconds}."
@@ -145,6 +146,16 @@ fn more_or_less(seconds: Int) -> Text {
 }
 
 fn rival_story() -> Text {
-  (times, leg) = (regatta.rival_finish, regatta.rival_legs[0])
-  "Iracema held a heading of {leg.heading.abs()}° on a track of {leg.track()}°, sailing for {times.sailing} s and tacking for {times.turning} s."
+  (times, first) = (regatta.rival_finish, regatta.rival_legs[0])
+  second = regatta.rival_legs.get(1)
+    else return "Iracema sailed one straight leg. She held a heading of {figures.direction(first.heading)} on a track of {first.track()}°, sailing for {times.sailing} s."
+
+  (outer, middle) = (first.track(), second.track())
+  tracks = if outer == middle {
+    "a track of {outer}°"
+  } else {
+    "tracks of {outer}°, {middle}° and {outer}°"
+  }
+
+  "Iracema zigzagged, starting to the {figures.side(first.heading)}. She held a heading of {first.heading.abs()}° on {tracks}, sailing for {times.sailing} s and tacking for {times.turning} s."
 }

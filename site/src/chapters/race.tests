@@ -1,6 +1,8 @@
 import json
 import test_tabs { BrowserTab, css, wait }
-import ../reading { angles_in, click_at, numbers, open_chapter, readings, slide }
+import ../reading {
+  angles_in, click_at, numbers, open_chapter, readings, run_race, set_race, slide,
+}
 import ../rules/course { Course, Spot }
 import ../rules/survey { Survey }
 import ../rules/vector { toward }
@@ -35,7 +37,7 @@ test "one tack at the best angle beats two" {
   wait(11s)
   expect readings(tab) == ["350 s", "10 s", "360 s", "371 s"]
   expect tab.texts(css(".callout")) == [
-    "You win by 11 seconds! You spent 1 s less sailing, and 10 s less turning. Iracema held a heading of 48° on a track of 59°, sailing for 351 s and tacking for 20 s.",
+    "You win by 11 seconds! You spent 1 s less sailing, and 10 s less turning. Iracema zigzagged, starting to the left. She held a heading of 48° on a track of 59°, sailing for 351 s and tacking for 20 s.",
   ]
   expect numbers(tab, ".ink-felt .trail", "points")[..8] == [0, 0, -165, -100, 165, -300, 0, -400]
 }
@@ -144,7 +146,7 @@ test "wherever the race names a heading to follow, it gives the track to draw fo
 fn outcome_of(turns: [(Int, Int)]) -> Text {
   tab = start_race(turns)
   tab.click("Skip to the end")
-  tab.texts(css(".result"))[0].cut_text(" Iracema held").0
+  tab.texts(css(".result"))[0].cut_text(" Iracema zigzagged").0
 }
 
 test "a boat that pinches loses more in sailing than it saves in turning" {
@@ -212,4 +214,84 @@ test "on a phone, every column of both tables shows without scrolling" {
 
   expect tab.count(css("table")) == 2
   for cell in tab.bounding_boxes(css("th, td")) { expect cell.x + cell.width <= 390.0 }
+}
+
+// The rows of the reader's table of legs, and then of Iracema's.
+fn rows(tab: BrowserTab) -> List<Text> {
+  for table in ["Your legs, one by one", "Iracema’s legs"] {
+    tab.click(css("summary", text: table))
+  }
+
+  tab.texts(css("tbody tr"))
+}
+
+test "with the mark to one side, a short tack and a long one beat her" {
+  tab = open_chapter("The race")
+  set_race(tab, (200, 400), 0, [(-230, 140)])
+  expect run_race(tab)
+    == "You win by 9 seconds! You spent 1 s more sailing, and 10 s less turning. Iracema zigzagged, starting to the right. She held a heading of 48° on a track of 59°, sailing for 350 s and tacking for 20 s."
+  expect readings(tab) == ["351 s", "10 s", "361 s", "370 s"]
+  expect rows(tab) == [
+    "1 48° left 59° 0 s 123 s 123 s",
+    "2 48° right 59° 10 s 228 s 361 s",
+    "1 48° right 59° 0 s 114 s 114 s",
+    "2 48° left 59° 10 s 122 s 246 s",
+    "3 48° right 59° 10 s 114 s 370 s",
+  ]
+  for ink in ["plain", "felt"] {
+    expect numbers(tab, ".racer.ink-{ink} .jangada", "transform")[..2] == [200, -400]
+  }
+}
+
+test "in a current, her two tracks differ, and she starts against it" {
+  (side, first, second) = each((1, "left", "right"), (-1, "right", "left"))
+  tab = open_chapter("The race")
+  set_race(tab, (0, 400), side * 10, [(side * -305, 255)])
+  expect run_race(tab)
+    == "You win by 12 seconds! You spent 2 s less sailing, and 10 s less turning. Iracema zigzagged, starting to the {first}. She held a heading of 48° on tracks of 50°, 65° and 50°, sailing for 352 s and tacking for 20 s."
+  expect rows(tab) == [
+    "1 48° {first} 50° 0 s 223 s 223 s",
+    "2 48° {second} 65° 10 s 127 s 360 s",
+    "1 48° {first} 50° 0 s 112 s 112 s",
+    "2 48° {second} 65° 10 s 128 s 250 s",
+    "3 48° {first} 50° 10 s 112 s 372 s",
+  ]
+}
+
+test "the result says whether she sailed straight or zigzagged" {
+  level =
+    "A dead heat! You were level in both sailing and turning. Iracema sailed one straight leg."
+  (upwind, current, said) = each(
+    (200, 0, "{level} She held a heading of 44° right on a track of 56°, sailing for 179 s."),
+    (200, -10, "{level} She held a heading of 53° right on a track of 56°, sailing for 180 s."),
+    (
+      200,
+      10,
+      "You got stuck on leg 1, too close to the wind. Iracema zigzagged, starting to the right. She held a heading of 48° on tracks of 65°, 50° and 65°, sailing for 176 s and tacking for 20 s.",
+    ),
+    (
+      220,
+      0,
+      "Iracema wins by 2 seconds. You spent 22 s more sailing, and 20 s less turning. Iracema zigzagged, starting to the right. She held a heading of 48° on a track of 59°, sailing for 193 s and tacking for 20 s.",
+    ),
+  )
+
+  tab = open_chapter("The race")
+  set_race(tab, (300, upwind), current, [])
+  expect run_race(tab) == said
+}
+
+test "a leg that goes right with the bow to the left is a tack, and a stuck boat doesn't drift" {
+  tab = open_chapter("The race")
+  set_race(tab, (0, 200), 10, [(300, 120), (310, 20)])
+  _ = run_race(tab)
+  expect rows(tab)[..3] == [
+    "1 55° right 68° 0 s 110 s 110 s",
+    "2 174° left 174° 10 s 41 s 161 s",
+    "3 57° left 60° 2 s 171 s 334 s",
+  ]
+
+  set_race(tab, (300, 400), 10, [(300, 120)])
+  expect run_race(tab).starts_with("You got stuck on leg 2")
+  expect numbers(tab, ".racer.ink-plain .jangada", "transform")[..2] == [300, -120]
 }

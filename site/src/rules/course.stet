@@ -5,11 +5,12 @@ import ./survey { Survey }
 import ./timetable { Leg }
 import ./vector { Vector }
 
-pub const mark = Vector { x: 0.0, y: -400.0 }
+pub const usual_mark = Spot { across: 0, upwind: 400 }
 pub const most_turns = 12
 
 const widest = 340
 const furthest = 440
+const nearest_mark = 100
 const meters_a_second_per_knot = 1852.0 / 3600.0
 
 type Across = Int where -widest <= it <= widest
@@ -28,7 +29,12 @@ pub fn Spot.nearest(point: Vector) -> Spot {
 
 pub fn Spot.point(self) -> Vector { Vector { x: F64(@across), y: F64(-@upwind) } }
 
-pub data Course { turns: List<Spot> = [], current: Current = 0 } where turns.size <= most_turns
+pub type Mark = Spot where it.upwind >= nearest_mark
+
+// A course that was saved before races could be set has only its turns.
+pub data Course { turns: List<Spot> = [], mark: Mark = usual_mark, current: Current = 0 }
+  where turns.size <= most_turns
+
 pub Course is Json
 
 // Puts a turn before the first one that's further upwind, and returns its position. It's none if
@@ -59,17 +65,17 @@ pub fn Course.add_tack(edit self) -> Int? {
 }
 
 pub fn Course.points(self) -> List<Vector> {
-  [Vector {}] + @turns.map(turn => turn.point()) + [mark]
+  [Vector {}] + @turns.map(turn => turn.point()) + [@mark.point()]
 }
 
 pub fn Course.legs(self, survey: Survey) -> List<Leg> {
   // There's a leg for each move from the start, through every turn in order, to the mark.
-  claim ends_of(result) == moves([Vector {}] + @turns.map(turn => turn.point()) + [mark])
+  claim ends_of(result) == moves([Vector {}] + @turns.map(turn => turn.point()) + [@mark.point()])
   claim is_charged_for_each_turn(result)
   claim every leg in result { follows_its_track(leg, @current, survey) }
 
   // The boat never jumps, stops short or misses a turn.
-  claim result.first()?.from == Vector {} and result.last()?.to == mark
+  claim result.first()?.from == Vector {} and result.last()?.to == @mark.point()
   claim every i in 1..result.size { result[i].from == result[i - 1].to }
   claim every turn in @turns {
     turn.point() == Vector {} or any leg in result { leg.to == turn.point() }
@@ -88,7 +94,7 @@ spec fn moves(points: [Vector]) -> [(Vector, Vector)] {
 }
 
 // The boat starts on its first heading, and pays for the turn onto each later one.
-spec fn is_charged_for_each_turn(legs: [Leg]) -> Bool {
+pub spec fn is_charged_for_each_turn(legs: [Leg]) -> Bool {
   every i, leg in legs {
     leg.turn
       == if i == 0 { :straight } else { timetable.turn_between(legs[i - 1].heading, leg.heading) }
@@ -96,23 +102,12 @@ spec fn is_charged_for_each_turn(legs: [Leg]) -> Bool {
 }
 
 // A leg has the side, the heading and the time that its own track takes in this current.
-spec fn follows_its_track(leg: Leg, current: Current, survey: Survey) -> Bool {
+pub spec fn follows_its_track(leg: Leg, current: Current, survey: Survey) -> Bool {
   track = leg.to - leg.from
   side = survey.bow_side(track, current)
   if (side < 0.0 and leg.heading > 0) or (side > 0.0 and leg.heading < 0) { return false }
   pace = survey.pace_along(track, current) else return leg.seconds is none
   leg.heading.abs() == pace.degrees_off_wind and leg.seconds == seconds_for(track, pace.knots)
-}
-
-// The points of a course that holds one angle to the wind. It starts to the left, and stays near
-// the middle by tacking at a quarter and at three quarters of the way upwind.
-pub fn steady_zigzag(velocity: Vector) -> List<Vector> {
-  claim result.first() == Vector {} and result.last() == mark
-  claim result.size == 4 and result[1].y == -100.0 and result[2].y == -300.0
-
-  quarter = mark.y / 4.0
-  reach = quarter * velocity.x / velocity.y
-  [Vector {}, Vector { x: -reach, y: quarter }, Vector { x: reach, y: 3.0 * quarter }, mark]
 }
 
 // Times each leg, rounding up to a whole second. Two points in the same place make no leg.

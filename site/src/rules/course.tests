@@ -1,3 +1,4 @@
+import ./rival
 import ./zigzags { Scatter, Turns }
 
 fn legs_of(turns: [(Across, Upwind)], current: Current = 0) -> List<Leg> {
@@ -13,19 +14,18 @@ test "one tack at the best angle takes two legs and one penalty" {
 }
 
 test "the steady zigzag holds the best heading all the way" {
-  found = Survey()
-  legs = legs_through(steady_zigzag(survey.velocity(found.best)), 0, found)
+  legs = rival.legs_to(usual_mark, 0, Survey())
   expect legs.map(leg => leg.heading) == [-48, 48, -48]
   expect timetable.finish(legs)?.total == 88 + 175 + 88 + 2 * 10
 }
 
 test "one tack beats the steady zigzag only near the best heading" {
   found = Survey()
-  rival = timetable.finish(legs_through(steady_zigzag(survey.velocity(found.best)), 0, found))
+  zigzag = timetable.finish(rival.legs_to(usual_mark, 0, found))
   var winners = List<Int>()
   for across in 0..=widest {
     legs = Course { turns: [Spot { across, upwind: 200 }] }.legs(found)
-    if timetable.finish(legs) is some(mine) and rival is some(hers) and mine.total < hers.total {
+    if timetable.finish(legs) is some(mine) and zigzag is some(hers) and mine.total < hers.total {
       winners.push(legs[0].heading)
     }
   }
@@ -53,7 +53,7 @@ test "turning straight upwind costs the same from either side" {
 
 test "in the usual race, no course beats the best angle with a single tack" (turns: Turns) {
   legs = Course { turns }.legs(Survey())
-  expect legs.first()?.from == Vector {} and legs.last()?.to == mark
+  expect legs.first()?.from == Vector {} and legs.last()?.to == usual_mark.point()
   if timetable.finish(legs) is some(times) { expect times.total >= 360 }
 }
 
@@ -179,6 +179,33 @@ test "with no current, every leg that can be drawn has the heading and time that
       side = if across < 0 { -1 } else { 1 }
       expect leg.seconds.map(seconds => (side * leg.heading, Int(seconds)))
         == in_still_water(track, diagram)
+    }
+  }
+}
+
+test "in any race, mirroring the mark, the current and the turns changes no leg's time" (
+  drawn: Course,
+) {
+  mirrored = Course {
+    turns: drawn.turns.map(turn => Spot { ..turn, across: -turn.across }),
+    mark: Spot { ..drawn.mark, across: -drawn.mark.across },
+    current: -drawn.current,
+  }
+
+  (legs, mirrored_legs) = (drawn.legs(Survey()), mirrored.legs(Survey()))
+  expect mirrored_legs.map(leg => leg.seconds) == legs.map(leg => leg.seconds)
+  expect timetable.arrivals(mirrored_legs) == timetable.arrivals(legs)
+}
+
+test "in every current, a leg in any direction takes as long as its mirror image" {
+  set_time_limit(120s)
+  (found, current) = (Survey(), each(1..=10))
+  for across in -2 * widest..=2 * widest by 17 {
+    for down in -furthest..=furthest {
+      if across == 0 and down == 0 { continue }
+      leg = leg_between(Vector {}, Vector { x: F64(across), y: F64(down) }, 48, current, found)
+      other = leg_between(Vector {}, Vector { x: F64(-across), y: F64(down) }, -48, -current, found)
+      expect (-other.heading, other.turn, other.seconds) == (leg.heading, leg.turn, leg.seconds)
     }
   }
 }

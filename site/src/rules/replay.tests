@@ -35,7 +35,7 @@ fn second_by_second(legs: [Leg]) -> List<(Doing, Vector)> {
     }
   }
 
-  film + [(Doing.finished, course.mark)]
+  film + [(Doing.finished, course.usual_mark.point())]
 }
 
 test "the replay of any course agrees with sailing it a second at a time" (spots: Scatter) {
@@ -55,14 +55,15 @@ test "a boat is still closing on the mark in the last moment before its finish" 
   total = F64(timetable.finish(legs)?.total else panic("it can't be sailed"))
 
   // No boat makes 4 meters a second.
-  expect 0.0 < (pose_at(legs, total - 0.01).at - course.mark).length() < 0.04
-  expect pose_at(legs, total).at == course.mark
+  expect 0.0 < (pose_at(legs, total - 0.01).at - course.usual_mark.point()).length() < 0.04
+  expect pose_at(legs, total).at == course.usual_mark.point()
 }
 
 test "a course that passes over the mark and goes on isn't finished until it's back" {
   turns = [(330, 200), (0, 400), (-100, 400)].map(((across, upwind)) => Spot { across, upwind })
   legs = Course { turns }.legs(Survey())
-  expect pose_at(legs, 360.0).at == course.mark and pose_at(legs, 360.0).doing == :turning
+  expect pose_at(legs, 360.0).at == course.usual_mark.point()
+    and pose_at(legs, 360.0).doing == :turning
 }
 
 expect swing(170, -170, 0.5) == 180.0

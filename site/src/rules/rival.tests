@@ -1,0 +1,63 @@
+import ./course { Course, Spot }
+
+// Her heading, track and sailing time on each leg, and her finish time.
+fn race_to(across: Int, upwind: Int, current: Current) -> (List<(Int, Int, Int)>, Int) {
+  legs = legs_to(Spot { across, upwind }, current, Survey())
+  total = timetable.finish(legs)?.total else panic("she's stuck")
+  (legs.map(leg => (leg.heading, leg.track(), Int(leg.seconds else 0))), total)
+}
+
+test race_to {
+  0, 400, 0     => ([(-48, 59, 88), (48, 59, 175), (-48, 59, 88)], 371)
+  200, 400, 0   => ([(48, 59, 114), (-48, 59, 122), (48, 59, 114)], 370)
+  0, 400, 10    => ([(-48, 50, 112), (48, 65, 128), (-48, 50, 112)], 372)
+  0, 400, -10   => ([(48, 50, 112), (-48, 65, 128), (48, 50, 112)], 372)
+  300, 200, 0   => ([(44, 56, 179)], 179)
+  300, 200, 10  => ([(48, 65, 72), (-48, 50, 32), (48, 65, 72)], 196)
+  300, 200, -10 => ([(53, 56, 180)], 180)
+  300, 220, 0   => ([(48, 59, 88), (-48, 59, 17), (48, 59, 88)], 213)
+}
+
+test "she starts on the side where she must sail for longer, even if the mark is on the other" {
+  // In her 349 s, the current alone carries her 180 m to the right.
+  expect race_to(170, 400, 10).0[0].0 == -48 and race_to(190, 400, 10).0[0].0 == 48
+}
+
+test "she sails straight when that's level with her zigzag, and not when it's a second slower" {
+  model = Survey()
+  var ties = 0, near_misses = 0
+  for upwind in 100..=250 {
+    for across in 130..=340 {
+      mark = Spot { across, upwind }
+      corners = steady_zigzag(survey.velocity(model.best), mark, 0) else continue
+      zigzag = timetable.finish(course.legs_through(corners, 0, model))?.total else panic("stuck")
+      straight = timetable.finish(Course { mark }.legs(model))?.total else continue
+      expect legs_to(mark, 0, model).size == if straight <= zigzag { 1 } else { 3 }
+      if straight == zigzag { ties += 1 }
+      if straight == zigzag + 1 { near_misses += 1 }
+    }
+  }
+
+  expect ties > 0 and near_misses > 0
+}
+
+test "in every race, she reaches the mark inside the area, and as soon as in its mirror image" {
+  set_time_limit(10m)
+  (model, current) = (Survey(), each(-10..=10))
+  for across in 0..=340 {
+    for upwind in 100..=440 {
+      legs = legs_to(Spot { across, upwind }, current, model)
+      mirrored = legs_to(Spot { across: -across, upwind }, -current, model)
+      expect timetable.finish(legs) is not none
+      expect timetable.finish(mirrored) == timetable.finish(legs)
+      for leg in legs + mirrored { expect leg.to.x.abs() <= 340.0 and -440.0 <= leg.to.y <= 0.0 }
+
+      // A zigzag holds the best heading, and its middle leg is all of the shorter side.
+      if legs.size == 1 { continue }
+      first = legs[0].heading
+      expect first.abs() == 48 and legs.map(leg => leg.heading) == [first, -first, first]
+      expect legs[0].seconds == legs[2].seconds
+        and legs[1].to.y - legs[1].from.y >= 2.0 * legs[0].to.y
+    }
+  }
+}
