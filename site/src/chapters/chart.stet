@@ -27,7 +27,8 @@ fn press(point: Vector) {
 
 // A turn here would hide a leg of a few meters, which could cost a tack or strand the boat.
 fn is_at_an_end(point: Vector) -> Bool {
-  stage.nearest_handle([Vector {}, plan.drawn.mark.point()], Spot.nearest(point).point()) is not none
+  stage.nearest_handle([Vector {}, plan.drawn.mark.point()], Spot.nearest(point).point())
+    is not none
 }
 
 pub view Chart(children: view()) {

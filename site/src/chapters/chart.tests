@@ -186,3 +186,11 @@ test "the scale's 100 m are as long as 100 m between two turns, and can be read 
   expect tab.texts(css(".scale")) == ["100 m"] and reading.are_readable(tab, ".scale text")
   expect tab.bounding_box(css(".scale path")).width.is_near(turns[1].x - turns[0].x, 2.0)
 }
+
+test "the third added turn stops level with the mark" {
+  tab = open_chapter("The race")
+  for _ in 0..4 { tab.click("Add turn") }
+  expect List.filled_by(4, turn => center(tab, "#turn-{turn}"))
+    == [(200, -100), (-200, -300), (200, -400), (-200, -400)]
+  expect tab.has_text(css(".callout"), "Every leg can be sailed")
+}

@@ -6,6 +6,7 @@ import ./timetable { Leg }
 import ./vector { Vector }
 
 pub const usual_mark = Spot { across: 0, upwind: 400 }
+const start = Spot { across: 0, upwind: 0 }
 pub const most_turns = 12
 
 const widest = 340
@@ -46,8 +47,8 @@ pub fn Course.add(edit self, spot: Spot) -> Int? {
   position
 }
 
-// Adds a last turn on the far side from the one before, at an angle that can be sailed, and returns
-// its position. It's none if the course is full.
+// Adds a last turn on the far side from the one before, at an angle that can be sailed in any
+// current, and returns its position. It's none if the course is full.
 pub fn Course.add_tack(edit self) -> Int? {
   claim (result is none) == (old @turns.size == most_turns)
   claim if result is some(position) {
@@ -56,11 +57,23 @@ pub fn Course.add_tack(edit self) -> Int? {
     @turns == old @turns
   }
 
+  claim @mark == old @mark and @current == old @current
+
+  // The turn never overshoots the mark. Its leg crosses at least 200 m, and gains at most a meter
+  // for every two, give or take the rounding.
+  spec before = (old @turns).last() else start
+  claim if result is some(position) {
+    spec crossing = (@turns[position].across - before.across).abs()
+    @turns[position].upwind <= @mark.upwind
+      and crossing >= 200
+      and 2 * (@turns[position].upwind - before.upwind) <= crossing + 1
+  }
+
   if @turns.size >= most_turns { return none }
-  last = @turns.last()?.point() else Vector {}
-  across = if last.x > 0.0 { -200.0 } else { 200.0 }
-  spot = Spot.nearest(Vector { x: across, y: last.y - (across - last.x).abs() / 2.0 })
-  @turns.push(spot)
+  last = @turns.last() else start
+  across = if last.across > 0 { -200 } else { 200 }
+  gain = (across - last.across).abs().ceil_div(2)
+  @turns.push(Spot { across, upwind: min(last.upwind + gain, @mark.upwind) })
   @turns.size - 1
 }
 

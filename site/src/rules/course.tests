@@ -116,11 +116,26 @@ test "turns are added in order from the beach, until the course is full" {
   expect drawn.add(Spot { across: 0, upwind: 400 }) is none
 }
 
-test "the leg to an added tack can be sailed, whatever came before" (spots: Scatter) {
-  var drawn = Course { turns: spots }
+test "the leg to an added tack can be sailed, whatever came before" (
+  spots: Scatter,
+  mark: Mark,
+  current: Current,
+) {
+  var drawn = Course { turns: spots, mark, current }
   position = drawn.add_tack() else panic("it's full")
   points = drawn.points()
-  expect Survey().pace_along(points[position + 1] - points[position], 0) is not none
+  expect Survey().pace_along(points[position + 1] - points[position], current) is not none
+  expect drawn.turns[position].upwind <= mark.upwind
+}
+
+test "the steepest leg to an added tack can be sailed from anywhere, in every current" {
+  (found, current) = (Survey(), each(-10..=10))
+  for across in -widest..=widest {
+    mark = Spot { across: 0, upwind: furthest }
+    var drawn = Course { turns: [Spot { across, upwind: 1 }], mark, current }
+    _ = drawn.add_tack()
+    expect drawn.legs(found)[1].seconds is not none
+  }
 }
 
 expect Spot.nearest(Vector { x: -999.0, y: 50.0 }) == Spot { across: -340, upwind: 0 }
