@@ -41,10 +41,11 @@ pub view About() {
 action start_over() {
   skip if running
 
-  detail = "This erases your speed diagram, your course and your ticks."
+  detail =
+    "This erases your speed diagram, your course and your ticks, and brings back the usual race."
   if await dialog.confirm("Start over?", detail: detail, accept: "Erase", is_destructive: true) {
     notebook.erase()
-    plan.clear()
+    plan.erase()
     window.location.reload()
   }
 }

@@ -3,6 +3,7 @@ import ./reading { open_chapter, slide }
 
 test "starting over asks first, and then erases all that the reader made" with test_tabs {
   tab = open_chapter("The race")
+  reading.set_race(tab, (200, 300), 5, [])
   tab.click("Add turn")
   tab.click("Speed diagram")
   slide(tab, "Heading", 48)
@@ -16,6 +17,7 @@ test "starting over asks first, and then erases all that the reader made" with t
   expect tab.count(css(".point")) == 0 and tab.count(css(".done")) == 0
   tab.click("The race")
   expect tab.count(css(".turn")) == 0
+  expect reading.center(tab, ".mark") == (0, -400) and tab.is_disabled("Usual race")
 }
 
 test "the page's words explain the track beside the heading" with test_tabs {

@@ -1,4 +1,5 @@
-// The course that the reader is drawing, which lasts through a reload.
+// The race that the reader is setting and the course that she draws for it, which last through a
+// reload.
 import storage
 import extra/undo
 import ./notebook
@@ -16,11 +17,15 @@ var history = undo.History<Course>.new()
 // The course in the middle of a drag. It's saved at the end, so a whole drag is one step to undo.
 var dragged: Course? = none
 
+pub type Grip = turn(Int) | mark
+
+// What's being dragged.
+pub var grip: Grip? = none
+
 pub live drawn = @dragged else @saved.value
 pub live legs = @drawn.legs(notebook.model)
 pub live finish = timetable.finish(@legs)
 pub live is_full = @drawn.turns.size == course.most_turns
-pub live is_dragging = @dragged is not none
 pub live can_undo = @history.can_undo()
 
 // Takes hold of a turn, or of a new one at `point` if none is given.
@@ -28,20 +33,33 @@ pub fn start_drag(turn: Int?, point: Vector) {
   end_drag()
   var held = @drawn
   @selected = if turn is none { held.add(Spot.nearest(point)) } else { turn }
+  @grip = @selected.map(position => Grip.turn(position))
   @dragged = held
 }
 
+pub fn start_mark_drag() {
+  end_drag()
+  @grip = :mark
+  @dragged = @saved.value
+}
+
 pub fn drag(point: Vector) {
-  turn = @selected else return
-  if edit @dragged is some(held) { held.turns[turn] = Spot.nearest(point) }
+  handle = @grip else return
+  if edit @dragged is some(held) {
+    match handle {
+      :turn(turn) => held.turns[turn] = Spot.nearest(point)
+      :mark => held.mark = course.mark_nearest(point)
+    }
+  }
 }
 
 pub fn end_drag() {
+  @grip = none
   if @dragged.take() is some(dropped) { save(dropped) }
 }
 
 pub fn select(turn: Int) {
-  if not @is_dragging { @selected = turn }
+  if @grip is none { @selected = turn }
 }
 
 // Each of the changes below can come from a key in the middle of a drag, so it ends that first.
@@ -60,6 +78,16 @@ pub fn nudge(turn: Int, step: Vector) {
   save(next)
 }
 
+pub fn nudge_mark(step: Vector) {
+  end_drag()
+  save(Course { ..@drawn, mark: course.mark_nearest(@drawn.mark.point() + step) })
+}
+
+pub fn restore_usual_race() {
+  end_drag()
+  save(Course { turns: @drawn.turns })
+}
+
 pub fn remove(turn: Int) {
   let_go()
   var next = @drawn
@@ -67,7 +95,12 @@ pub fn remove(turn: Int) {
   save(next)
 }
 
-pub fn clear() {
+pub fn clear_turns() {
+  let_go()
+  save(Course { ..@drawn, turns: [] })
+}
+
+pub fn erase() {
   let_go()
   save(Course {})
 }
@@ -94,5 +127,6 @@ fn save(take next: Course) {
 fn forget_edits() {
   @history.clear()
   @dragged = none
+  @grip = none
   @selected = none
 }

@@ -58,6 +58,23 @@ test "a drag stops if another tab changes the course" {
   expect turns(tab) == [(330, -200)]
 }
 
+test "a drag of the mark stops if another tab changes the race" {
+  tab = open_chapter("The race")
+  tab.point_at(css(".stage"), 0.0, -400.0)
+  tab.pointer_down()
+  tab.point_at(css(".stage"), 50.0, -400.0)
+  reading.set_race(tab, (-200, 300), 0, [])
+  tab.point_at(css(".stage"), 100.0, -400.0)
+  tab.pointer_up()
+  expect center(tab, ".mark") == (-200, -300) and tab.is_disabled("Undo")
+}
+
+test "a saved mark or current that couldn't have been set is set aside" {
+  tab = open_chapter("The race")
+  tab.store(:local, "jangada-course", each(`{"mark":{"across":0,"upwind":0}}`, `{"current":11}`))
+  expect center(tab, ".mark") == (0, -400) and tab.is_disabled("Usual race")
+}
+
 test "a course can be drawn when nothing can be saved" {
   tab = open_chapter("The race")
   tab.set_storage_full(true)

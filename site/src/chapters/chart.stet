@@ -4,6 +4,7 @@ import ../drawing/arrows { TradeWind }
 import ../drawing/bay { Beach, Laylines, NoGoZone, Route, Scale }
 import ../drawing/leg_labels { LegLabels }
 import ../drawing/stage { Mark, Stage, Waves }
+import ../figures
 import ../notebook
 import ../plan
 import ../regatta
@@ -14,30 +15,65 @@ import ../rules/vector { Vector }
 
 const meters_per_key = 5.0
 
+// A press that strays less than this from where it began is a click, and doesn't move the mark.
+const click_slop = 5.0
+
+// Where the mark was pressed, until that press turns into a drag.
+var pressed_mark_at: Vector? = none
+
+live mark = plan.drawn.mark.point()
+
 fn press(point: Vector) {
-  turn = stage.nearest_handle(plan.drawn.turns.map(spot => spot.point()), point)
-  if turn is none and is_at_an_end(point) {
-    toasts.show("Your course already runs from the boat to the mark. Click open sea to add a turn.")
-  } else if turn is none and plan.is_full {
+  // The mark comes last, so a turn that's just as near is taken first.
+  turns = plan.drawn.turns.map(spot => spot.point())
+  handle = stage.nearest_handle(turns + [@mark], point)
+  if handle == turns.size {
+    @pressed_mark_at = point
+    plan.start_mark_drag()
+  } else if handle is none and is_at_an_end(point) {
+    explain_the_ends()
+  } else if handle is none and plan.is_full {
     toasts.show("A course has room for {course.most_turns} turns.")
   } else {
-    plan.start_drag(turn, point)
+    plan.start_drag(handle, point)
   }
+}
+
+fn move(point: Vector) {
+  if @pressed_mark_at is some(pressed) and (point - pressed).length() < click_slop { return }
+  @pressed_mark_at = none
+  plan.drag(point)
+}
+
+fn release() {
+  // The browser may have given the focus to a turn that lies over the mark.
+  if plan.grip == :mark { Window.focus("mark") }
+  if @pressed_mark_at.take() is not none { explain_the_ends() }
+  plan.end_drag()
 }
 
 // A turn here would hide a leg of a few meters, which could cost a tack or strand the boat.
 fn is_at_an_end(point: Vector) -> Bool {
-  stage.nearest_handle([Vector {}, plan.drawn.mark.point()], Spot.nearest(point).point())
-    is not none
+  stage.nearest_handle([Vector {}, @mark], Spot.nearest(point).point()) is not none
+}
+
+fn explain_the_ends() {
+  toasts.show("Your course already runs from the boat to the mark. Click open sea to add a turn.")
+}
+
+fn whereabouts(mark: Spot) -> Text {
+  upwind = "{mark.upwind} meters upwind of the start"
+  if mark.across == 0 { return upwind }
+  "{upwind} and {mark.across.abs()} to the {figures.side(mark.across)}"
 }
 
 pub view Chart(children: view()) {
   <Stage
-    label="A chart of the bay, with the mark 400 meters upwind of the start"
+    label="A chart of the bay, with the mark {whereabouts(plan.drawn.mark)}"
     origin={Vector { x: 360.0, y: 490.0 }}
     on.press={press(value)}
-    on.move={plan.drag(value)}
-    on.release={plan.end_drag()}
+    on.move={move(value)}
+    on.release={release()}
   >
     <Waves/>
     if regatta.clock is none { <Guides/> }
@@ -45,9 +81,10 @@ pub view Chart(children: view()) {
     <Scale/>
     <TradeWind at={Vector { x: -332.0, y: -470.0 }}/>
     <Route legs={plan.legs}/>
-    <Mark at={plan.drawn.mark.point()}/>
+    <Mark at={@mark}/>
     children()
     if not regatta.is_running { <LegLabels legs={plan.legs}/> }
+    <MarkHandle/>
     for i, spot in plan.drawn.turns key i { <TurnHandle turn={i} spot={spot}/> }
   </Stage>
 }
@@ -55,7 +92,7 @@ pub view Chart(children: view()) {
 // The guides are for the leg that's being dragged, or else the first bad one, or else the last.
 fn guided_corner() -> Vector {
   points = plan.drawn.points()
-  if plan.is_dragging and plan.selected is some(turn) { return points[turn] }
+  if plan.grip is some(:turn(turn)) { return points[turn] }
   plan.legs.first_where(leg => leg.seconds is none)?.from else points[points.size - 2]
 }
 
@@ -67,20 +104,48 @@ pub fn guide_degrees(best: Trial) -> F64 {
 view Guides() {
   <NoGoZone from={guided_corner()} degrees={notebook.model.closest_track()}/>
   if notebook.logbook.recommended() is some(best) {
-    <Laylines from={guided_corner()} to={plan.drawn.mark.point()} degrees={guide_degrees(best)}/>
+    <Laylines from={guided_corner()} to={@mark} degrees={guide_degrees(best)}/>
   }
+}
+
+// How far an arrow key moves a turn or the mark.
+fn step_of(event: KeyEvent) -> Vector? {
+  meters = if event.shift { 1.0 } else { meters_per_key }
+  match event.key {
+    "ArrowLeft" => Vector { x: -meters }
+    "ArrowRight" => Vector { x: meters }
+    "ArrowUp" => Vector { y: -meters }
+    "ArrowDown" => Vector { y: meters }
+    else => none
+  }
+}
+
+view MarkHandle() {
+  fn press_key(event: KeyEvent) {
+    plan.nudge_mark(step_of(event) else return)
+    event.prevent_default()
+  }
+
+  <circle
+    id="mark"
+    class="mark"
+    cx={@mark.x}
+    cy={@mark.y}
+    r="11"
+    role="button"
+    tabindex="0"
+    aria-label="The mark"
+    aria-description="{whereabouts(plan.drawn.mark)}. The arrow keys move it, finely with Shift."
+    on.keydown={press_key(event)}
+  />
 }
 
 view TurnHandle(turn: Int, spot: Spot) {
   fn press_key(event: KeyEvent) {
-    step = if event.shift { 1.0 } else { meters_per_key }
-    match event.key {
-      "ArrowLeft" => plan.nudge(turn, Vector { x: -step })
-      "ArrowRight" => plan.nudge(turn, Vector { x: step })
-      "ArrowUp" => plan.nudge(turn, Vector { y: -step })
-      "ArrowDown" => plan.nudge(turn, Vector { y: step })
-      "Delete" | "Backspace" => plan.remove(turn)
-      else => return
+    if event.key is "Delete" | "Backspace" {
+      plan.remove(turn)
+    } else {
+      plan.nudge(turn, step_of(event) else return)
     }
 
     event.prevent_default()
@@ -121,7 +186,17 @@ pub view ChartTools() {
   <button class="ghost small" disabled={not plan.can_undo} on.click={plan.step_back()}>
     "Undo"
   </button>
-  <button class="ghost small" disabled={plan.drawn.turns.is_empty()} on.click={plan.clear()}>
+  <button class="ghost small" disabled={plan.drawn.turns.is_empty()} on.click={plan.clear_turns()}>
     "Clear"
+  </button>
+}
+
+pub view RaceSetup() {
+  <button
+    class="ghost small"
+    disabled={plan.drawn.is_usual_race()}
+    on.click={plan.restore_usual_race()}
+  >
+    "Usual race"
   </button>
 }

@@ -108,7 +108,7 @@ test "a click anywhere on the mark, the boat or the beach behind it leaves the c
 test "a turn that was dragged onto the mark can be dragged off again" {
   tab = open_chapter("The race")
   reading.drag(tab, (330, -200), (5, -400))
-  reading.drag(tab, (0, -400), (330, -200))
+  reading.drag(tab, (5, -400), (330, -200))
   expect center(tab, ".turn") == (330, -200)
 }
 
@@ -193,4 +193,62 @@ test "the third added turn stops level with the mark" {
   expect List.filled_by(4, turn => center(tab, "#turn-{turn}"))
     == [(200, -100), (-200, -300), (200, -400), (-200, -400)]
   expect tab.has_text(css(".callout"), "Every leg can be sailed")
+}
+
+test "the mark is dragged in whole meters, as one step to undo, and the turns stay" {
+  tab = open_chapter("The race")
+  click_at(tab, (-230, -140))
+  tab.point_at(css(".stage"), 0.0, -400.0)
+  tab.pointer_down()
+  for x in [50.0, 120.0, 200.3] { tab.point_at(css(".stage"), x, -399.8) }
+  tab.pointer_up()
+  expect tab.attribute(css(".mark"), "cx") == "200" and tab.attribute(css(".mark"), "cy") == "-400"
+  expect center(tab, ".turn") == (-230, -140) and readings(tab)[2] == "361 s"
+  expect tab.attribute(css(".stage"), "aria-label")
+    == "A chart of the bay, with the mark 400 meters upwind of the start and 200 to the right"
+  tab.click("Undo")
+  expect center(tab, ".mark") == (0, -400) and center(tab, ".turn") == (-230, -140)
+}
+
+test "the mark stops at the edges of its water, by pointer or by key" {
+  (target, edge, key) = each(
+    ((0, -30), (0, -100), "down"),
+    ((355, -480), (340, -440), "right"),
+    ((-355, 90), (-340, -100), "left"),
+    ((-100, -480), (-100, -440), "up"),
+  )
+
+  tab = open_chapter("The race")
+  reading.drag(tab, (0, -400), target)
+  tab.press(key)
+  expect center(tab, ".mark") == edge and tab.count(css(".turn")) == 0
+  tab.click("Undo")
+  expect center(tab, ".mark") == (0, -400) and tab.is_disabled("Undo")
+}
+
+test "the keys move the mark as they do a turn, but can't delete it" {
+  tab = open_chapter("The race")
+  tab.click("Add turn")
+  tab.focus("The mark")
+  for key in ["left", "left", "down", "shift+right", "shift+up", "delete"] { tab.press(key) }
+  expect center(tab, ".mark") == (-9, -396) and center(tab, ".turn") == (200, -100)
+}
+
+test "where a turn and the mark overlap, a press takes the nearer, and the turn if they're level" {
+  (turn, pressed, takes_mark) = each((8, 3, true), (8, 5, false), (0, 0, false), (0, -20, false))
+  tab = open_chapter("The race")
+  reading.set_race(tab, (0, 400), 0, [(turn, 400)])
+  reading.drag(tab, (pressed, -400), (200, -300))
+  expect center(tab, ".mark") == if takes_mark { (200, -300) } else { (0, -400) }
+  expect center(tab, ".turn") == if takes_mark { (turn, -400) } else { (200, -300) }
+  expect tab.is_focused("The mark") == takes_mark
+}
+
+test "a click where the mark used to be adds a turn, and one beside the moved mark doesn't" {
+  tab = open_chapter("The race")
+  reading.drag(tab, (0, -400), (340, -440))
+  for beside in [(330, -430), (355, -485)] { click_at(tab, beside) }
+  expect tab.count(css(".turn")) == 0 and center(tab, ".mark") == (340, -440)
+  click_at(tab, (0, -400))
+  expect center(tab, ".turn") == (0, -400)
 }

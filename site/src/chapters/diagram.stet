@@ -44,8 +44,9 @@ pub view Diagram() {
     <h2>"Which heading climbs fastest?"</h2>
     <p>
       "Click or drag on the diagram to steer, and let go to add a point. Faster runs lie further "
-      "out, but the mark is straight upwind, so the one to look for is the "<em>"highest"</em>". "
-      "The spokes measure the "
+      "out, but here the mark is straight upwind, so the one to look for is the "
+      <em>"highest"</em>
+      ". The spokes measure the "
       <em>"track"</em>
       ", where the boat really goes after slip."
       if notebook.done.has(:best_angle) {

@@ -7,7 +7,7 @@ import ../plan
 import ../regatta
 import ../rules/replay
 import ../rules/timetable { Margin, Turn }
-import ./chart { Chart, ChartTools }
+import ./chart { Chart, ChartTools, RaceSetup }
 import ./legs { Legs }
 
 pub view Race() {
@@ -15,10 +15,9 @@ pub view Race() {
     <h2>"Race Mestra Iracema to the mark"</h2>
     <p>
       "She zigzags at the best steady angle that the model found, unless one straight leg will do. "
-      "Click the sea to add your own turns, "
-      "and move them by dragging or with the arrow keys (Shift for small steps). Tacking from one "
-      "side of the wind to the other costs {Turn.tack.seconds} seconds, and any other turn costs "
-      "{Turn.bend.seconds}."
+      "Click the sea to add your own turns. Move them, or the mark, by dragging or with the arrow "
+      "keys (Shift for small steps). Tacking from one side of the wind to the other costs "
+      "{Turn.tack.seconds} seconds, and any other turn costs {Turn.bend.seconds}."
     </p>
   </div>
   <figure>
@@ -53,6 +52,7 @@ pub view Race() {
       </button>
       <ChartTools/>
     </div>
+    <div class="row setup"><RaceSetup/></div>
     <p class="callout" class.result={regatta.is_over} role="status">
       if regatta.is_over {
         <strong>{verdict()}</strong>

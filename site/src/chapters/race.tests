@@ -295,3 +295,14 @@ test "a leg that goes right with the bow to the left is a tack, and a stuck boat
   expect run_race(tab).starts_with("You got stuck on leg 2")
   expect numbers(tab, ".racer.ink-plain .jangada", "transform")[..2] == [300, -120]
 }
+
+test "moving the mark calls off the race, and a click on it doesn't" {
+  tab = start_race([(330, -200)])
+  click_at(tab, (6, -392))
+  expect tab.is_visible("Skip to the end")
+  tab.press_in("The mark", "left")
+  expect tab.is_visible("Start the race") and tab.count(css(".clock")) == 0
+  _ = run_race(tab)
+  tab.click("Usual race")
+  expect tab.count(css(".result")) == 0 and tab.is_disabled("Usual race")
+}

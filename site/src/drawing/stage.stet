@@ -63,7 +63,7 @@ pub view Stage(
   </svg>
 }
 
-// Which of the handles a press takes hold of, if any.
+// Which of the handles a press takes hold of, if any. The first wins a tie.
 pub fn nearest_handle(handles: [Vector], point: Vector) -> Int? {
   var nearest: Int? = none, least = reach
   for i, handle in handles {
@@ -92,7 +92,7 @@ pub view Waves(shift: Vector = Vector {}) {
   <rect x={-width} y={-height} width={2.0 * width} height={2.0 * height} fill="url(#waves)"/>
 }
 
-// The buoy that lies straight upwind.
+// The buoy to sail to.
 pub view Mark(at: Vector) {
   <g transform="translate({at.x} {at.y})">
     <circle class="shading" r="20"/>

@@ -32,11 +32,18 @@ pub fn Spot.point(self) -> Vector { Vector { x: F64(@across), y: F64(-@upwind) }
 
 pub type Mark = Spot where it.upwind >= nearest_mark
 
+pub fn mark_nearest(point: Vector) -> Mark {
+  spot = Spot.nearest(point)
+  Spot { ..spot, upwind: max(spot.upwind, nearest_mark) }
+}
+
 // A course that was saved before races could be set has only its turns.
 pub data Course { turns: List<Spot> = [], mark: Mark = usual_mark, current: Current = 0 }
   where turns.size <= most_turns
 
 pub Course is Json
+
+pub fn Course.is_usual_race(self) -> Bool { @mark == usual_mark and @current == 0 }
 
 // Puts a turn before the first one that's further upwind, and returns its position. It's none if
 // the course is full.
