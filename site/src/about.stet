@@ -18,9 +18,11 @@ pub view About() {
     <section>
       <h2>"The model"</h2>
       <p>
-        "This sea has no swell or current, and after the first chapter its wind is a steady "
-        "{boat.trade_wind} knots. The raft goes at the speed where sail and water balance. The "
-        "numbers are chosen to be plausible, and weren’t measured on a real jangada."
+        "This sea has no swell, and after the first chapter its wind is a steady {boat.trade_wind} "
+        "knots. That’s measured from the moving water, so the first three chapters keep their "
+        "figures whatever current you set for the race. The current carries a raft only while it "
+        "sails. The raft goes at the speed where sail and water balance. The numbers are chosen to "
+        "be plausible, and weren’t measured on a real jangada."
       </p>
     </section>
     <section>
@@ -28,7 +30,8 @@ pub view About() {
       <p>
         "A knot (kn) is 1.85 km/h. Ten newtons (N) is about the weight of a liter of water. Your "
         "heading is where the bow points, and your track is where the boat really goes once it has "
-        "slipped sideways. Both are measured from the wind. Books call the felt wind "
+        "slipped sideways and any current has carried it. Both are measured from the wind. Books "
+        "call the felt wind "
         <em>"apparent wind"</em>", and progress upwind "<em>"velocity made good"</em>"."
       </p>
     </section>

@@ -4,6 +4,7 @@ import storage
 import extra/undo
 import ./notebook
 import ./rules/course { Course, Spot }
+import ./rules/current { Current }
 import ./rules/timetable
 import ./rules/vector { Vector }
 
@@ -19,7 +20,7 @@ var dragged: Course? = none
 
 pub type Grip = turn(Int) | mark
 
-// What's being dragged.
+// What's being dragged on the chart.
 pub var grip: Grip? = none
 
 pub live drawn = @dragged else @saved.value
@@ -51,6 +52,13 @@ pub fn drag(point: Vector) {
       :mark => held.mark = course.mark_nearest(point)
     }
   }
+}
+
+// A slider that comes back to where it began never says that it was let go, so that's no drag.
+pub fn slide_current(current: Current) {
+  if @grip is not none { end_drag() }
+  next = Course { ..@saved.value, current }
+  @dragged = if next == @saved.value { none } else { next }
 }
 
 pub fn end_drag() {

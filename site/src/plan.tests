@@ -99,3 +99,63 @@ test "a turn that's still held when the chapter changes is kept" {
   expect not tab.is_disabled("Undo")
   expect turns(open_chapter("The race")) == [(170, -100)]
 }
+
+// Where the mark is, and what the slider says of the current.
+fn race(tab: BrowserTab) -> ((Int, Int), Text) {
+  (center(tab, ".mark"), tab.texts(css(".slider b"))[0])
+}
+
+test "an old course opens in the usual race, and a new race is kept, restored and undone" {
+  tab = open_chapter("The race")
+  tab.store(:local, "jangada-course", `{"turns":[{"across":330,"upwind":200}]}`)
+  tab.reload()
+  tab.click("The race")
+  _ = reading.run_race(tab)
+  expect race(tab) == ((0, -400), "none") and reading.readings(tab)[2..] == ["360 s", "371 s"]
+
+  reading.drag(tab, (0, -400), (200, -400))
+  reading.set_current(tab, "-0.5")
+  tab.reload()
+  tab.click("The race")
+  expect race(tab) == ((200, -400), "0.5 kn to the left") and turns(tab) == [(330, -200)]
+  expect race(open_chapter("The race")) == race(tab)
+
+  tab.click("Usual race")
+  expect race(tab) == ((0, -400), "none") and reading.readings(tab)[2] == "360 s"
+  tab.click("Undo")
+  expect race(tab) == ((200, -400), "0.5 kn to the left") and turns(tab) == [(330, -200)]
+  tab.click("Clear")
+  expect race(tab) == ((200, -400), "0.5 kn to the left") and turns(tab) == []
+}
+
+// Presses on the current's slider and moves along it, by shares of its length, without letting go.
+fn hold_slider(tab: BrowserTab, shares: [F64]) {
+  slider = css("input[aria-label='Current']")
+  track = tab.bounding_box(slider)
+  for i, share in shares {
+    tab.point_at(slider, track.width * share, track.height / 2.0)
+    if i == 0 { tab.pointer_down() }
+  }
+}
+
+test "a whole drag of the current is one step to undo, and one that comes back is none" {
+  tab = open_chapter("The race")
+  hold_slider(tab, [0.5, 0.3, 0.5])
+  tab.pointer_up()
+  expect tab.is_disabled("Undo")
+  hold_slider(tab, [0.5, 0.3, 0.7, 0.99])
+  expect tab.texts(css(".current")) == ["current 1.0 kn"]
+  tab.pointer_up()
+  tab.press("left")
+  expect race(tab).1 == "0.9 kn to the right"
+  for _ in 0..2 { tab.click("Undo") }
+  expect race(tab).1 == "none" and tab.is_disabled("Undo")
+}
+
+test "a current that's still held when the chapter changes is kept" {
+  tab = open_chapter("The race")
+  hold_slider(tab, [0.5, 0.01])
+  tab.press_in("The race", "left")
+  tab.pointer_up()
+  expect race(open_chapter("The race")).1 == "1.0 kn to the left"
+}

@@ -1,7 +1,8 @@
 // The chart that the course is drawn on, with the pointer or the keys.
 import widgets/toasts
+import ../controls { Slider }
 import ../drawing/arrows { TradeWind }
-import ../drawing/bay { Beach, Laylines, NoGoZone, Route, Scale }
+import ../drawing/bay { Beach, Laylines, NoGoZone, Route, Scale, Stream }
 import ../drawing/leg_labels { LegLabels }
 import ../drawing/stage { Mark, Stage, Waves }
 import ../figures
@@ -9,6 +10,7 @@ import ../notebook
 import ../plan
 import ../regatta
 import ../rules/course { Spot }
+import ../rules/current
 import ../rules/logbook { Trial }
 import ../rules/survey
 import ../rules/vector { Vector }
@@ -79,6 +81,7 @@ pub view Chart(children: view()) {
     if regatta.clock is none { <Guides/> }
     <Beach/>
     <Scale/>
+    <Stream current={plan.drawn.current}/>
     <TradeWind at={Vector { x: -332.0, y: -470.0 }}/>
     <Route legs={plan.legs}/>
     <Mark at={@mark}/>
@@ -192,6 +195,22 @@ pub view ChartTools() {
 }
 
 pub view RaceSetup() {
+  // The chapter can change while the slider is held, and then it's never let go.
+  task let_go_on_leaving {
+    on_exit(() => plan.end_drag())
+    await sleep(forever)
+  }
+
+  <Slider
+    label="Current"
+    shown={figures.current(plan.drawn.current)}
+    min="-1"
+    max="1"
+    step="0.1"
+    amount={current.drift(plan.drawn.current).x}
+    on.slide={plan.slide_current(current.nearest(value))}
+    on.settle={plan.end_drag()}
+  />
   <button
     class="ghost small"
     disabled={plan.drawn.is_usual_race()}

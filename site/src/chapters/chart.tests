@@ -252,3 +252,28 @@ test "a click where the mark used to be adds a turn, and one beside the moved ma
   click_at(tab, (0, -400))
   expect center(tab, ".turn") == (0, -400)
 }
+
+test "the chart shows the current's direction and strength" {
+  tab = open_chapter("The race")
+  expect tab.texts(css(".current")) == ["no current"] and tab.count(css(".stream")) == 0
+  for (knots, key, side, said) in [
+    ("-0.3", "current 0.3 kn", -1, "0.3 kn to the left"),
+    ("1", "current 1.0 kn", 1, "1.0 kn to the right"),
+  ] {
+    reading.set_current(tab, knots)
+    expect tab.texts(css(".current")) == [key] and tab.texts(css(".slider b")) == [said]
+    for arrow in [".current path", ".scale + .stream"] {
+      expect numbers(tab, arrow, "transform")[2] == side
+    }
+  }
+}
+
+test "twelve added turns stay level with a near mark, and can be sailed in the strongest current" {
+  tab = open_chapter("The race")
+  reading.drag(tab, (0, -400), (0, -30))
+  reading.set_current(tab, "1")
+  for _ in 0..12 { tab.click("Add turn") }
+  for turn in 0..12 { expect center(tab, "#turn-{turn}").1 >= -100 }
+  expect center(tab, ".mark") == (0, -100)
+  expect tab.count(css(".leg")) == 13 and tab.count(css(".too-close")) == 0
+}

@@ -306,3 +306,9 @@ test "moving the mark calls off the race, and a click on it doesn't" {
   tab.click("Usual race")
   expect tab.count(css(".result")) == 0 and tab.is_disabled("Usual race")
 }
+
+test "changing the current calls off the race" {
+  tab = start_race([(330, -200)])
+  reading.set_current(tab, "-0.1")
+  expect tab.is_visible("Start the race") and tab.count(css(".clock")) == 0
+}

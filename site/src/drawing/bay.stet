@@ -1,4 +1,6 @@
 // The racing area, at one pixel to the meter.
+import ../figures
+import ../rules/current { Current, drift }
 import ../rules/replay { Pose }
 import ../rules/timetable { Leg }
 import ../rules/vector { Vector, toward }
@@ -12,7 +14,7 @@ const scale_meters = 100
 pub view Beach() {
   <path class="shallows" d="M-360 44 Q-200 26 -40 46 T360 36 V120 H-360 Z"/>
   <path class="sand" d="M-370 70 Q-220 52 -60 70 T370 60 V120 H-370 Z"/>
-  for x in [-320, -280, -170, 215, 305] {
+  for x in [-320, -280, -215, -170] {
     <g class="palm" transform="translate({x} {90 + x % 7}) rotate({x})">
       for frond in 0..7 {
         <path transform="rotate({frond * 51})" d="M0 0 Q10 -7 20 0 Q10 2 0 0"/>
@@ -28,6 +30,35 @@ pub view Scale() {
     <text x={scale_meters + 10}>"{scale_meters} m"</text>
   </g>
 }
+
+// Arrows on the water that grow with the current, and a key to them on the sand.
+pub view Stream(current: Current) {
+  live knots = drift(current).x
+  live side = if current < 0 { -1 } else { 1 }
+
+  if current != 0 {
+    for row in 0..4 {
+      for column in 0..4 {
+        <path
+          class="stream"
+          transform="translate({column * 170 + row % 2 * 85 - 298} {-45 - row * 110}) scale({@side} 1)"
+          d={arrow_path(16.0 + 60.0 * @knots.abs())}
+        />
+      }
+    }
+  }
+  <g class="current" transform="translate(345 90)">
+    if current == 0 {
+      <text text-anchor="end">"no current"</text>
+    } else {
+      <text x="-46" text-anchor="end">"current {figures.rough_knots(@knots.abs())}"</text>
+      <path transform="translate(-18 0) scale({@side} 1)" d={arrow_path(36.0)}/>
+    }
+  </g>
+}
+
+// An arrow to the right, with its middle at the origin.
+fn arrow_path(length: F64) -> Text { "M{-length / 2.0} 0 h{length} m-10 -7 l10 7 l-10 7" }
 
 // A V that opens from a point, `degrees` to each side of the wind.
 fn fan(from: Vector, degrees: F64) -> Text {
