@@ -10,9 +10,9 @@ import ../notebook
 import ../plan
 import ../regatta
 import ../rules/course { Spot }
-import ../rules/current
+import ../rules/current { Current }
 import ../rules/logbook { Trial }
-import ../rules/survey
+import ../rules/survey { Tracks }
 import ../rules/vector { Vector }
 
 const meters_per_key = 5.0
@@ -100,14 +100,14 @@ fn guided_corner() -> Vector {
 }
 
 // Where a run's heading goes in the race, which has the crew's trim and the board down.
-pub fn guide_degrees(best: Trial) -> F64 {
-  survey.velocity(survey.best_trim(best.setting.heading, 100)).bearing().abs()
+pub fn guide_tracks(best: Trial, stream: Current) -> Tracks {
+  survey.tracks_of(survey.best_trim(best.setting.heading.abs(), 100), stream)
 }
 
 view Guides() {
-  <NoGoZone from={guided_corner()} degrees={notebook.model.closest_track()}/>
+  <NoGoZone from={guided_corner()} edges={notebook.model.closest_tracks(plan.drawn.current)}/>
   if notebook.logbook.recommended() is some(best) {
-    <Laylines from={guided_corner()} to={@mark} degrees={guide_degrees(best)}/>
+    <Laylines from={guided_corner()} to={@mark} tracks={guide_tracks(best, plan.drawn.current)}/>
   }
 }
 

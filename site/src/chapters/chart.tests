@@ -128,7 +128,7 @@ test "whichever run is recommended, its gold lines can be sailed, on the heading
     for sheet in 5..=90 {
       best = Trial.of(boat.settle(Setting { heading, sheet, board }))
       if best.upwind <= 0 { continue }
-      pace = model.pace_along(vector.toward(guide_degrees(best) + 1e-9, 100.0), 0)
+      pace = model.pace_along(vector.toward(guide_tracks(best, 0).right + 1e-9, 100.0), 0)
       expect pace is some(held) and held.degrees_off_wind >= heading.abs()
 
       // Any higher, a boat can slip onto the track of a faster heading, which the race then sails.
@@ -276,4 +276,38 @@ test "twelve added turns stay level with a near mark, and can be sailed in the s
   for turn in 0..12 { expect center(tab, "#turn-{turn}").1 >= -100 }
   expect center(tab, ".mark") == (0, -100)
   expect tab.count(css(".leg")) == 13 and tab.count(css(".too-close")) == 0
+}
+
+// The bearings of a V's left and right arms.
+fn arms(tab: BrowserTab, selector: Str) -> List<Int> {
+  points = numbers(tab, selector, "points")
+  [0, 4].map(end => {
+    arm = Vector { x: F64(points[end] - points[2]), y: F64(points[end + 1] - points[3]) }
+    arm.bearing().round().to_int_clamped()
+  })
+}
+
+test "the guides and the hint allow for the current, and the speed diagram doesn't" {
+  tab = open_chapter("Speed diagram")
+  slide(tab, "Heading", each(48, -48))
+  tab.click("The race")
+  click_at(tab, (330, -200))
+  reading.set_current(tab, "1")
+  expect tab.texts(css(".leg-label"))[0] == "too close track 59°"
+  expect arms(tab, ".no-go") == [-33, 62] and arms(tab, ".no-go + .layline") == [-50, 65]
+  expect numbers(tab, ".no-go + .layline", "points")[2..4] == [0, 0]
+
+  // The track of 65° to the right comes up to the mark from its left.
+  expect arms(tab, ".layline + .layline") == [65 - 180, 180 - 50]
+  expect tab.has_text(css(".callout"), "48°, makes tracks of 50° to the left and 65° to the right")
+  tab.click("Speed diagram")
+  expect readings(tab)[3] == "2.23 kn"
+}
+
+test "the gold lines lead up to the mark wherever it is" {
+  tab = open_chapter("Speed diagram")
+  slide(tab, "Heading", 48)
+  tab.click("The race")
+  reading.drag(tab, (0, -400), (-150, -250))
+  expect numbers(tab, ".layline + .layline", "points")[2..4] == [-150, -250]
 }

@@ -119,8 +119,13 @@ fn progress() -> Text {
 fn guide_hint() -> Text {
   best = notebook.logbook.recommended()
     else return "Find a heading on the speed diagram to get guide lines."
-  (heading, track) = (best.setting.heading.abs(), figures.degrees(chart.guide_degrees(best)))
-  "Your best heading, {heading}°, makes a track of {track} after slip. The gold lines show that track."
+  (heading, tracks) = (best.setting.heading.abs(), chart.guide_tracks(best, plan.drawn.current))
+  (left, right) = (figures.degrees(tracks.left), figures.degrees(tracks.right))
+  if plan.drawn.current == 0 {
+    "Your best heading, {heading}°, makes a track of {right} after slip. The gold lines show that track."
+  } else {
+    "Your best heading, {heading}°, makes tracks of {left} to the left and {right} to the right, after slip and current. The gold lines show those tracks."
+  }
 }
 
 fn verdict() -> Text {

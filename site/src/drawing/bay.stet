@@ -2,6 +2,7 @@
 import ../figures
 import ../rules/current { Current, drift }
 import ../rules/replay { Pose }
+import ../rules/survey { Tracks }
 import ../rules/timetable { Leg }
 import ../rules/vector { Vector, toward }
 import ./arrows { Ink, Label }
@@ -60,24 +61,27 @@ pub view Stream(current: Current) {
 // An arrow to the right, with its middle at the origin.
 fn arrow_path(length: F64) -> Text { "M{-length / 2.0} 0 h{length} m-10 -7 l10 7 l-10 7" }
 
-// A V that opens from a point, `degrees` to each side of the wind.
-fn fan(from: Vector, degrees: F64) -> Text {
+// A V that opens from a point, with an arm to each side of the wind.
+fn fan(from: Vector, arms: Tracks) -> Text {
   points_text([
-    from + toward(-degrees, beyond_the_edge),
+    from + toward(-arms.left, beyond_the_edge),
     from,
-    from + toward(degrees, beyond_the_edge),
+    from + toward(arms.right, beyond_the_edge),
   ])
 }
 
 // The water that can't be reached from a point in one leg.
-pub view NoGoZone(from: Vector, degrees: F64) {
-  <polygon class="no-go" points={fan(from, degrees)}/>
+pub view NoGoZone(from: Vector, edges: Tracks) {
+  <polygon class="no-go" points={fan(from, edges)}/>
 }
 
-// The tracks at one angle that lead away from `from`, and those that lead up to `to`.
-pub view Laylines(from: Vector, to: Vector, degrees: F64) {
-  <polyline class="layline" points={fan(from, degrees)}/>
-  <polyline class="layline" points={fan(to, 180.0 - degrees)}/>
+// The tracks of one heading that lead away from `from`, and those that lead up to `to`. A boat that
+// arrives from the left is pointing right.
+pub view Laylines(from: Vector, to: Vector, tracks: Tracks) {
+  live astern = Tracks { left: 180.0 - tracks.right, right: 180.0 - tracks.left }
+
+  <polyline class="layline" points={fan(from, tracks)}/>
+  <polyline class="layline" points={fan(to, @astern)}/>
 }
 
 pub view Route(legs: List<Leg>) {

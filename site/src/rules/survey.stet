@@ -73,10 +73,25 @@ fn merit(run: Run) -> F64 {
   run.headway * angle.cos() - run.slip * angle.sin()
 }
 
-// With the crew's trim, no boat holds a track that's closer to the wind than this many degrees.
-pub fn Survey.closest_track(self) -> F64 {
-  var closest = 180.0
-  for run in @runs { closest = min(closest, velocity(run).bearing()) }
+// Two tracks over the ground, in degrees off the wind, with the bow to the left and to the right.
+pub data Tracks { left: F64, right: F64 }
+
+// Where the heading of a run to the right goes, on each side of the wind.
+pub fn tracks_of(run: Run, current: Current) -> Tracks {
+  Tracks {
+    left: ground_velocity(run, -current).bearing().abs(),
+    right: ground_velocity(run, current).bearing().abs(),
+  }
+}
+
+// With the crew's trim, no boat holds a track that's closer to the wind than these.
+pub fn Survey.closest_tracks(self, current: Current) -> Tracks {
+  var closest = Tracks { left: 180.0, right: 180.0 }
+  for run in @runs {
+    held = tracks_of(run, current)
+    closest = Tracks { left: min(closest.left, held.left), right: min(closest.right, held.right) }
+  }
+
   closest
 }
 

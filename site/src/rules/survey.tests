@@ -62,7 +62,7 @@ test "no track gains ground faster than the best angle, and the closest can't be
   for half_degrees in 0..=360 {
     bearing = F64(half_degrees) / 2.0
     speed = survey.pace_along(toward(bearing, 100.0), 0)?.knots
-    expect (speed is none) == (bearing < survey.closest_track())
+    expect (speed is none) == (bearing < survey.closest_tracks(0).right)
     knots = speed else continue
     expect 1.0 < knots < 7.0
     expect logbook.hundredths(-toward(bearing, knots).y) <= Trial.of(survey.best).upwind
@@ -106,5 +106,15 @@ test "in any current, a track gets the quickest of all the headings that hold it
       and held.degrees_off_wind == heading.abs()
       and held.knots.is_near(knots, 1e-9)
     expect (survey.bow_side(track, current) < 0.0) == (heading < 0)
+  }
+}
+
+test "in any current, the tracks that can't be sailed are just those in the dark water" {
+  (survey, current) = (Survey(), each(-10..=10))
+  edges = survey.closest_tracks(current)
+  for tenths_of_a_degree in -1800..=1800 {
+    bearing = F64(tenths_of_a_degree) / 10.0
+    is_too_close = survey.pace_along(toward(bearing, 100.0), current) is none
+    expect is_too_close == (-edges.left < bearing < edges.right)
   }
 }
