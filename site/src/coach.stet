@@ -14,7 +14,7 @@ fn met_now(chapter: Chapter) -> List<Goal> {
     :feel => goals.met_by_winds(feel.now)
     :trim => goals.met_by_run(trim.run)
     :diagram => goals.met_by_diagram(notebook.logbook, diagram.trial, Trial.of(notebook.model.best))
-    :race if regatta.is_over => goals.met_by_race(plan.finish, regatta.rival_finish)
+    :race if regatta.is_over => goals.met_by_race(plan.drawn, plan.finish, regatta.rival_finish)
     :race => []
   }
 }

@@ -1,5 +1,5 @@
 import test_tabs { BrowserTab, css }
-import ./reading { click_at, open_chapter, slide }
+import ./reading { click_at, open_chapter, run_race, set_race, slide }
 
 with test_tabs
 
@@ -144,4 +144,43 @@ test "one tack that pinches doesn't beat her, and losing takes back no tick" {
   }
 
   expect tab.texts(css(".done q"))[1].starts_with("I tack twice")
+}
+
+test "a win earns the ticks for its mark and its current, and nothing less than a win does" {
+  set_time_limit(120s)
+  won = [Goal.finish, :win]
+  races: List<((Int, Int), Int, List<(Int, Int)>, List<Goal>)> = [
+    ((200, 400), 0, [(-230, 140)], won + [Goal.win_to_side]),
+    ((0, 400), 10, [(-305, 255)], won + [Goal.win_in_current]),
+    ((-100, 400), -5, [(287, 199)], won + [Goal.win_to_side, :win_in_current]),
+    ((-99, 400), -4, [(286, 194)], won),
+    ((300, 200), 0, [], [:finish]),
+    ((300, 200), -10, [], [:finish]),
+    ((300, 200), 10, [], []),
+  ]
+
+  (mark, current, turns, earned) = races[each(0..7)]
+  tab = open_chapter("The race")
+  set_race(tab, mark, current, turns)
+  _ = run_race(tab)
+  expect ticked(tab) == earned
+}
+
+test "a race that's changed after a win has to be raced again for the new ticks" {
+  tab = open_chapter("The race")
+  set_race(tab, (-99, 400), -4, [(286, 194)])
+  _ = run_race(tab)
+  tab.press_in("The mark", "shift+left")
+  expect ticked(tab) == [:finish, :win]
+  _ = run_race(tab)
+  reading.set_current(tab, "-0.5")
+  expect ticked(tab) == [:finish, :win, :win_to_side]
+}
+
+test "ticks that were saved before races could be set are still there" {
+  tab = open_chapter("The race")
+  tab.store(:local, "jangada-notes", `{"tried":[],"done":["finish","win"]}`)
+  tab.reload()
+  tab.click("The race")
+  expect ticked(tab) == [:finish, :win] and tab.count(css(".goals li")) == 4
 }

@@ -2,6 +2,7 @@
 // judged by the figures that the page prints.
 import json { Json }
 import ./boat { Run }
+import ./course { Course }
 import ./logbook { Logbook, Trial }
 import ./sail { Sheet }
 import ./timetable { Finish }
@@ -14,32 +15,36 @@ pub table Chapter | title: Str {
   race            | "The race"
 }
 
-pub table Goal | chapter: Chapter | request: Str {
-  strong_wind  | :feel            | "Make the felt wind blow at 20 knots or more."
-  soft_wind    | :feel            | "Make it feel less than half as strong as the true wind."
-  head_to_wind | :feel            | "Point the bow into the wind that you feel."
-  good_trim    | :trim            | "Trim and steer for 400 newtons of drive."
-  good_grip    | :trim            | "Within 70° of the wind, pass 4 knots with under 1 of slip."
-  many_points  | :diagram         | "Try eight different headings."
-  top_speed    | :diagram         | "Find a heading that passes 6 knots."
-  best_angle   | :diagram         | "Get within 0.02 knots of the model’s best progress upwind."
-  finish       | :race            | "Race a course that reaches the mark."
-  win          | :race            | "Beat me to it."
+pub table Goal   | chapter: Chapter | request: Str {
+  strong_wind    | :feel            | "Make the felt wind blow at 20 knots or more."
+  soft_wind      | :feel            | "Make it feel less than half as strong as the true wind."
+  head_to_wind   | :feel            | "Point the bow into the wind that you feel."
+  good_trim      | :trim            | "Trim and steer for 400 newtons of drive."
+  good_grip      | :trim            | "Within 70° of the wind, pass 4 knots with under 1 of slip."
+  many_points    | :diagram         | "Try eight different headings."
+  top_speed      | :diagram         | "Find a heading that passes 6 knots."
+  best_angle     | :diagram         | "Get within 0.02 knots of the model’s best progress upwind."
+  finish         | :race            | "Race a course that reaches the mark."
+  win            | :race            | "Beat me to it."
+  win_to_side    | :race            | "Beat me with the mark 100 m or more to one side."
+  win_in_current | :race            | "Beat me in a current of 0.5 knots or more."
 }
 
 pub Goal is Json
 
 pub table lesson(goal: Goal) -> Str {
-  :strong_wind  => "Sail toward the wind, and it feels stronger and comes from further ahead."
-  :soft_wind    => "Run from the wind, and you lose it. That’s why the trip home feels so hot."
-  :head_to_wind => "Now the sail is only a flag. No trim will ever get drive out of it."
-  :good_trim    => "Letting the boom out swings its push forward, until the cloth starts to flap."
-  :good_grip    => "The sail still shoves sideways, but now the board pushes back."
-  :many_points  => "Point too high and you crawl. Point too low and you race off to one side."
-  :top_speed    => "Sailing across the wind is fast, but straight across it, the slip loses ground."
-  :best_angle   => "There it is. Point the bow about 48° off the wind, and slip makes the track about 59°. Draw your zigzag along that track."
-  :finish       => "No leg went straight upwind, and still you got there."
-  :win          => "I tack twice to stay near the middle. One tack is quicker, but only if you hold a good angle."
+  :strong_wind    => "Sail toward the wind, and it feels stronger and comes from further ahead."
+  :soft_wind      => "Run from the wind, and you lose it. That’s why the trip home feels so hot."
+  :head_to_wind   => "Now the sail is only a flag. No trim will ever get drive out of it."
+  :good_trim      => "Letting the boom out swings its push forward, until the cloth starts to flap."
+  :good_grip      => "The sail still shoves sideways, but now the board pushes back."
+  :many_points    => "Point too high and you crawl. Point too low and you race off to one side."
+  :top_speed      => "Sailing across the wind is fast, but straight across it, the slip loses ground."
+  :best_angle     => "There it is. Point the bow about 48° off the wind, and slip makes the track about 59°. With no current, draw your zigzag along that track."
+  :finish         => "No leg went straight upwind, and still you got there."
+  :win            => "I tack twice whenever I zigzag. One tack costs less, but it only pays if you hold a good angle."
+  :win_to_side    => "Move the mark to one side, and a zigzag needs longer on that side’s tack, and less on the other."
+  :win_in_current => "Going upwind, the current widens your track when you sail with it, and narrows it when you sail against it."
 }
 
 pub fn met_by_winds(now: Winds) -> List<Goal> {
@@ -79,7 +84,17 @@ pub fn met_by_diagram(book: Logbook, shown: Trial, best: Trial) -> List<Goal> {
   met
 }
 
-pub fn met_by_race(mine: Finish?, rival: Finish) -> List<Goal> {
+pub fn met_by_race(raced: Course, mine: Finish?, rival: Finish) -> List<Goal> {
+  // Only a win earns a tick for beating her, and one win earns all that its race allows.
+  spec has_won = mine is some(finish) and finish.total < rival.total
+  claim result.has(:finish) == (mine is not none) and result.has(:win) == has_won
+  claim result.has(:win_to_side) == (has_won and not (-100 < raced.mark.across < 100))
+  claim result.has(:win_in_current) == (has_won and not (-5 < raced.current < 5))
+
   times = mine else return []
-  if times.total < rival.total { [:finish, :win] } else { [:finish] }
+  if times.total >= rival.total { return [:finish] }
+  var met: List<Goal> = [:finish, :win]
+  if raced.mark.across.abs() >= 100 { met.push(:win_to_side) }
+  if raced.current.abs() >= 5 { met.push(:win_in_current) }
+  met
 }

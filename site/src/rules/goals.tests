@@ -58,3 +58,13 @@ test "what a lesson says of sailing across the wind is true of every run straigh
     }
   }
 }
+
+test "what the lessons say of the current and of going straight upwind is true in every current" {
+  (model, current) = (Survey(), each(1..=10))
+  expect model.pace_along(vector.toward(0.0, 100.0), current) is none
+  expect lesson(:best_angle).contains("With no current")
+  for run in model.runs.filter(run => run.upwind() > 0.0) {
+    (still, carried) = (survey.tracks_of(run, 0), survey.tracks_of(run, current))
+    expect carried.right > still.right and carried.left < still.left
+  }
+}
