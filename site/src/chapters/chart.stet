@@ -3,6 +3,7 @@ import widgets/toasts
 import ../controls { Slider }
 import ../drawing/arrows { TradeWind }
 import ../drawing/bay { Beach, Laylines, NoGoZone, Route, Scale, Stream }
+import ../drawing/layout { NameTag }
 import ../drawing/leg_labels { LegLabels }
 import ../drawing/stage { Mark, Stage, Waves }
 import ../figures
@@ -24,6 +25,8 @@ const click_slop = 5.0
 var pressed_mark_at: Vector? = none
 
 live mark = plan.drawn.mark.point()
+live rival_boat = regatta.clock.map(_ => regatta.rival_pose.at)
+pub live words = layout.arrange(@mark, regatta.pose.at, @rival_boat)
 
 fn press(point: Vector) {
   // The mark comes last, so a turn that's just as near is taken first.
@@ -82,11 +85,12 @@ pub view Chart(children: view()) {
     <Beach/>
     <Scale/>
     <Stream current={plan.drawn.current}/>
-    <TradeWind at={Vector { x: -332.0, y: -470.0 }}/>
+    <TradeWind at={Vector { x: @words.wind_key.left + 13.0, y: @words.wind_key.top + 6.0 }}/>
     <Route legs={plan.legs}/>
-    <Mark at={@mark}/>
+    <Mark at={@mark} is_named={false}/>
     children()
-    if not regatta.is_running { <LegLabels legs={plan.legs}/> }
+    <NameTag name={@words.mark} text="the mark"/>
+    if not regatta.is_running { <LegLabels legs={plan.legs} words={@words}/> }
     <MarkHandle/>
     for i, spot in plan.drawn.turns key i { <TurnHandle turn={i} spot={spot}/> }
   </Stage>

@@ -1,6 +1,7 @@
 // The last chapter, where the reader draws a zigzag and races it.
 import ../controls { Reading }
 import ../drawing/bay { Racer }
+import ../drawing/layout { NameTag }
 import ../figures
 import ../notebook
 import ../plan
@@ -74,30 +75,26 @@ fn press_start(event: PointerEvent) {
 }
 
 view Fleet() {
-  // The two names keep to the far sides of their boats, unless that's off the chart.
-  live outer_side = if regatta.pose.at.x < regatta.rival_pose.at.x { -1.0 } else { 1.0 }
+  if regatta.clock is not none {
+    <Racer ink={:felt} stripe="#c2338f" legs={regatta.rival_legs} pose={regatta.rival_pose}/>
+  }
+  <Racer ink={:plain} stripe="#d9532c" legs={plan.legs} pose={regatta.pose}/>
 
+  // The words come after both boats, so that neither trail covers them.
   if regatta.clock is some(clock) {
-    <Racer
-      name="Iracema"
-      ink={:felt}
-      stripe="#c2338f"
-      legs={regatta.rival_legs}
-      pose={regatta.rival_pose}
-      name_side={-@outer_side}
-    />
-    <text class="clock" x="335" y="-452" text-anchor="end">
+    <text
+      class="clock"
+      x={chart.words.clock.right - 5.0}
+      y={chart.words.clock.top + 22.0}
+      text-anchor="end"
+    >
       {figures.seconds(replay.second_at(clock))}
     </text>
   }
-  <Racer
-    name="you"
-    ink={:plain}
-    stripe="#d9532c"
-    legs={plan.legs}
-    pose={regatta.pose}
-    name_side={if regatta.pose.at.x.abs() > 280.0 { 0.0 } else { @outer_side }}
-  />
+  if chart.words.rival is some(name) {
+    <g class="name ink-felt"><NameTag name={name} text="Iracema"/></g>
+  }
+  <g class="name ink-plain"><NameTag name={chart.words.you} text="you"/></g>
 }
 
 fn progress() -> Text {

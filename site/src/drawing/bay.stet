@@ -5,7 +5,7 @@ import ../rules/replay { Pose }
 import ../rules/survey { Tracks }
 import ../rules/timetable { Leg }
 import ../rules/vector { Vector, toward }
-import ./arrows { Ink, Label }
+import ./arrows { Ink }
 import ./jangada { Jangada, Rig }
 import ./stage { points_text }
 
@@ -95,7 +95,7 @@ pub view Route(legs: List<Leg>) {
 }
 
 // A boat in the race, and the water that it has covered.
-pub view Racer(name: Str, ink: Ink, stripe: Literal, legs: List<Leg>, pose: Pose, name_side: F64) {
+pub view Racer(ink: Ink, stripe: Literal, legs: List<Leg>, pose: Pose) {
   live covered = legs[..pose.legs_done].map(leg => leg.to)
   live rig = Rig {
     heading: pose.heading,
@@ -107,6 +107,5 @@ pub view Racer(name: Str, ink: Ink, stripe: Literal, legs: List<Leg>, pose: Pose
   <g class="racer ink-{ink.name}">
     <polyline class="trail" points={points_text([legs[0].from] + @covered + [pose.at])}/>
     <Jangada rig={@rig} size={0.62} at={pose.at} stripe={stripe}/>
-    <Label ink={ink} text={name} at={pose.at} away={Vector { x: name_side, y: 0.5 }} gap={36.0}/>
   </g>
 }

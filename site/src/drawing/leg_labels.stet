@@ -2,6 +2,7 @@
 import ../rules/timetable { Leg }
 import ../rules/vector { Vector, toward }
 import ./arrows { Ink }
+import ./layout { Area, Layout, sea }
 
 const shortest_labeled_leg = 110.0
 const gap = 8.0
@@ -10,24 +11,10 @@ const gap = 8.0
 const letter_width = 12.5
 const label_height = 56.0
 
-data Area { left: F64, right: F64, top: F64, bottom: F64 }
-
-const sea = Area { left: -356.0, right: 356.0, top: -486.0, bottom: 66.0 }
-const wind_key = Area { left: -345.0, right: -195.0, top: -476.0, bottom: -420.0 }
-const clock = Area { left: 225.0, right: 340.0, top: -474.0, bottom: -430.0 }
-
-// This has the mark's name, and those of the boats that have finished.
-const around_the_mark = Area { left: -140.0, right: 140.0, top: -442.0, bottom: -368.0 }
-
-fn Area.around(point: Vector, x: F64, y: F64) -> Area {
-  Area { left: point.x - x, right: point.x + x, top: point.y - y, bottom: point.y + y }
-}
+// This has the mark's name, and those of the boats that have finished, unless they've had to move.
+fn around_the_mark(mark: Vector) -> Area { Area.around(mark + Vector { y: -5.0 }, 140.0, 37.0) }
 
 fn boat_and_name(at: Vector) -> Area { Area.around(at, 82.0, 50.0) }
-
-fn Area.overlaps(self, other: Area) -> Bool {
-  @left < other.right and other.left < @right and @top < other.bottom and other.top < @bottom
-}
 
 // The words line up on the side of their area that's toward the leg.
 data Placed { leg: Leg, area: Area, is_left_of_leg: Bool }
@@ -67,9 +54,9 @@ fn places_for(leg: Leg, distance: F64) -> List<Placed> {
 
 // A label covers no other words, no turn and no boat, and as little of the course as it can. A leg
 // that's too short or too crowded for one is left to the table.
-fn place_labels(legs: [Leg]) -> List<Placed> {
+fn place_labels(legs: [Leg], words: Layout) -> List<Placed> {
   // The boat waits at the start, and ends at the mark or at the first leg that's too close.
-  var taken: List<Area> = [wind_key, clock, around_the_mark, boat_and_name(Vector {})]
+  var taken = words.areas() + [around_the_mark(legs[legs.size - 1].to), boat_and_name(Vector {})]
   if legs.first_where(leg => leg.seconds is none) is some(blocked) {
     taken.push(boat_and_name(blocked.from))
   }
@@ -96,8 +83,8 @@ fn place_labels(legs: [Leg]) -> List<Placed> {
   positions.filter_map(i => labels.get(i))
 }
 
-pub view LegLabels(legs: List<Leg>) {
-  for i, label in place_labels(legs) key i {
+pub view LegLabels(legs: List<Leg>, words: Layout) {
+  for i, label in place_labels(legs, words) key i {
     (first, second) = lines_of(label.leg)
     ink = if label.leg.seconds is none { Ink.slip } else { Ink.plain }
     x = if label.is_left_of_leg { label.area.right } else { label.area.left }

@@ -4,6 +4,13 @@ import ../reading { are_readable, open_chapter }
 import ../rules/course { Course, Spot }
 import ../rules/survey { Survey }
 
+// The labels once both boats have gone as far as they can.
+fn labels_for(legs: [Leg]) -> List<Placed> {
+  mark = legs[legs.size - 1].to
+  you = legs.first_where(leg => leg.seconds is none)?.from else mark
+  place_labels(legs, layout.arrange(mark, you, mark))
+}
+
 fn course_of(turns: [(Int, Int)]) -> Course {
   Course { turns: turns.map(((across, upwind)) => Spot { across, upwind }) }
 }
@@ -29,7 +36,7 @@ test "on a phone, the labels can be read before a race and after it" with test_t
 }
 
 test "on any course, the labels stay on the chart and off each other" (drawn: Course) {
-  labels = place_labels(drawn.legs(Survey()))
+  labels = labels_for(drawn.legs(Survey()))
   for label in labels {
     expect -360.0 < label.area.left and label.area.right < 360.0
     expect -490.0 < label.area.top and label.area.bottom < 110.0
@@ -38,7 +45,7 @@ test "on any course, the labels stay on the chart and off each other" (drawn: Co
 }
 
 fn is_fully_labeled(legs: [Leg]) -> Bool {
-  place_labels(legs).size == legs.count(leg => (leg.to - leg.from).length() >= 110.0)
+  labels_for(legs).size == legs.count(leg => (leg.to - leg.from).length() >= 110.0)
 }
 
 test "with one tack or two, every long leg of a course that can be sailed has room for its label" {
