@@ -152,7 +152,7 @@ fn outcome_of(turns: [(Int, Int)]) -> Text {
 test "a boat that pinches loses more in sailing than it saves in turning" {
   tab = start_race([(290, -200)])
   tab.click("Skip to the end")
-  expect tab.texts(css(".leg-label")) == List.filled(2, "heading 42° track 55° · 183 s")
+  expect tab.texts(css(".leg-label")) == List.filled(2, "you: heading 42° track 55° · 183 s")
   expect readings(tab) == ["366 s", "10 s", "376 s", "371 s"]
   expect tab.texts(css(".result"))[0]
     .starts_with("Iracema wins by 5 seconds. You spent 15 s more sailing, and 10 s less turning.")

@@ -17,11 +17,17 @@ fn around_the_mark(mark: Vector) -> Area { Area.around(mark + Vector { y: -5.0 }
 fn boat_and_name(at: Vector) -> Area { Area.around(at, 82.0, 50.0) }
 
 // The words line up on the side of their area that's toward the leg.
-data Placed { leg: Leg, area: Area, is_left_of_leg: Bool }
+data Placed { leg: Leg, lines: (Text, Text), area: Area, is_left_of_leg: Bool }
 
 pub fn lines_of(leg: Leg) -> (Text, Text) {
   seconds = leg.seconds else return ("too close", "track {leg.track()}°")
   ("heading {leg.heading.abs()}°", "track {leg.track()}° · {seconds} s")
+}
+
+// Once the rival's trail is on the chart, a label may lie across it, so it says whose it is.
+fn signed_lines_of(leg: Leg, words: Layout) -> (Text, Text) {
+  (first, second) = lines_of(leg)
+  (if words.rival is none { first } else { "you: {first}" }, second)
 }
 
 fn length_of(leg: Leg) -> F64 { (leg.to - leg.from).length() }
@@ -29,9 +35,8 @@ fn length_of(leg: Leg) -> F64 { (leg.to - leg.from).length() }
 fn along(leg: Leg, share: F64) -> Vector { leg.from + (leg.to - leg.from) * share }
 
 // The places beside a leg, from its middle outward, and with those below it first.
-fn places_for(leg: Leg, distance: F64) -> List<Placed> {
-  (first, second) = lines_of(leg)
-  width = letter_width * F64(max(first.char_count(), second.char_count()))
+fn places_for(leg: Leg, lines: (Text, Text), distance: F64) -> List<Placed> {
+  width = letter_width * F64(max(lines.0.char_count(), lines.1.char_count()))
   below = toward((leg.to - leg.from).bearing() + 90.0, if leg.heading < 0 { -1.0 } else { 1.0 })
 
   var places = List<Placed>()
@@ -45,7 +50,7 @@ fn places_for(leg: Leg, distance: F64) -> List<Placed> {
         sea.bottom - label_height,
       )
       area = Area { left, right: left + width, top, bottom: top + label_height }
-      places.push(Placed { leg, area, is_left_of_leg: away.x < 0.0 })
+      places.push(Placed { leg, lines, area, is_left_of_leg: away.x < 0.0 })
     }
   }
 
@@ -71,7 +76,7 @@ fn place_labels(legs: [Leg], words: Layout) -> List<Placed> {
   for i in positions.sorted_by(i => length_of(legs[i])) {
     if length_of(legs[i]) < shortest_labeled_leg { continue }
     for distance in [gap, 40.0, 80.0] {
-      free = places_for(legs[i], distance)
+      free = places_for(legs[i], signed_lines_of(legs[i], words), distance)
         .filter(place => not taken.any(other => other.overlaps(place.area)))
       best = free.min_by(place => route.count(piece => piece.overlaps(place.area))) else continue
       taken.push(Area { ..best.area, left: best.area.left - gap, right: best.area.right + gap })
@@ -85,7 +90,7 @@ fn place_labels(legs: [Leg], words: Layout) -> List<Placed> {
 
 pub view LegLabels(legs: List<Leg>, words: Layout) {
   for i, label in place_labels(legs, words) key i {
-    (first, second) = lines_of(label.leg)
+    (first, second) = label.lines
     ink = if label.leg.seconds is none { Ink.slip } else { Ink.plain }
     x = if label.is_left_of_leg { label.area.right } else { label.area.left }
     <text

@@ -4,11 +4,11 @@ import ../reading { are_readable, open_chapter }
 import ../rules/course { Course, Spot }
 import ../rules/survey { Survey }
 
-// The labels once both boats have gone as far as they can.
-fn labels_for(legs: [Leg]) -> List<Placed> {
+// The chart before a race, and once both boats have gone as far as they can.
+fn layouts_for(legs: [Leg]) -> List<Layout> {
   mark = legs[legs.size - 1].to
   you = legs.first_where(leg => leg.seconds is none)?.from else mark
-  place_labels(legs, layout.arrange(mark, you, mark))
+  [layout.arrange(mark, Vector {}, none), layout.arrange(mark, you, mark)]
 }
 
 fn course_of(turns: [(Int, Int)]) -> Course {
@@ -36,16 +36,21 @@ test "on a phone, the labels can be read before a race and after it" with test_t
 }
 
 test "on any course, the labels stay on the chart and off each other" (drawn: Course) {
-  labels = labels_for(drawn.legs(Survey()))
-  for label in labels {
-    expect -360.0 < label.area.left and label.area.right < 360.0
-    expect -490.0 < label.area.top and label.area.bottom < 110.0
-    expect labels.count(other => other.area.overlaps(label.area)) == 1
+  legs = drawn.legs(Survey())
+  for words in layouts_for(legs) {
+    labels = place_labels(legs, words)
+    for label in labels {
+      expect -360.0 < label.area.left and label.area.right < 360.0
+      expect -490.0 < label.area.top and label.area.bottom < 110.0
+      expect labels.count(other => other.area.overlaps(label.area)) == 1
+      expect not words.areas().any(area => area.overlaps(label.area))
+    }
   }
 }
 
 fn is_fully_labeled(legs: [Leg]) -> Bool {
-  labels_for(legs).size == legs.count(leg => (leg.to - leg.from).length() >= 110.0)
+  long_legs = legs.count(leg => (leg.to - leg.from).length() >= 110.0)
+  layouts_for(legs).all(words => place_labels(legs, words).size == long_legs)
 }
 
 test "with one tack or two, every long leg of a course that can be sailed has room for its label" {
@@ -61,4 +66,15 @@ test "with one tack or two, every long leg of a course that can be sailed has ro
       }
     }
   }
+}
+
+test "after a race every label says that it's the reader's, until her trail is gone"
+    with test_tabs {
+  tab = open_chapter("The race")
+  reading.set_race(tab, (0, 400), 0, [(165, 100)])
+  _ = reading.run_race(tab)
+  expect tab.texts(css(".leg-label"))
+    == ["you: heading 48° track 59° · 88 s", "you: too close track 29°"]
+  tab.press_in("Turn 1", "shift+right")
+  expect tab.texts(css(".leg-label")) == ["heading 48° track 59° · 88 s", "too close track 29°"]
 }
