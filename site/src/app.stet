@@ -17,7 +17,7 @@ view Page() {
     <Shore/>
     <hgroup>
       <h1>"Sailing Toward the Wind"</h1>
-      <p>"Why a jangada’s quickest way upwind points well away from the mark"</p>
+      <p>"Why a jangada’s quickest way upwind points well away from the wind"</p>
     </hgroup>
   </header>
   <main id="lesson" tabindex="-1">

@@ -7,6 +7,10 @@ test "the page says what it's about" {
   expect open_tab("/").texts(css("h1")) == ["Sailing Toward the Wind"]
 }
 
+test "the banner doesn't say to point away from the mark, since one straight leg can be quickest" {
+  expect open_tab("/").texts(css(".banner p"))[0].ends_with("points well away from the wind")
+}
+
 test "every chapter fits a phone, with its table open" {
   tab = open_tab("/")
   tab.resize(360, 740)
