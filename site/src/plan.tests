@@ -159,3 +159,13 @@ test "a current that's still held when the chapter changes is kept" {
   tab.pointer_up()
   expect race(open_chapter("The race")).1 == "1.0 kn to the left"
 }
+
+test "a mark that's still held when the chapter changes is kept" {
+  tab = open_chapter("The race")
+  tab.point_at(css(".stage"), 0.0, -400.0)
+  tab.pointer_down()
+  tab.point_at(css(".stage"), -120.0, -300.0)
+  tab.press_in("The race", "left")
+  tab.pointer_up()
+  expect race(open_chapter("The race")).0 == (-120, -300)
+}
