@@ -13,7 +13,8 @@ been tried in Chromium.
 In the first three chapters, sliders do all that dragging does. In the race, the arrow keys move the
 turn or the mark that has the focus by 5 m, or by 1 m with Shift, and Delete removes a turn. The
 browser keeps your diagram, your course with its mark and current, and the goals that you've met,
-and its tabs share them. Undo goes back as far as the last reload, or the last change in another tab.
+and its tabs share them. Undo goes back as far as the last reload, or the last change in another
+tab.
 
     stet run --watch    # serves the page, and needs Node 22.15 or later
     stet test           # runs the tests, and needs Chromium
@@ -29,7 +30,8 @@ and its tabs share them. Undo goes back as far as the last reload, or the last c
   "no trim will ever get drive" is met in just that band (`goals.stet`).
 - Only tested: working out the felt wind, that the slope which marks the band's edge is 2.5°, and
   getting drive at other angles.
-- Checked by the build: that each sheet holds the boom off the centerline, which the proof relies on.
+- Checked by the build: that each sheet holds the boom off the centerline, which the proof relies
+  on.
 
 **The recommended heading is the tested one with the best progress upwind after sideways slip.**
 
@@ -47,22 +49,49 @@ and its tabs share them. Undo goes back as far as the last reload, or the last c
 
 - Proved: the legs run without a gap from the start, through every drawn turn in order, to the mark.
   The first has no penalty, and each later one pays for the turn from the heading before it
-  (`course.stet`). That's 10 seconds for a change of sides, 2 for any other turn, and 0 for none. The
-  finish time and the clock after each leg are the sums, and a course has a finish time just when
-  every leg has a time (`timetable.stet`). In the replay, a boat ends each leg on the second that
-  the sum gives, and finishes on the second of its finish time and no sooner (`replay.stet`).
+  (`course.stet`). That's 10 seconds for a change of sides, 2 for any other turn, and 0 for none.
+  The finish time and the clock after each leg are the sums, and a course has a finish time just
+  when every leg has a time (`timetable.stet`). In the replay, a boat ends each leg on the second
+  that the sum gives, and finishes on the second of its finish time and no sooner (`replay.stet`).
 - Proved: between any two finishes, the differences in sailing and in turning are exact, and add up
-  to the margin (`timetable.stet`). The rival's course has two turns, 100 and 300 m upwind
-  (`course.stet`).
-- Only tested: the angle of a leg's track, the heading, speed and time that a track is given, where
-  a boat is partway along a leg, that the rival's zigzag starts left and holds her best heading,
-  the words of the result, editing and saving the course, and running the clock.
-- Checked as the page runs: that the model can sail upwind, and that the rival's course has finite
-  points and can be sailed.
+  to the margin (`timetable.stet`).
+- Only tested: the angle of a leg's track, the side, heading, speed and time that a track is given
+  in a current, where a boat is partway along a leg, the words of the result, editing and saving the
+  course, and running the clock. The heading is compared with a slow search of both sides.
+- Checked as the page runs: that the model can sail upwind and downwind, and that the rival's course
+  has finite points and can be sailed.
+
+**In every race that can be set, Iracema reaches the mark without leaving the racing area, timed by
+the same rules as the reader.**
+
+- Proved: her legs run without a gap from the start to the mark, and get their headings, times and
+  penalties by the reader's rules. If one straight leg can be sailed, she finishes, and no later
+  than it would (`rival.stet`).
+- Only tested, but for every mark in every current: that she can sail each leg, that she stays in
+  the area, and that her zigzag holds 48° and starts on its longer side.
+
+**Mirroring the mark, the current and the turns, left for right, changes neither finish time.**
+
+- Only tested: Iracema's in every race, and the reader's on generated courses and on a grid of legs
+  in every current.
+
+**In the usual race, every course and Iracema take the times that they did before races could be
+set.**
+
+- Only tested: Iracema's three legs, and every leg that can be drawn, against a copy of the old
+  timing.
+
+Two smaller rules are proved too. An added turn is no further upwind than the mark, and its leg
+gains at most a meter for every two across, to the nearest meter (`course.stet`). That such a leg
+can be sailed in every current is only tested. Given both finish times, a race earns a tick for
+beating her just when it was won, with the mark or the current that the goal asks for
+(`goals.stet`).
 
 No proof covers what's drawn, or a call that panics. Page tests read back the figures, arrows,
 points, tables and results, and measure the labels of legs, spokes, forces and the scale on a phone
-that's 390 pixels wide. Tests also check the angles in Iracema's advice against the model.
+that's 390 pixels wide. The room for the chart's keys and names is tested at every place that the
+mark can take, and measured at eight. Tests also check the angles in Iracema's advice against the
+model.
 
 Two more things are only tested, but at every heading from 0° to 180°, with every sheet and depth of
 board: that the boat settles where its forces balance, and that no sheet does better than the crew's
@@ -72,12 +101,13 @@ speed with little slip. The model's numbers are plausible, and weren't measured 
 ## Setting a race
 
 - The mark stays within 340 m to either side, and from 100 to 440 m upwind. Moving it leaves the
-  turns where they are. A press takes the nearer of a turn and the mark, and the turn if they're level.
+  turns where they are. A press takes the nearer of a turn and the mark, and the turn if they're
+  level.
 - The current runs straight across the bay, at up to 1.0 knots either way, in tenths. The wind is
   measured from the moving water, so the first three chapters don't depend on it.
-- The current carries a boat only while it sails. A leg's track is over the ground, and the boat takes
-  the quickest heading that holds it. Tacks go by the side that the bow points to. The dark water and
-  the gold lines allow for the current.
+- The current carries a boat only while it sails. A leg's track is over the ground, and the boat
+  takes the quickest heading that holds it. Tacks go by the side that the bow points to. The dark
+  water and the gold lines allow for the current.
 - Iracema starts on the side where she must sail for longer, or the left if they're level. She sails
   half of that, all of the other side, and then the rest. She takes one straight leg instead if no
   such zigzag reaches the mark, or if that leg can be sailed and finishes no later.
@@ -88,21 +118,14 @@ speed with little slip. The model's numbers are plausible, and weren't measured 
   current of 0.5 knots or more. One win can earn both, and the other goals count in any race.
 - "Add turn" never goes further upwind than the mark, and the leg to its turn can always be sailed.
 
-These must always hold:
-
-- In every race that can be set, Iracema reaches the mark without leaving the racing area, timed by
-  the same rules as the reader.
-- Mirroring the mark, the current and the turns, left for right, changes neither finish time.
-- In the usual race, every course and Iracema take the times that they did before there was a current.
-
 ## What was decided where the brief is silent
 
 - The rival, Iracema, holds the best of all the whole headings that the model tests by itself, which
   is 48°. Your own best heading appears in the race as guide lines, along the track that it takes
   with the race's trim.
 - In the usual race she tacks at a quarter and at three quarters of the way upwind, and takes 371
-  seconds. So one tack beats her, but only near the best angle. A tick that's been earned stays until
-  you start over.
+  seconds. So one tack beats her, but only near the best angle. A tick that's been earned stays
+  until you start over.
 - The third chapter's introduction names 48° only once the best angle's tick has been earned.
 - After a race, each leg's label says that it's yours, since it may lie across Iracema's trail.
 - When both boats finish, the result says how many more or fewer seconds you spent sailing, and how
@@ -123,7 +146,14 @@ These must always hold:
 - Each leg is rounded up to a whole second. Changing sides costs 10 seconds, even with the wind
   behind, and any other change of heading costs 2. A course has at most 12 turns, and changing it
   calls off a race. Straight upwind is on neither side, so turning to it or from it costs 2.
-- A click within 40 m of the start or the mark adds no turn, though one can be dragged there.
+- A click within 40 m of the start or the mark adds no turn, though one can be dragged there. A
+  press on the mark moves it only once the pointer has gone 5 m, so a click leaves it where it is.
+- "Add turn" goes 200 m to one side and then the other. Once its turns are level with the mark they
+  go straight across, so later ones lie on top of earlier ones.
+- The wind's key and the clock leave their corners when the mark needs the room. The names of the
+  mark and the boats change sides, or move down, to stay on the chart and off other words.
+- The banner says that the quickest way upwind points well away from the wind, where the brief says
+  the mark, since a mark to one side may be best sailed to directly.
 - Touching the mark doesn't end the race. A course that passes over it and goes on isn't finished
   until its last leg ends there.
 - 180° left and 180° right are one heading on the diagram, with one point and one row, which shows
@@ -138,5 +168,5 @@ In `site/src`, `rules/` has the model and its claims, `drawing/` has the picture
 has the four screens. `notebook.stet`, `plan.stet` and `regatta.stet` hold the shared state.
 
 The page uses Stet's look, tabs, dialog, toasts, icons, data table and undo. It leaves out
-widgets/shortcuts, since its only keys belong to the focused turn, and extra/zoomable, since each
-drawing fits its frame and a drag there already moves an arrow or a turn.
+widgets/shortcuts, since its only keys belong to the focused turn or mark, and extra/zoomable, since
+each drawing fits its frame and a drag there already moves an arrow, a turn or the mark.
