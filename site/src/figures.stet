@@ -28,7 +28,11 @@ pub fn direction(bearing: Int) -> Text {
 
 // Tenths of a knot to the right, as in "0.5 kn to the left".
 pub fn current(tenths: Int) -> Text {
-  if tenths == 0 { "none" } else { "{rough_knots(F64(tenths.abs()) / 10.0)} to the {side(tenths)}" }
+  if tenths == 0 {
+    "none"
+  } else {
+    "{rough_knots(F64(tenths.abs()) / 10.0)} to the {side(tenths)}"
+  }
 }
 
 pub fn side(to_the_right: Int) -> Str {

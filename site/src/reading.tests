@@ -39,12 +39,14 @@ pub fn slide(tab: BrowserTab, slider: Str, amount: Int) {
   tab.type(css("input[aria-label='{slider}']"), "{amount}")
 }
 
-pub fn set_current(tab: BrowserTab, knots: Str) { tab.type(css("input[aria-label='Current']"), knots) }
+pub fn set_current(tab: BrowserTab, knots: Str) {
+  tab.type(css("input[aria-label='Current']"), knots)
+}
 
 pub fn click_at(tab: BrowserTab, point: (Int, Int)) { drag(tab, point, point) }
 
-// Sets a race as another tab would. A place is (meters to the right, meters upwind), and the current
-// is in tenths of a knot.
+// Sets a race as another tab would. A place is (meters to the right, meters upwind), and the
+// current is in tenths of a knot.
 pub fn set_race(tab: BrowserTab, mark: (Int, Int), current: Int, turns: [(Int, Int)]) {
   drawn = Course {
     turns: turns.map(((across, upwind)) => Spot { across, upwind }),
