@@ -12,14 +12,23 @@ been tried in Chromium.
 
 In the first three chapters, sliders do all that dragging does. In the race, the arrow keys move the
 turn or the mark that has the focus by 5 m, or by 1 m with Shift, and Delete removes a turn. The
-browser keeps your diagram, your course with its mark and current, and the goals that you've met,
-and its tabs share them. Undo goes back as far as the last reload, or the last change in another
-tab.
+browser keeps your diagram, your course with its mark, current and switch, and the goals that you've
+met, and its tabs share them. Undo goes back as far as the last reload, or the last change in
+another tab.
 
     stet run --watch    # serves the page, and needs Node 22.15 or later
     stet test           # runs the tests, and needs Chromium
     stet prove          # proves the claims
     stet release        # writes the site to site/dist
+
+## An open question
+
+Should Iracema be allowed out of the racing area when she races hard? She's asked to sail all of
+her longer side first, but in about a third of all races that would take her more than 340 m to one
+side, where the reader can't go. With the mark 200 m right and 400 m upwind, she'd tack 430 m out.
+Her rule of staying in the area comes first, so in just those races she starts on her shorter side,
+and still tacks once. If that would leave the area too, as with the mark 412 m or more dead upwind
+and no current, she sails as she does with the switch off, and tacks twice.
 
 ## The rules that it keeps
 
@@ -81,6 +90,11 @@ set.**
 - Only tested: Iracema's three legs, and every leg that can be drawn, against a copy of the old
   timing.
 
+**With "Iracema races hard" off, both boats take the times that they did before there was a switch.**
+
+**The switch never changes the reader's legs or times, and turning it on never makes Iracema finish
+later.**
+
 Two smaller rules are proved too. An added turn is no further upwind than the mark, and its leg
 gains at most a meter for every two across, to the nearest meter (`course.stet`). That such a leg
 can be sailed in every current is only tested. Given both finish times, a race earns a tick for
@@ -111,11 +125,16 @@ speed with little slip. The model's numbers are plausible, and weren't measured 
 - Iracema starts on the side where she must sail for longer, or the left if they're level. She sails
   half of that, all of the other side, and then the rest. She takes one straight leg instead if no
   such zigzag reaches the mark, or if that leg can be sailed and finishes no later.
-- Changing the mark or the current calls off a race, and is one step to undo, even a whole drag.
-  "Clear" removes only the turns, "Usual race" puts the mark 400 m dead upwind with no current, and
-  starting over resets all three. A course that was saved without a mark opens in the usual race.
+- With the switch "Iracema races hard" on, she sails all of her longer side, tacks once, and sails
+  the other side to the mark, unless that would leave the area (see the open question). She takes
+  one straight leg by the same rule as before. The result says how many times she tacked.
+- Changing the mark, the current or the switch calls off a race, and is one step to undo, even a
+  whole drag. "Clear" removes only the turns, "Usual race" puts the mark 400 m dead upwind with no
+  current and the switch off, and starting over resets them all. A course that was saved without a
+  mark opens in the usual race, and one that was saved without the switch opens with it off.
 - Beating her with the mark 100 m or more to one side earns a tick, and so does beating her in a
-  current of 0.5 knots or more. One win can earn both, and the other goals count in any race.
+  current of 0.5 knots or more. One win can earn both, and the other goals count in any race. With
+  the switch on or off, a win is judged against the time that she took in that race.
 - "Add turn" never goes further upwind than the mark, and the leg to its turn can always be sailed.
 
 ## What was decided where the brief is silent
