@@ -41,7 +41,40 @@ test "she sails straight when that's level with her zigzag, and not when it's a 
   expect ties > 0 and near_misses > 0
 }
 
-test "in every race, she reaches the mark inside the area, and as soon as in its mirror image" {
+// How long she must hold 48° on each side to reach the mark, if she can. It's solved from her two
+// velocities over the ground, which isn't how the page does it.
+fn seconds_left_and_right(mark: Spot, current: Current, model: Survey) -> (F64, F64)? {
+  (crosswind, upwind) = (model.best.crosswind(), model.best.upwind())
+  (left, right) = (F64(current) / 10.0 - crosswind, F64(current) / 10.0 + crosswind)
+  (across, in_all) =
+    (F64(mark.across) * 3600.0 / 1852.0, F64(mark.upwind) * 3600.0 / 1852.0 / upwind)
+  on_left = (right * in_all - across) / (right - left)
+  on_right = (across - left * in_all) / (right - left)
+  if on_left > 0.0 and on_right > 0.0 { (on_left, on_right) } else { none }
+}
+
+// The heading and the sailing time of each leg that she should sail, from the words of her rules.
+fn expected_legs(mark: Spot, current: Current, model: Survey) -> List<(Int, Int)> {
+  direct = Course { mark, current }.legs(model)
+  (on_left, on_right) = seconds_left_and_right(mark, current, model) else return summary(direct)
+  (first, longer, shorter) = if on_left >= on_right {
+    (-48, on_left, on_right)
+  } else {
+    (48, on_right, on_left)
+  }
+
+  stretches: List<(Int, F64)> = [(first, longer / 2.0), (-first, shorter), (first, longer / 2.0)]
+
+  zigzag = stretches.map(((heading, seconds)) => (heading, seconds.ceil().to_int_clamped()))
+  total = zigzag.sum(leg => leg.1) + 10 * (zigzag.size - 1)
+  if direct[0].seconds is some(seconds) and seconds <= total { summary(direct) } else { zigzag }
+}
+
+fn summary(legs: [Leg]) -> List<(Int, Int)> {
+  legs.map(leg => (leg.heading, Int(leg.seconds else panic("she's stuck"))))
+}
+
+test "in every race, she sails by her rules, inside the area, and as fast as in its mirror image" {
   set_time_limit(10m)
   (model, current) = (Survey(), each(-10..=10))
   for across in 0..=340 {
@@ -49,6 +82,7 @@ test "in every race, she reaches the mark inside the area, and as soon as in its
       legs = legs_to(Spot { across, upwind }, current, model)
       mirrored = legs_to(Spot { across: -across, upwind }, -current, model)
       expect timetable.finish(legs) is not none
+      expect summary(legs) == expected_legs(Spot { across, upwind }, current, model)
       expect timetable.finish(mirrored) == timetable.finish(legs)
       for leg in legs + mirrored { expect leg.to.x.abs() <= 340.0 and -440.0 <= leg.to.y <= 0.0 }
 
