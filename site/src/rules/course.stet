@@ -30,6 +30,10 @@ pub fn Spot.nearest(point: Vector) -> Spot {
 
 pub fn Spot.point(self) -> Vector { Vector { x: F64(@across), y: F64(-@upwind) } }
 
+pub fn is_in_the_area(point: Vector) -> Bool {
+  point.x.abs() <= F64(widest) and F64(-furthest) <= point.y <= 0.0
+}
+
 pub type Mark = Spot where it.upwind >= nearest_mark
 
 pub fn mark_nearest(point: Vector) -> Mark {

@@ -6,8 +6,8 @@ import ./timetable { Leg }
 import ./vector { Vector }
 
 // She zigzags at the model's best heading, unless that can't reach the mark or one straight leg
-// finishes no later.
-pub fn legs_to(mark: Mark, current: Current, model: Survey) -> List<Leg> {
+// finishes no later. She tacks twice, or once if she races hard and the area has room for that.
+pub fn legs_to(mark: Mark, current: Current, model: Survey, races_hard: Bool = false) -> List<Leg> {
   // She goes from the start to the mark, and is timed by the same rules as the reader.
   claim result.first()?.from == Vector {} and result.last()?.to == mark.point()
   claim every i in 1..result.size { result[i].from == result[i - 1].to }
@@ -22,13 +22,25 @@ pub fn legs_to(mark: Mark, current: Current, model: Survey) -> List<Leg> {
 
   straight = course.legs_through([Vector {}, mark.point()], current, model)
   corners = steady_zigzag(survey.velocity(model.best), mark, current) else return straight
-  zigzag = course.legs_through(corners, current, model)
+  easy = quicker(straight, course.legs_through(corners, current, model))
+  if not races_hard { return easy }
+  tack = single_tack(corners[1], mark) else return easy
+  quicker(easy, course.legs_through([Vector {}, tack, mark.point()], current, model))
+}
+
+// She keeps the course that she had, unless the zigzag finishes sooner.
+fn quicker(take had: List<Leg>, take zigzag: List<Leg>) -> List<Leg> {
   tacking = timetable.finish(zigzag) else panic("the best angle can't be sailed")
-  if timetable.finish(straight) is some(times) and times.total <= tacking.total {
-    straight
-  } else {
-    zigzag
-  }
+  if timetable.finish(had) is some(times) and times.total <= tacking.total { had } else { zigzag }
+}
+
+// Where to tack just once, given the point that's `halfway` along her longer side. She sails that
+// side first, or else last, if only that keeps her in the racing area. It's none if neither does.
+fn single_tack(halfway: Vector, mark: Mark) -> Vector? {
+  longer_side = halfway + halfway
+  if course.is_in_the_area(longer_side) { return longer_side }
+  shorter_side = mark.point() - longer_side
+  if course.is_in_the_area(shorter_side) { shorter_side } else { none }
 }
 
 // The points of a course that holds one heading, whose `velocity` through the water is to the
