@@ -149,8 +149,9 @@ fn more_or_less(seconds: Int) -> Text {
 
 fn rival_story() -> Text {
   (times, first) = (regatta.rival_finish, regatta.rival_legs[0])
+  tacked = tacks_in_words(regatta.rival_legs.count(leg => leg.turn == :tack))
   second = regatta.rival_legs.get(1)
-    else return "Iracema sailed one straight leg. She held a heading of {figures.direction(first.heading)} on a track of {first.track()}°, sailing for {times.sailing} s."
+    else return "Iracema sailed one straight leg, and {tacked}. She held a heading of {figures.direction(first.heading)} on a track of {first.track()}°, sailing for {times.sailing} s."
 
   (outer, middle) = (first.track(), second.track())
   tracks = if outer == middle {
@@ -159,5 +160,12 @@ fn rival_story() -> Text {
     "tracks of {outer}°, {middle}° and {outer}°"
   }
 
-  "Iracema zigzagged, starting to the {figures.side(first.heading)}. She held a heading of {first.heading.abs()}° on {tracks}, sailing for {times.sailing} s and tacking for {times.turning} s."
+  "Iracema zigzagged, starting to the {figures.side(first.heading)}, and {tacked}. She held a heading of {first.heading.abs()}° on {tracks}, sailing for {times.sailing} s and tacking for {times.turning} s."
+}
+
+table tacks_in_words(tacks: Int) -> Text {
+  0    => "didn’t tack"
+  1    => "tacked once"
+  2    => "tacked twice"
+  else => "tacked {tacks} times"
 }

@@ -37,7 +37,7 @@ test "one tack at the best angle beats two" {
   wait(11s)
   expect readings(tab) == ["350 s", "10 s", "360 s", "371 s"]
   expect tab.texts(css(".callout")) == [
-    "You win by 11 seconds! You spent 1 s less sailing, and 10 s less turning. Iracema zigzagged, starting to the left. She held a heading of 48° on a track of 59°, sailing for 351 s and tacking for 20 s.",
+    "You win by 11 seconds! You spent 1 s less sailing, and 10 s less turning. Iracema zigzagged, starting to the left, and tacked twice. She held a heading of 48° on a track of 59°, sailing for 351 s and tacking for 20 s.",
   ]
   expect numbers(tab, ".ink-felt .trail", "points")[..8] == [0, 0, -165, -100, 165, -300, 0, -400]
 }
@@ -229,7 +229,7 @@ test "with the mark to one side, a short tack and a long one beat her" {
   tab = open_chapter("The race")
   set_race(tab, (200, 400), 0, [(-230, 140)])
   expect run_race(tab)
-    == "You win by 9 seconds! You spent 1 s more sailing, and 10 s less turning. Iracema zigzagged, starting to the right. She held a heading of 48° on a track of 59°, sailing for 350 s and tacking for 20 s."
+    == "You win by 9 seconds! You spent 1 s more sailing, and 10 s less turning. Iracema zigzagged, starting to the right, and tacked twice. She held a heading of 48° on a track of 59°, sailing for 350 s and tacking for 20 s."
   expect readings(tab) == ["351 s", "10 s", "361 s", "370 s"]
   expect rows(tab) == [
     "1 48° left 59° 0 s 123 s 123 s",
@@ -248,7 +248,7 @@ test "in a current, her two tracks differ, and she starts against it" {
   tab = open_chapter("The race")
   set_race(tab, (0, 400), side * 10, [(side * -305, 255)])
   expect run_race(tab)
-    == "You win by 12 seconds! You spent 2 s less sailing, and 10 s less turning. Iracema zigzagged, starting to the {first}. She held a heading of 48° on tracks of 50°, 65° and 50°, sailing for 352 s and tacking for 20 s."
+    == "You win by 12 seconds! You spent 2 s less sailing, and 10 s less turning. Iracema zigzagged, starting to the {first}, and tacked twice. She held a heading of 48° on tracks of 50°, 65° and 50°, sailing for 352 s and tacking for 20 s."
   expect rows(tab) == [
     "1 48° {first} 50° 0 s 223 s 223 s",
     "2 48° {second} 65° 10 s 127 s 360 s",
@@ -259,20 +259,19 @@ test "in a current, her two tracks differ, and she starts against it" {
 }
 
 test "the result says whether she sailed straight or zigzagged" {
-  level =
-    "A dead heat! You were level in both sailing and turning. Iracema sailed one straight leg."
+  level = "A dead heat! You were level in both sailing and turning. Iracema sailed one straight leg, and didn’t tack."
   (upwind, current, said) = each(
     (200, 0, "{level} She held a heading of 44° right on a track of 56°, sailing for 179 s."),
     (200, -10, "{level} She held a heading of 53° right on a track of 56°, sailing for 180 s."),
     (
       200,
       10,
-      "You got stuck on leg 1, too close to the wind. Iracema zigzagged, starting to the right. She held a heading of 48° on tracks of 65°, 50° and 65°, sailing for 176 s and tacking for 20 s.",
+      "You got stuck on leg 1, too close to the wind. Iracema zigzagged, starting to the right, and tacked twice. She held a heading of 48° on tracks of 65°, 50° and 65°, sailing for 176 s and tacking for 20 s.",
     ),
     (
       220,
       0,
-      "Iracema wins by 2 seconds. You spent 22 s more sailing, and 20 s less turning. Iracema zigzagged, starting to the right. She held a heading of 48° on a track of 59°, sailing for 193 s and tacking for 20 s.",
+      "Iracema wins by 2 seconds. You spent 22 s more sailing, and 20 s less turning. Iracema zigzagged, starting to the right, and tacked twice. She held a heading of 48° on a track of 59°, sailing for 193 s and tacking for 20 s.",
     ),
   )
 
