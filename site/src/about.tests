@@ -5,6 +5,7 @@ test "starting over asks first, and then erases all that the reader made" with t
   tab = open_chapter("The race")
   reading.set_race(tab, (200, 300), 5, [])
   tab.click("Add turn")
+  tab.click(reading.races_hard)
   tab.click("Speed diagram")
   slide(tab, "Heading", 48)
   tab.click("Start over for the next sailor")
@@ -18,6 +19,7 @@ test "starting over asks first, and then erases all that the reader made" with t
   tab.click("The race")
   expect tab.count(css(".turn")) == 0
   expect reading.center(tab, ".mark") == (0, -400) and tab.is_disabled("Usual race")
+  expect not tab.is_checked(reading.races_hard)
 }
 
 test "the page's words explain the track beside the heading" with test_tabs {

@@ -184,3 +184,25 @@ test "ticks that were saved before races could be set are still there" {
   tab.click("The race")
   expect ticked(tab) == [:finish, :win] and tab.count(css(".goals li")) == 4
 }
+
+test "when she races hard, a win is judged against the time that she took" {
+  (current, turn, earned) = each(
+    (0, (330, 200), [Goal.finish][..]),
+    (10, (-305, 255), [Goal.finish, :win, :win_in_current][..]),
+  )
+
+  tab = open_chapter("The race")
+  set_race(tab, (0, 400), current, [turn])
+  tab.click(reading.races_hard)
+  _ = run_race(tab)
+  expect ticked(tab) == earned
+
+  // The dead heat would have been a win with the switch off, but that hasn't been raced.
+  tab.click(reading.races_hard)
+  expect ticked(tab) == earned
+}
+
+test "her lesson on tacking allows for the switch" {
+  expect goals.lesson(:win)
+    .starts_with("I tack twice in a zigzag, or once if I’m racing hard and the bay has room.")
+}

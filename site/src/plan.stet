@@ -91,9 +91,14 @@ pub fn nudge_mark(step: Vector) {
   save(Course { ..@drawn, mark: course.mark_nearest(@drawn.mark.point() + step) })
 }
 
+pub fn set_rival_races_hard(rival_races_hard: Bool) {
+  end_drag()
+  save(Course { ..@drawn, rival_races_hard })
+}
+
 pub fn restore_usual_race() {
   end_drag()
-  save(Course { turns: @drawn.turns })
+  save(Course { turns: @drawn.turns, rival_races_hard: false })
 }
 
 pub fn remove(turn: Int) {

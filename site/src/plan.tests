@@ -1,5 +1,5 @@
 import test_tabs { BrowserTab, css }
-import ./reading { center, click_at, open_chapter }
+import ./reading { center, click_at, open_chapter, races_hard }
 
 with test_tabs
 
@@ -168,4 +168,75 @@ test "a mark that's still held when the chapter changes is kept" {
   tab.press_in("The race", "left")
   tab.pointer_up()
   expect race(open_chapter("The race")).0 == (-120, -300)
+}
+
+test "an old course opens with the switch off, and the switch is kept, turned off and undone" {
+  tab = open_chapter("The race")
+  old_course =
+    `{"turns":[{"across":-200,"upwind":120}],"mark":{"across":100,"upwind":300},"current":0}`
+  tab.store(:local, "jangada-course", old_course)
+  tab.reload()
+  tab.click("The race")
+  expect not tab.is_checked(races_hard) and reading.readings(tab)[2] == "273 s"
+
+  tab.click(races_hard)
+  tab.reload()
+  tab.click("The race")
+  expect tab.is_checked(races_hard) and reading.readings(tab)[2] == "273 s"
+
+  tab.click("Clear")
+  expect tab.is_checked(races_hard) and turns(tab) == []
+  tab.click("Usual race")
+  expect not tab.is_checked(races_hard) and race(tab).0 == (0, -400)
+  tab.click("Undo")
+  expect tab.is_checked(races_hard) and race(tab).0 == (100, -300)
+}
+
+test "the switch is off at first, makes the race unusual by itself, and is one step to undo" {
+  tab = open_chapter("The race")
+  expect not tab.is_checked(races_hard) and tab.is_disabled("Usual race")
+  tab.click(races_hard)
+  expect tab.is_checked(races_hard) and not tab.is_disabled("Usual race")
+  tab.click("Undo")
+  expect not tab.is_checked(races_hard) and tab.is_disabled("Undo")
+}
+
+test "no change to the turns, the mark or the current turns the switch off" {
+  tab = open_with_two_turns()
+  tab.click(races_hard)
+  tab.press_in("The mark", "left")
+  reading.drag(tab, (-5, -400), (50, -400))
+  reading.set_current(tab, "0.5")
+  for change in [Edit.click, :drag, :add, :nudge, :delete, :clear] { make(tab, change) }
+  expect tab.is_checked(races_hard) and race(tab) == ((50, -400), "0.5 kn to the right")
+}
+
+test "two tabs share the switch, and one calls off the other's race with it" {
+  (one, other) = (open_with_two_turns(), open_chapter("The race"))
+  _ = reading.run_race(one)
+  other.click(races_hard)
+  expect one.is_checked(races_hard) and one.count(css(".result")) == 0 and one.is_disabled("Undo")
+  one.click(races_hard)
+  expect not other.is_checked(races_hard) and turns(other) == [(200, -100), (-200, -300)]
+}
+
+test "the switch is the next stop after the current, and the space bar works it" {
+  tab = open_chapter("The race")
+  tab.focus(css("input[aria-label='Current']"))
+  tab.press("tab")
+  for is_on in [true, false] {
+    tab.press("space")
+    expect tab.is_focused(races_hard) and tab.is_checked(races_hard) == is_on
+  }
+}
+
+test "a key that works the switch in the middle of a drag keeps both, as two steps" {
+  tab = open_chapter("The race")
+  tab.point_at(css(".stage"), 170.0, -100.0)
+  tab.pointer_down()
+  tab.press_in(races_hard, "space")
+  tab.pointer_up()
+  expect tab.is_checked(races_hard) and turns(tab) == [(170, -100)]
+  tab.click("Undo")
+  expect not tab.is_checked(races_hard) and turns(tab) == [(170, -100)]
 }

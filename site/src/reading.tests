@@ -43,6 +43,8 @@ pub fn set_current(tab: BrowserTab, knots: Str) {
   tab.type(css("input[aria-label='Current']"), knots)
 }
 
+pub const races_hard = "Iracema races hard"
+
 pub fn click_at(tab: BrowserTab, point: (Int, Int)) { drag(tab, point, point) }
 
 // Sets a race as another tab would. A place is (meters to the right, meters upwind), and the

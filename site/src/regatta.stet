@@ -11,7 +11,7 @@ const seconds_to_watch = 14.0
 // This is none before the start.
 pub var clock: F64? = none
 
-pub live rival_legs = rival.legs_to(plan.drawn.mark, plan.drawn.current, notebook.model)
+pub live rival_legs = rival.legs_to(plan.drawn.mark, plan.drawn.current, notebook.model, races_hard: plan.drawn.rival_races_hard)
 pub live rival_finish = timetable.finish(@rival_legs) else panic("Iracema can't reach the mark")
 
 // This is none if the reader's boat gets stuck.

@@ -215,11 +215,22 @@ pub view RaceSetup() {
     on.slide={plan.slide_current(current.nearest(value))}
     on.settle={plan.end_drag()}
   />
-  <button
-    class="ghost small"
-    disabled={plan.drawn.is_usual_race()}
-    on.click={plan.restore_usual_race()}
-  >
-    "Usual race"
-  </button>
+  <div class="row">
+    <label>
+      <input
+        type="checkbox"
+        role="switch"
+        checked={plan.drawn.rival_races_hard}
+        on.change={plan.set_rival_races_hard(checked)}
+      />
+      "Iracema races hard"
+    </label>
+    <button
+      class="ghost small"
+      disabled={plan.drawn.is_usual_race()}
+      on.click={plan.restore_usual_race()}
+    >
+      "Usual race"
+    </button>
+  </div>
 }

@@ -153,11 +153,12 @@ fn rival_story() -> Text {
   second = regatta.rival_legs.get(1)
     else return "Iracema sailed one straight leg, and {tacked}. She held a heading of {figures.direction(first.heading)} on a track of {first.track()}°, sailing for {times.sailing} s."
 
-  (outer, middle) = (first.track(), second.track())
-  tracks = if outer == middle {
-    "a track of {outer}°"
+  tracks = if first.track() == second.track() {
+    "a track of {first.track()}°"
+  } else if regatta.rival_legs.get(2) is some(third) {
+    "tracks of {first.track()}°, {second.track()}° and {third.track()}°"
   } else {
-    "tracks of {outer}°, {middle}° and {outer}°"
+    "tracks of {first.track()}° and {second.track()}°"
   }
 
   "Iracema zigzagged, starting to the {figures.side(first.heading)}, and {tacked}. She held a heading of {first.heading.abs()}° on {tracks}, sailing for {times.sailing} s and tacking for {times.turning} s."

@@ -1,7 +1,7 @@
 import json
 import test_tabs { BrowserTab, css, wait }
 import ../reading {
-  angles_in, click_at, numbers, open_chapter, readings, run_race, set_race, slide,
+  angles_in, click_at, numbers, open_chapter, races_hard, readings, run_race, set_race, slide,
 }
 import ../rules/course { Course, Spot }
 import ../rules/survey { Survey }
@@ -310,4 +310,113 @@ test "changing the current calls off the race" {
   tab = start_race([(330, -200)])
   reading.set_current(tab, "-0.1")
   expect tab.is_visible("Start the race") and tab.count(css(".clock")) == 0
+}
+
+fn open_hard_race(mark: (Int, Int), current: Int, turns: [(Int, Int)]) -> BrowserTab {
+  tab = open_chapter("The race")
+  set_race(tab, mark, current, turns)
+  tab.click(races_hard)
+  tab
+}
+
+// The start, and the ends of her first legs, as her trail shows them.
+fn her_trail(tab: BrowserTab, legs: Int) -> List<Int> {
+  numbers(tab, ".ink-felt .trail", "points")[..2 * legs + 2]
+}
+
+test "racing hard, she's level with one tack at the best angle, and the switch calls off a race" {
+  tab = open_hard_race((0, 400), 0, [(330, 200)])
+  expect run_race(tab)
+    == "A dead heat! You were level in both sailing and turning. Iracema zigzagged, starting to the left, and tacked once. She held a heading of 48° on a track of 59°, sailing for 350 s and tacking for 10 s."
+  expect readings(tab) == ["350 s", "10 s", "360 s", "360 s"]
+  expect rows(tab)[2..] == ["1 48° left 59° 0 s 175 s 175 s", "2 48° right 59° 10 s 175 s 360 s"]
+  expect her_trail(tab, 2) == [0, 0, -330, -200, 0, -400]
+
+  tab.click(races_hard)
+  expect tab.count(css(".result")) == 0 and tab.count(css(".clock")) == 0
+  expect run_race(tab).starts_with("You win by 11 seconds!")
+  expect readings(tab) == ["350 s", "10 s", "360 s", "371 s"]
+}
+
+test "the switch calls off a race that's still running" {
+  tab = open_hard_race((0, 400), 0, [(330, 200)])
+  for _ in 0..2 {
+    tab.click("Start the race")
+    expect tab.count(css(".clock")) == 1
+    tab.click(races_hard)
+    expect tab.is_visible("Start the race") and tab.count(css(".clock")) == 0
+  }
+}
+
+test "racing hard, she beats one tack that pinches, all in the sailing" {
+  tab = open_hard_race((0, 400), 0, [(300, 200)])
+  expect run_race(tab).starts_with(
+    "Iracema wins by 8 seconds. You spent 8 s more sailing, and were level in turning."
+  )
+  expect readings(tab) == ["358 s", "10 s", "368 s", "360 s"]
+}
+
+test "racing hard in a current, she has two tracks, and starts against it" {
+  (side, first, second) = each((1, "left", "right"), (-1, "right", "left"))
+  tab = open_hard_race((0, 400), side * 10, [(side * -305, 255)])
+  expect run_race(tab)
+    == "You win by 1 second! You spent 1 s less sailing, and were level in turning. Iracema zigzagged, starting to the {first}, and tacked once. She held a heading of 48° on tracks of 50° and 65°, sailing for 351 s and tacking for 10 s."
+  expect readings(tab)[2..] == ["360 s", "361 s"]
+  expect rows(tab)[2..]
+    == ["1 48° {first} 50° 0 s 223 s 223 s", "2 48° {second} 65° 10 s 128 s 361 s"]
+}
+
+test "her table has two rows when she races hard, and three when she doesn't" {
+  tab = open_hard_race((100, 300), 0, [])
+  _ = run_race(tab)
+  tab.click(css("summary", text: "Iracema’s legs"))
+  expect tab.texts(css("tbody tr"))
+    == ["1 48° right 59° 0 s 158 s 158 s", "2 48° left 59° 10 s 105 s 273 s"]
+  expect her_trail(tab, 2) == [0, 0, 298, -180, 100, -300]
+
+  tab.click(races_hard)
+  _ = run_race(tab)
+  tab.click(css("summary", text: "Iracema’s legs"))
+  expect tab.texts(css("tbody tr")) == [
+    "1 48° right 59° 0 s 79 s 79 s",
+    "2 48° left 59° 10 s 105 s 194 s",
+    "3 48° right 59° 10 s 79 s 283 s",
+  ]
+}
+
+test "racing hard, she takes the straight leg only if it's as quick as one tack" {
+  straight = "one straight leg, and didn’t tack."
+  (mark, hard_story, hard_time, easy_time) = each(
+    ((250, 180), "starting to the right, and tacked once.", "168 s", "171 s"),
+    ((300, 200), straight, "179 s", "179 s"),
+  )
+
+  tab = open_hard_race(mark, 0, [])
+  expect run_race(tab).contains(hard_story) and readings(tab)[3] == hard_time
+  tab.click(races_hard)
+  expect run_race(tab).contains(straight) and readings(tab)[3] == easy_time
+}
+
+test "racing hard, she stays on the chart where her longer side would run off it" {
+  tab = open_hard_race((200, 400), 0, [])
+  expect run_race(tab).contains("starting to the left, and tacked once.")
+  expect her_trail(tab, 2) == [0, 0, -230, -139, 200, -400] and readings(tab)[3] == "360 s"
+}
+
+test "on a phone, the switch can be tapped, and is clear of the current and of the button" {
+  tab = test_tabs.open_blank_tab()
+  tab.add_touch_screen()
+  tab.resize(390, 800)
+  tab.visit("/")
+  tab.click("The race")
+  reading.set_current(tab, "1")
+  tab.tap(races_hard)
+  expect tab.is_checked(races_hard) and not tab.overflows_horizontally(css("html"))
+
+  controls = tab.bounding_boxes(css(".setup label, .setup button"))
+  expect controls.size == 3
+  for control in controls {
+    expect control.x >= 0.0 and control.x + control.width <= 390.0 and control.height >= 24.0
+    expect controls.count(other => other.overlaps(control)) == 1
+  }
 }

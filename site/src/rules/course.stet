@@ -41,13 +41,20 @@ pub fn mark_nearest(point: Vector) -> Mark {
   Spot { ..spot, upwind: max(spot.upwind, nearest_mark) }
 }
 
-// A course that was saved before races could be set has only its turns.
-pub data Course { turns: List<Spot> = [], mark: Mark = usual_mark, current: Current = 0 }
+// What an older course was saved without is as it is in the usual race.
+pub data Course {
+  turns: List<Spot> = [],
+  mark: Mark = usual_mark,
+  current: Current = 0,
+  rival_races_hard: Bool = false,
+}
   where turns.size <= most_turns
 
 pub Course is Json
 
-pub fn Course.is_usual_race(self) -> Bool { @mark == usual_mark and @current == 0 }
+pub fn Course.is_usual_race(self) -> Bool {
+  @mark == usual_mark and @current == 0 and not @rival_races_hard
+}
 
 // Puts a turn before the first one that's further upwind, and returns its position. It's none if
 // the course is full.
@@ -68,7 +75,7 @@ pub fn Course.add_tack(edit self) -> Int? {
     @turns == old @turns
   }
 
-  claim @mark == old @mark and @current == old @current
+  claim self == Course { ..old self, turns: @turns }
 
   // The turn never overshoots the mark. Its leg crosses at least 200 m, and gains at most a meter
   // for every two, give or take the rounding.
