@@ -59,6 +59,9 @@ pub view Race() {
         <strong>{verdict()}</strong>
         if regatta.margin is some(margin) { " {where_the_seconds_went(margin)}" }
         " {rival_story()}"
+        if plan.drawn.rival_races_hard and regatta.rival_tacks > 1 {
+          " With just one tack, she would have left the racing area."
+        }
       } else {
         {progress()}
       }
@@ -149,7 +152,7 @@ fn more_or_less(seconds: Int) -> Text {
 
 fn rival_story() -> Text {
   (times, first) = (regatta.rival_finish, regatta.rival_legs[0])
-  tacked = tacks_in_words(regatta.rival_legs.count(leg => leg.turn == :tack))
+  tacked = tacks_in_words(regatta.rival_tacks)
   second = regatta.rival_legs.get(1)
     else return "Iracema sailed one straight leg, and {tacked}. She held a heading of {figures.direction(first.heading)} on a track of {first.track()}°, sailing for {times.sailing} s."
 

@@ -403,6 +403,14 @@ test "racing hard, she stays on the chart where her longer side would run off it
   expect her_trail(tab, 2) == [0, 0, -230, -139, 200, -400] and readings(tab)[3] == "360 s"
 }
 
+test "the result says why she tacked twice, if she was racing hard" {
+  story = "tacked twice. She held a heading of 48° on a track of 59°, sailing for 387 s and tacking for 20 s."
+  tab = open_hard_race((0, 440), 0, [])
+  expect run_race(tab).ends_with("{story} With just one tack, she would have left the racing area.")
+  tab.click(races_hard)
+  expect run_race(tab).ends_with(story)
+}
+
 test "on a phone, the switch can be tapped, and is clear of the current and of the button" {
   tab = test_tabs.open_blank_tab()
   tab.add_touch_screen()
