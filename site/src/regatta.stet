@@ -11,7 +11,13 @@ const seconds_to_watch = 14.0
 // This is none before the start.
 pub var clock: F64? = none
 
-pub live rival_legs = rival.legs_to(plan.drawn.mark, plan.drawn.current, notebook.model, races_hard: plan.drawn.rival_races_hard)
+pub live rival_legs = rival.legs_to(
+  plan.drawn.mark,
+  plan.drawn.current,
+  notebook.model,
+  races_hard: plan.drawn.rival_races_hard,
+)
+
 pub live rival_finish = timetable.finish(@rival_legs) else panic("Iracema can't reach the mark")
 pub live rival_tacks = @rival_legs.count(leg => leg.turn == :tack)
 

@@ -31,6 +31,8 @@ pub fn Spot.nearest(point: Vector) -> Spot {
 pub fn Spot.point(self) -> Vector { Vector { x: F64(@across), y: F64(-@upwind) } }
 
 pub fn is_in_the_area(point: Vector) -> Bool {
+  claim result == (-340.0 <= point.x <= 340.0 and -440.0 <= point.y <= 0.0)
+
   point.x.abs() <= F64(widest) and F64(-furthest) <= point.y <= 0.0
 }
 
@@ -47,8 +49,7 @@ pub data Course {
   mark: Mark = usual_mark,
   current: Current = 0,
   rival_races_hard: Bool = false,
-}
-  where turns.size <= most_turns
+} where turns.size <= most_turns
 
 pub Course is Json
 
@@ -115,6 +116,11 @@ pub fn Course.legs(self, survey: Survey) -> List<Leg> {
   legs_through(@points(), @current, survey)
 }
 
+// The reader's legs, with their headings, turns and times, don't depend on how the rival races.
+pub proof fn switch_changes_no_leg(drawn: Course, rival_races_hard: Bool, survey: Survey) {
+  claim identical(Course { ..drawn, rival_races_hard }.legs(survey), drawn.legs(survey))
+}
+
 spec fn ends_of(legs: [Leg]) -> [(Vector, Vector)] { legs.map(leg => (leg.from, leg.to)) }
 
 // Each point with the next, unless they're in the same place.
@@ -155,6 +161,7 @@ pub fn legs_through(points: [Vector], current: Current, survey: Survey) -> List<
     result.first()?.from == points.first() and result.last()?.to == points.last()
   }
 
+  claim every leg in result { points.has(leg.to) }
   claim every point in points {
     point == points[0] or any leg in result { leg.to == point }
   }

@@ -28,6 +28,22 @@ pub fn legs_to(mark: Mark, current: Current, model: Survey, races_hard: Bool = f
   quicker(easy, course.legs_through([Vector {}, tack, mark.point()], current, model))
 }
 
+pub proof fn racing_hard_does_her_no_harm(mark: Mark, current: Current, model: Survey) {
+  spec easy = legs_to(mark, current, model)
+  spec hard = legs_to(mark, current, model, races_hard: true)
+
+  // Turning the switch on never makes her finish later.
+  claim every second: Int {
+    if timetable.is_sailed_by(easy, second) { timetable.is_sailed_by(hard, second) }
+  }
+
+  // If it changes her course, the new one has at most one turn, and stays in the racing area.
+  claim identical(hard, easy) or hard.size <= 2
+  claim identical(hard, easy) or every leg in hard { course.is_in_the_area(leg.to) }
+
+  prove course.is_in_the_area(mark.point())
+}
+
 // She keeps the course that she had, unless the zigzag finishes sooner.
 fn quicker(take had: List<Leg>, take zigzag: List<Leg>) -> List<Leg> {
   tacking = timetable.finish(zigzag) else panic("the best angle can't be sailed")
