@@ -7,8 +7,8 @@ been tried in Chromium.
 1. **The felt wind.** Drag the true wind and the boat's motion, and see what they add up to.
 2. **Drive and slip.** Steer, trim the sail and lower the centerboard, and watch the force split.
 3. **Speed diagram.** Each heading that you try adds a point, and the highest is recommended.
-4. **The race.** Place the mark, set a current, click a zigzag onto the bay, and race it against the
-   model's best steady angle.
+4. **The race.** Place the mark, set a current, choose whether Iracema races hard, click a zigzag
+   onto the bay, and race it against the model's best steady angle.
 
 In the first three chapters, sliders do all that dragging does. In the race, the arrow keys move the
 turn or the mark that has the focus by 5 m, or by 1 m with Shift, and Delete removes a turn. The
@@ -73,16 +73,19 @@ and no current, she sails as she does with the switch off, and tacks twice.
 **In every race that can be set, Iracema reaches the mark without leaving the racing area, timed by
 the same rules as the reader.**
 
-- Proved: her legs run without a gap from the start to the mark, and get their headings, times and
-  penalties by the reader's rules. If one straight leg can be sailed, she finishes, and no later
-  than it would (`rival.stet`).
-- Only tested, but for every mark in every current: that she can sail each leg, that she stays in
-  the area, and that her zigzag holds 48° and starts on its longer side.
+- Proved, with the switch on or off: her legs run without a gap from the start to the mark, and get
+  their headings, times and penalties by the reader's rules. If one straight leg can be sailed, she
+  finishes, and no later than it would. If racing hard changes her course, the new one has at most
+  one turn, and stays in the area (`rival.stet`).
+- Only tested, but for every mark in every current, with the switch on and off: that she can sail
+  each leg, that her course with the switch off stays in the area, and that her legs' headings and
+  times are those of a plain model of her rules. That covers holding 48°, the side that she starts
+  on, and tacking just once wherever the area has room.
 
 **Mirroring the mark, the current and the turns, left for right, changes neither finish time.**
 
-- Only tested: Iracema's in every race, and the reader's on generated courses and on a grid of legs
-  in every current.
+- Only tested: Iracema's in every race, with the switch on and off, and the reader's on generated
+  courses and on a grid of legs in every current.
 
 **In the usual race, every course and Iracema take the times that they did before races could be
 set.**
@@ -92,8 +95,17 @@ set.**
 
 **With "Iracema races hard" off, both boats take the times that they did before there was a switch.**
 
+- Only tested: Iracema's in every race, against a model that the code from before the switch agreed
+  with. The reader's follow from the next rule, and from the tests of her timing above.
+
 **The switch never changes the reader's legs or times, and turning it on never makes Iracema finish
 later.**
+
+- Proved: the reader's legs have the same ends, headings, turns and times with the switch on or off
+  (`course.stet`). Iracema finishes no later with it on, since she compares the two courses in each
+  race and keeps the quicker (`rival.stet`).
+- Only tested: that the page's switch is the one that she obeys, saving, sharing and undoing it, and
+  the result's count of her tacks.
 
 Two smaller rules are proved too. An added turn is no further upwind than the mark, and its leg
 gains at most a meter for every two across, to the nearest meter (`course.stet`). That such a leg
@@ -127,7 +139,8 @@ speed with little slip. The model's numbers are plausible, and weren't measured 
   such zigzag reaches the mark, or if that leg can be sailed and finishes no later.
 - With the switch "Iracema races hard" on, she sails all of her longer side, tacks once, and sails
   the other side to the mark, unless that would leave the area (see the open question). She takes
-  one straight leg by the same rule as before. The result says how many times she tacked.
+  one straight leg by the same rule as before. The result says how many times she tacked, with the
+  switch on or off, and says why if she raced hard and still tacked twice.
 - Changing the mark, the current or the switch calls off a race, and is one step to undo, even a
   whole drag. "Clear" removes only the turns, "Usual race" puts the mark 400 m dead upwind with no
   current and the switch off, and starting over resets them all. A course that was saved without a
@@ -145,6 +158,7 @@ speed with little slip. The model's numbers are plausible, and weren't measured 
 - In the usual race she tacks at a quarter and at three quarters of the way upwind, and takes 371
   seconds. So one tack beats her, but only near the best angle. A tick that's been earned stays
   until you start over.
+- Her lesson on tacking has one wording, which is true with the switch on or off.
 - The third chapter's introduction names 48° only once the best angle's tick has been earned.
 - After a race, each leg's label says that it's yours, since it may lie across Iracema's trail.
 - When both boats finish, the result says how many more or fewer seconds you spent sailing, and how
