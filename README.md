@@ -32,6 +32,9 @@ and no current, she sails as she does with the switch off, and tacks twice.
 
 ## The rules that it keeps
 
+The proofs are about the model's answers. They don't cover what's drawn, what the browser saves, or
+a calculation that stops with an error.
+
 **The boat never gains drive while pointing straight into the wind it feels.**
 
 - Proved: a felt wind within 2.5° of the bow gives a drive of zero or less, at any strength and any
@@ -44,13 +47,14 @@ and no current, she sails as she does with the switch off, and tacks twice.
 
 **The recommended heading is the tested one with the best progress upwind after sideways slip.**
 
-- Proved: each point of the diagram is a run that was tried, and each heading tried has a point.
-  There's a recommendation just when some run gains ground, at 0.005 knots or more. It's one of
-  those runs, and none gains more, by however little. Saving new runs among the old keeps one for
-  each heading, invents none, and loses no heading and no ground that was gained (`notes.stet`). No
-  heading has two points, with 180° left and right counted as one, and an exact tie goes to the
-  faster boat (`logbook.stet`). None of the runs that the model surveys gains more than its best
-  (`survey.stet`).
+- Proved: there's a recommendation just when some run gains ground, at 0.005 knots or more. It's a
+  run that was tried, and no other gains more, by however little (`notes.stet`). An exact tie goes
+  to the faster boat (`logbook.stet`).
+- Proved: each heading tried has one point, with 180° left and right counted as one, and each point
+  is a run that was tried. Adding runs never loses a heading, or its best progress upwind
+  (`notes.stet`, `logbook.stet`).
+- Proved: no whole heading from 0° to 180° gains more than the model's best, with the crew's trim
+  and the board down (`survey.stet`).
 - Only tested: the trigonometry that takes the slip off a run's progress, that each control saves
   the run that it shows, and the trip to the browser's storage and back.
 
@@ -64,23 +68,25 @@ and no current, she sails as she does with the switch off, and tacks twice.
   that the sum gives, and finishes on the second of its finish time and no sooner (`replay.stet`).
 - Proved: between any two finishes, the differences in sailing and in turning are exact, and add up
   to the margin (`timetable.stet`).
-- Only tested: the angle of a leg's track, the side, heading, speed and time that a track is given
-  in a current, where a boat is partway along a leg, the words of the result, editing and saving the
-  course, and running the clock. The heading is compared with a slow search of both sides.
-- Checked as the page runs: that the model can sail upwind and downwind, and that the rival's course
-  has finite points and can be sailed.
+- Only tested: whether a leg can be sailed at all, and its track, side, heading and time, with or
+  without a current. So the sums are proved, but the leg times that go into them aren't. Also only
+  tested are where a boat is partway along a leg, the words of the result, editing the course, and
+  running the clock.
+- Checked as the page runs: that the model can sail upwind and downwind.
 
 **In every race that can be set, Iracema reaches the mark without leaving the racing area, timed by
 the same rules as the reader.**
 
 - Proved, with the switch on or off: her legs run without a gap from the start to the mark, and get
-  their headings, times and penalties by the reader's rules. If one straight leg can be sailed, she
-  finishes, and no later than it would. If racing hard changes her course, the new one has at most
-  one turn, and stays in the area (`rival.stet`).
-- Only tested, but for every mark in every current, with the switch on and off: that she can sail
-  each leg, that her course with the switch off stays in the area, and that her legs' headings and
-  times are those of a plain model of her rules. That covers holding 48°, the side that she starts
-  on, and tacking just once wherever the area has room.
+  their headings, times and penalties by the reader's rules. She's never slower than one straight
+  leg to the mark. If racing hard changes her course, the new one has at most one turn
+  (`rival.stet`).
+- Checked in each race: that she can sail her course, or else the page stops with an error. Racing
+  hard, she also checks that her one tack is inside the area, and sails as with the switch off if
+  neither side has room. So it's proved that any new course the switch gives her stays inside.
+- Only tested, but for every mark in every current, with the switch on and off: that she can always
+  sail her course, and that her two-tack zigzag stays in the area. So is the rest of how she sails:
+  holding 48°, the side that she starts on, and tacking just once when she races hard and has room.
 
 **Mirroring the mark, the current and the turns, left for right, changes neither finish time.**
 
@@ -95,8 +101,9 @@ set.**
 
 **With "Iracema races hard" off, both boats take the times that they did before there was a switch.**
 
-- Only tested: Iracema's in every race, against a model that the code from before the switch agreed
-  with. The reader's follow from the next rule, and from the tests of her timing above.
+- Only tested: Iracema's time in every race, against a plain model that the old code also matched.
+  The reader's legs have the same tests as before, and the switch doesn't affect them (see the next
+  rule).
 
 **The switch never changes the reader's legs or times, and turning it on never makes Iracema finish
 later.**
@@ -107,17 +114,24 @@ later.**
 - Only tested: that the page's switch is the one that she obeys, saving, sharing and undoing it, and
   the result's count of her tacks.
 
-Two smaller rules are proved too. An added turn is no further upwind than the mark, and its leg
-gains at most a meter for every two across, to the nearest meter (`course.stet`). That such a leg
-can be sailed in every current is only tested. Given both finish times, a race earns a tick for
-beating her just when it was won, with the mark or the current that the goal asks for
-(`goals.stet`).
+**The "Add turn" button never goes past the mark, and the leg to its turn can be sailed.**
 
-No proof covers what's drawn, or a call that panics. Page tests read back the figures, arrows,
-points, tables and results, and measure the labels of legs, spokes, forces and the scale on a phone
-that's 390 pixels wide. The room for the chart's keys and names is tested at every place that the
-mark can take, and measured at eight. Tests also check the angles in Iracema's advice against the
-model.
+- Proved: its turn is no further upwind than the mark, and the leg to it gains at most a meter for
+  every two across, to the nearest meter (`course.stet`). A turn that's clicked onto the sea has
+  neither limit.
+- Only tested: that such a leg can be sailed in every current.
+
+**Only a win earns a tick for beating Iracema.**
+
+- Proved: given both finish times, a race earns such a tick just when it was won, with the mark or
+  the current that the goal asks for (`goals.stet`).
+- Only tested: that the race has to be run first, and keeping and erasing ticks. Starting over can
+  leave a tick of the third chapter behind (see REVIEWS.md).
+
+Page tests read back the figures, arrows, points, tables and results, and measure the labels of
+legs, spokes, forces and the scale on a phone that's 390 pixels wide. The room for the chart's keys
+and names is tested at every place that the mark can take, and measured at eight. Tests also check
+the angles in Iracema's advice against the model.
 
 Two more things are only tested, but at every heading from 0° to 180°, with every sheet and depth of
 board: that the boat settles where its forces balance, and that no sheet does better than the crew's
