@@ -2,6 +2,7 @@
 import json
 import test_tabs { BrowserTab, css, open_tab, role }
 import ./rules/course { Course, Spot }
+import ./rules/vector { Vector }
 
 pub fn open_chapter(title: Str) -> BrowserTab {
   tab = open_tab("/")
@@ -85,4 +86,48 @@ pub fn are_readable(tab: BrowserTab, selector: Str) -> Bool {
       and stage.y <= label.y <= stage.y + stage.height - label.height
       and words.count(other => other.overlaps(label)) == 1
   })
+}
+
+pub fn open_on_screen(title: Str, size: (Int, Int), has_touch: Bool = false) -> BrowserTab {
+  tab = test_tabs.open_blank_tab()
+  if has_touch { tab.add_touch_screen() }
+  tab.resize(size.0, size.1)
+  tab.visit("/")
+  tab.click(role(:tab, title))
+  tab
+}
+
+// How far down the page has been scrolled, in pixels.
+pub fn scrolled(tab: BrowserTab) -> F64 { -tab.bounding_box(css("html")).y }
+
+// Scrolls this far down from the top, or as far as the page goes.
+pub fn scroll_to(tab: BrowserTab, pixels: F64) {
+  tab.scroll_by(css("html"), 0.0, pixels - scrolled(tab))
+}
+
+// Where a point of the drawing is in the window.
+pub fn on_screen(tab: BrowserTab, point: (Int, Int)) -> Vector {
+  (stage, view_box) = (tab.bounding_box(css(".stage")), numbers(tab, ".stage", "viewBox"))
+  inside = Vector { x: F64(point.0 - view_box[0]), y: F64(point.1 - view_box[1]) }
+  Vector { x: stage.x, y: stage.y } + inside * (stage.width / F64(view_box[2]))
+}
+
+// A hand stays where it is in the window, whatever the page does under it.
+pub fn move_mouse(tab: BrowserTab, to: Vector) {
+  tab.point_at(css("html"), to.x, to.y + scrolled(tab))
+}
+
+// Drags in even steps, and returns whether the drawing stayed where it was until it was let go.
+pub fn drag_on_screen(tab: BrowserTab, from: Vector, to: Vector, steps: Int) -> Bool {
+  before = tab.bounding_box(css(".stage"))
+  move_mouse(tab, from)
+  tab.pointer_down()
+  var is_still = tab.bounding_box(css(".stage")) == before
+  for step in 1..=steps {
+    move_mouse(tab, from + (to - from) * (F64(step) / F64(steps)))
+    if tab.bounding_box(css(".stage")) != before { is_still = false }
+  }
+
+  tab.pointer_up()
+  is_still
 }

@@ -311,3 +311,46 @@ test "the gold lines lead up to the mark wherever it is" {
   reading.drag(tab, (0, -400), (-150, -250))
   expect numbers(tab, ".layline + .layline", "points")[2..4] == [-150, -250]
 }
+
+// Whether a turn is within a meter of a place, since a pixel may be more than a meter wide.
+fn is_turn_near(tab: BrowserTab, turn: Int, place: (Int, Int)) -> Bool {
+  (x, y) = center(tab, "#turn-{turn}")
+  (x - place.0).abs() <= 1 and (y - place.1).abs() <= 1
+}
+
+fn open_finished_race(size: (Int, Int), has_touch: Bool = false) -> BrowserTab {
+  tab = reading.open_on_screen("The race", size, has_touch: has_touch)
+  reading.set_race(tab, (0, 400), 0, [(330, 200)])
+  _ = reading.run_race(tab)
+  tab
+}
+
+test "after a race, on a scrolled page, a turn that's dragged sideways goes just sideways" {
+  set_time_limit(120s)
+  (shows_her_legs, scroll) = each((false, 400.0), (true, 500.0))
+  tab = open_finished_race((1280, 720))
+  if shows_her_legs { tab.click(css("summary", text: "Iracema’s legs")) }
+  reading.scroll_to(tab, scroll)
+  expect reading.scrolled(tab) == scroll
+  turn = reading.on_screen(tab, (330, -200))
+  expect reading.drag_on_screen(tab, turn, turn + Vector { x: -6.0 }, 6)
+  expect is_turn_near(tab, 0, (322, -200)) and readings(tab)[2] == "360 s"
+}
+
+test "after a race, on a scrolled page, a click that slips a pixel adds a turn where it was" {
+  tab = open_finished_race((1280, 720))
+  reading.scroll_to(tab, 400.0)
+  sea = reading.on_screen(tab, (-200, -300))
+  expect reading.drag_on_screen(tab, sea, sea + Vector { x: 1.0 }, 1)
+  expect is_turn_near(tab, 1, (-199, -300))
+}
+
+test "on a narrow screen that's scrolled, a turn follows a drag that changes the words below it" {
+  set_time_limit(120s)
+  tab = reading.open_on_screen("The race", each((768, 1024), (844, 390)))
+  reading.set_race(tab, (0, 400), 0, [(330, 200)])
+  reading.scroll_to(tab, 500.0)
+  (from, to) = (reading.on_screen(tab, (330, -200)), reading.on_screen(tab, (330, -245)))
+  expect reading.drag_on_screen(tab, from, to, 10)
+  expect is_turn_near(tab, 0, (330, -245))
+}
