@@ -1,0 +1,60 @@
+// What holds of the drawing in every chapter, whichever pointer is on it.
+import test_tabs { BrowserTab, css }
+import ../reading { center, on_screen, open_on_screen, scroll_to, scrolled }
+
+with test_tabs
+
+// A drag that changes the words around the drawing, by earning a tick, changing the advice or
+// calling off a race.
+data Drag { chapter: Str, handle: Str, to: (Int, Int) }
+
+const drags = [
+  Drag { chapter: "The felt wind", handle: ".handle.ink-motion", to: (0, -140) },
+  Drag { chapter: "Drive and slip", handle: ".grip-bow circle", to: (10, -100) },
+  Drag { chapter: "Speed diagram", handle: ".handle", to: (75, 0) },
+  Drag { chapter: "The race", handle: ".turn", to: (200, -300) },
+  Drag { chapter: "The race", handle: ".mark", to: (300, -350) },
+]
+
+// Opens a chapter with its page as long as it gets, which is after a race if it has one.
+fn open_in_use(title: Str, size: (Int, Int), has_touch: Bool = false) -> BrowserTab {
+  tab = open_on_screen(title, size, has_touch: has_touch)
+  if title == "The race" {
+    reading.set_race(tab, (0, 400), 0, [(330, 200)])
+    _ = reading.run_race(tab)
+  }
+
+  tab
+}
+
+// Scrolls as far down as leaves both points in view, where a change in the page's length matters.
+fn scroll_up_to(tab: BrowserTab, one: (Int, Int), other: (Int, Int)) {
+  scroll_to(tab, 5000.0)
+  hidden = 20.0 - min(on_screen(tab, one).y, on_screen(tab, other).y)
+  if hidden > 0.0 { scroll_to(tab, scrolled(tab) - hidden) }
+}
+
+test "every drawing stays still on the screen while it's dragged, however the page changes" {
+  set_time_limit(120s)
+  (drag, size) = (drags[each(0..drags.size)], each((1280, 720), (768, 1024), (844, 390)))
+  tab = open_in_use(drag.chapter, size)
+  from = center(tab, drag.handle)
+  scroll_up_to(tab, from, drag.to)
+  words = tab.texts(css(".panel, .coach"))
+  expect reading.drag_on_screen(tab, on_screen(tab, from), on_screen(tab, drag.to), 4)
+  expect tab.texts(css(".panel, .coach")) != words
+}
+
+test "a drawing that's held stays still when the page is scrolled, and nothing is saved" {
+  set_time_limit(120s)
+  tab = open_in_use("The race", each((1280, 720), (768, 1024)))
+  scroll_to(tab, 400.0)
+  (stage, course) = (tab.bounding_box(css(".stage")), tab.stored(:local, "jangada-course"))
+  reading.move_mouse(tab, on_screen(tab, (330, -200)))
+  tab.pointer_down()
+  tab.press("pageup")
+  test_tabs.wait(1s)
+  expect scrolled(tab) < 400.0 and tab.bounding_box(css(".stage")) == stage
+  tab.pointer_up()
+  expect tab.stored(:local, "jangada-course") == course
+}
