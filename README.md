@@ -138,6 +138,12 @@ board: that the boat settles where its forces balance, and that no sheet does be
 trim. Up to 60°, better means more progress upwind, and further off it's the crew's own measure of
 speed with little slip. The model's numbers are plausible, and weren't measured on a real jangada.
 
+## Pressing and dragging
+
+- Every drawing stays still on the screen while it's pressed or dragged, even if the page is
+  scrolled meanwhile. If the words beside it get shorter, their room is kept until it's scrolled out
+  of sight, so that the drawing doesn't jump when it's let go either.
+
 ## Setting a race
 
 - The mark stays within 340 m to either side, and from 100 to 440 m upwind. Moving it leaves the

@@ -7,6 +7,7 @@ import ./chapters/feel { Feel }
 import ./chapters/race { Race }
 import ./chapters/trim { Trim }
 import ./coach { Coach }
+import ./drawing/frame
 import ./drawing/shore { Shore }
 import ./rules/goals { Chapter }
 
@@ -35,7 +36,7 @@ view Page() {
         {item.title}
       }
     </tabs.Tabs>
-    <tabs.Panel id="chapters" class="chapter">
+    <tabs.Panel id="chapters" class="chapter" style.min-height="{frame.kept_height}px">
       match @chapter {
         :feel => <Feel/>
         :trim => <Trim/>

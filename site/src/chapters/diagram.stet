@@ -1,6 +1,7 @@
 // The third chapter, where each heading that's tried becomes a point of a speed diagram.
 import ../controls { BoardSlider, HeadingSlider, Reading, SheetSlider }
 import ../drawing/arrows { Handle, TradeWind }
+import ../drawing/frame { Frame }
 import ../drawing/jangada { Jangada, Rig }
 import ../drawing/polar { Breakdown, ModelCurve, Points, Rings }
 import ../drawing/stage { Mark, Stage }
@@ -54,7 +55,7 @@ pub view Diagram() {
       }
     </p>
   </div>
-  <figure>
+  <Frame>
     <Plot/>
     <dl class="readings">
       <Reading ink={:plain} label="Heading" figure={figures.direction(@setting.heading)}/>
@@ -62,7 +63,7 @@ pub view Diagram() {
       <Reading ink={:slip} label="Sideways slip" figure={figures.knots(@trial.slip)}/>
       <Reading ink={:drive} label="Progress upwind" figure={figures.knots(@trial.upwind)}/>
     </dl>
-  </figure>
+  </Frame>
   <div class="panel">
     <Controls/>
     <p class="callout" role="status">{recommendation(notebook.logbook)}</p>

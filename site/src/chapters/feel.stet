@@ -1,6 +1,7 @@
 // The first chapter, where two arrows add up to the wind that's felt on deck.
 import ../controls { HeadingSlider, Reading, Slider }
 import ../drawing/arrows { Arrow, Breeze, Handle, Ink, Label }
+import ../drawing/frame { Frame }
 import ../drawing/jangada { Jangada, Rig }
 import ../drawing/stage { Stage, Waves }
 import ../figures
@@ -28,7 +29,7 @@ pub view Feel() {
       "to see how that adds to the true wind."
     </p>
   </div>
-  <figure>
+  <Frame>
     <Triangle/>
     <dl class="readings">
       <Reading ink={:plain} label="True wind" figure={figures.rough_knots(@now.wind_knots)}/>
@@ -40,7 +41,7 @@ pub view Feel() {
         figure={if @now.has_drive() { "Drives" } else { "No drive" }}
       />
     </dl>
-  </figure>
+  </Frame>
   <div class="panel"><Sliders/></div>
 }
 

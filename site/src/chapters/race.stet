@@ -1,6 +1,7 @@
 // The last chapter, where the reader draws a zigzag and races it.
 import ../controls { Reading }
 import ../drawing/bay { Racer }
+import ../drawing/frame { Frame }
 import ../drawing/layout { NameTag }
 import ../figures
 import ../notebook
@@ -21,7 +22,7 @@ pub view Race() {
       "{Turn.tack.seconds} seconds, and any other turn costs {Turn.bend.seconds}."
     </p>
   </div>
-  <figure>
+  <Frame>
     <Chart><Fleet/></Chart>
     <dl class="readings">
       <Reading ink={:plain} label="Your legs" figure={figures.seconds(plan.finish?.sailing)}/>
@@ -39,7 +40,7 @@ pub view Race() {
         }
       />
     </dl>
-  </figure>
+  </Frame>
   <div class="panel">
     <div class="row tools">
       <button class="primary" on.click={press_start(event)}>

@@ -3,6 +3,7 @@ import ../controls { BoardSlider, HeadingSlider, Reading, SheetSlider }
 import ../drawing/arrows { Arrow, Breeze, Handle, Label, TradeWind }
 import ../drawing/board { BoardInset }
 import ../drawing/forces { Forces, Split }
+import ../drawing/frame { Frame }
 import ../drawing/jangada { Jangada, Rig }
 import ../drawing/stage { Stage }
 import ../drawing/water { MovingWater }
@@ -41,7 +42,7 @@ pub view Trim() {
       ", resists that slip. Drag any ring to steer, trim or lower the board."
     </p>
   </div>
-  <figure>
+  <Frame>
     <Deck/>
     <dl class="readings">
       <Reading ink={:drive} label="Drive" figure={figures.newtons(@run.force().drive)}/>
@@ -49,7 +50,7 @@ pub view Trim() {
       <Reading ink={:drive} label="Speed ahead" figure={figures.knots(@trial.headway)}/>
       <Reading ink={:slip} label="Sideways slip" figure={figures.knots(@trial.slip)}/>
     </dl>
-  </figure>
+  </Frame>
   <div class="panel">
     <div class="sliders">
       <HeadingSlider heading={edit @setting.heading} on.settle={log_run()}/>

@@ -1,5 +1,6 @@
 // The patch of sea that each chapter draws on, and the dragging of things across it.
 import ../rules/vector { Vector }
+import ./frame
 
 const width = 720.0
 const height = 600.0
@@ -27,12 +28,14 @@ pub view Stage(
   fn press(event: PointerEvent) {
     if event.button != 0 or (@pointer is not none and @pointer != event.id) { return }
     @pointer = event.id
+    frame.pin()
     on.press(place(event))
   }
 
   fn let_go(event: PointerEvent) {
     if @pointer != event.id { return }
     @pointer = none
+    frame.unpin()
     on.release()
   }
 

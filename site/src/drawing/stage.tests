@@ -45,6 +45,29 @@ test "every drawing stays still on the screen while it's dragged, however the pa
   expect tab.texts(css(".panel, .coach")) != words
 }
 
+test "a double click that calls off a race adds one turn, and the room comes back out of sight" {
+  set_time_limit(120s)
+  tab = open_in_use("The race", each((1280, 720), (768, 1024)))
+  scroll_up_to(tab, (-200, -300), (-200, -300))
+  (stage, sea) = (tab.bounding_box(css(".stage")), on_screen(tab, (-200, -300)))
+  for _ in 0..2 { expect reading.drag_on_screen(tab, sea, sea, 1) }
+  expect tab.bounding_box(css(".stage")) == stage and tab.count(css(".turn")) == 2
+
+  kept = tab.bounding_box(css(".chapter")).height
+  scroll_to(tab, 0.0)
+  expect tab.bounding_box(css(".chapter")).height < kept
+}
+
+test "a chapter that's opened in the middle of a drag has its usual layout" {
+  tab = open_on_screen("Speed diagram", (768, 1024))
+  usual = tab.bounding_boxes(css(".chapter, .stage"))
+  tab.click("The race")
+  reading.move_mouse(tab, on_screen(tab, (200, -300)))
+  tab.pointer_down()
+  tab.press_in("The race", "left")
+  expect tab.bounding_boxes(css(".chapter, .stage")) == usual
+}
+
 test "a drawing that's held stays still when the page is scrolled, and nothing is saved" {
   set_time_limit(120s)
   tab = open_in_use("The race", each((1280, 720), (768, 1024)))
