@@ -131,3 +131,26 @@ pub fn drag_on_screen(tab: BrowserTab, from: Vector, to: Vector, steps: Int) -> 
   tab.pointer_up()
   is_still
 }
+
+// Slides a finger from one place in the window to another, and lifts it.
+pub fn swipe(tab: BrowserTab, from: Vector, to: Vector) {
+  top = scrolled(tab)
+  tab.finger_down(css("html"), from.x, from.y + top)
+  tab.finger_move(css("html"), to.x, to.y + top)
+  tab.finger_up()
+}
+
+pub fn tap_at(tab: BrowserTab, point: (Int, Int)) {
+  tab.finger_down(css(".stage"), F64(point.0), F64(point.1))
+  tab.finger_up()
+}
+
+// Scrolls a point of the drawing to this many pixels from the window's top, or as near as it can.
+pub fn scroll_point_to(tab: BrowserTab, point: (Int, Int), y: F64) {
+  scroll_to(tab, scrolled(tab) + on_screen(tab, point).y - y)
+}
+
+// All that the browser keeps.
+pub fn saved(tab: BrowserTab) -> List<Text> {
+  ["jangada-notes", "jangada-course"].filter_map(key => tab.stored(:local, key))
+}

@@ -354,3 +354,41 @@ test "on a narrow screen that's scrolled, a turn follows a drag that changes the
   expect reading.drag_on_screen(tab, from, to, 10)
   expect is_turn_near(tab, 0, (330, -245))
 }
+
+test "on a phone, swipes on open sea reach the buttons, and leave the course and the result" {
+  set_time_limit(120s)
+  (width, height) = each((844, 390), (390, 844))
+  tab = reading.open_on_screen("The race", (width, height), has_touch: true)
+  reading.set_race(tab, (0, 400), 0, [(330, 200)])
+  reading.scroll_point_to(tab, (-200, -300), 300.0)
+  sea = reading.on_screen(tab, (-200, -300))
+  above = sea + Vector { y: -150.0 }
+  for _ in 0..5 {
+    if tab.bounding_box("Start the race").y + 40.0 > F64(height) { reading.swipe(tab, sea, above) }
+  }
+
+  expect tab.bounding_box("Start the race").y + 40.0 <= F64(height)
+  expect tab.count(css(".turn")) == 1 and tab.is_disabled("Undo")
+
+  _ = reading.run_race(tab)
+  for way in [100.0, -100.0] {
+    reading.scroll_point_to(tab, (-200, -300), 200.0)
+    (from, before) = (reading.on_screen(tab, (-200, -300)), reading.scrolled(tab))
+    reading.swipe(tab, from, from + Vector { y: way })
+    expect reading.scrolled(tab) != before and tab.count(css(".result")) == 1
+  }
+}
+
+test "on a phone, a finger drags a turn up or down without scrolling, and a tap adds one" {
+  set_time_limit(120s)
+  tab = open_finished_race(each((844, 390), (390, 844)), has_touch: true)
+  reading.scroll_point_to(tab, (330, -200), 250.0)
+  before = reading.scrolled(tab)
+  for (from, to) in [((330, -200), (330, -280)), ((330, -280), (330, -150))] {
+    reading.swipe(tab, reading.on_screen(tab, from), reading.on_screen(tab, to))
+    expect is_turn_near(tab, 0, to) and reading.scrolled(tab) == before
+  }
+
+  reading.tap_at(tab, (-200, -300))
+  expect is_turn_near(tab, 1, (-200, -300)) and tab.count(css(".turn")) == 2
+}

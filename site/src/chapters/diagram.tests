@@ -178,3 +178,14 @@ test "the introduction keeps 48° back until the best angle's tick is earned" {
   slide(tab, "Heading", 50)
   expect tab.has_text(css(".intro"), "after slip. That’s why the point for a heading of 48°")
 }
+
+test "on a phone, a swipe away from the ring scrolls and adds no point, and a tap adds one" {
+  set_time_limit(120s)
+  tab = reading.open_on_screen("Speed diagram", each((844, 390), (390, 844)), has_touch: true)
+  reading.scroll_point_to(tab, (173, -100), 300.0)
+  (from, before) = (reading.on_screen(tab, (173, -100)), reading.scrolled(tab))
+  reading.swipe(tab, from, from + Vector { y: -100.0 })
+  expect reading.scrolled(tab) > before and tab.count(css(".point")) == 0
+  reading.tap_at(tab, (173, -100))
+  expect center(tab, ".point") == (249, -100)
+}
