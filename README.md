@@ -143,6 +143,10 @@ speed with little slip. The model's numbers are plausible, and weren't measured 
 - Every drawing stays still on the screen while it's pressed or dragged, even if the page is
   scrolled meanwhile. If the words beside it get shorter, their room is kept until it's scrolled out
   of sight, so that the drawing doesn't jump when it's let go either.
+- A finger that lands within reach of a turn, the mark or a ring drags it, in any direction. That
+  reach is the mouse's, which is 40 m on the chart. Anywhere else, even on a slider, a swipe up or
+  down scrolls the page and changes nothing, and so does a touch that stops the page gliding. A tap,
+  or a drag that sets off sideways, does what the mouse would.
 
 ## Setting a race
 

@@ -47,7 +47,7 @@ test "in every chapter, a drag that's cut short saves just what letting go would
   (title, x, y) = each(
     ("Drive and slip", 222.0, -90.0),
     ("Speed diagram", 43.0, -61.0),
-    ("The race", 170.0, -50.0),
+    ("The race", 20.0, -100.0),
   )
 
   var saved = List<List<Text>>()

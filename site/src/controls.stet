@@ -1,11 +1,39 @@
 // The sliders and the readings that the chapters share.
+import browser
 import ./drawing/arrows { Ink }
+import ./drawing/stage
 import ./figures
 import ./rules/boat { Board, Heading }
 import ./rules/sail { Sheet }
 
+// A range input jumps to a finger as soon as it lands, even one that goes on to scroll the page. So
+// that first amount is withheld, until the finger slides along the input or lifts.
+data Landing { has_caught_page: Bool, withheld: F64? = none }
+
 // A range input, with its name and its value in words above it. It settles when it's let go.
 pub view Slider(label: Str, shown: Str, amount: F64, on.slide: F64, on.settle, ...input) {
+  var landing: Landing? = none
+
+  live thumb = @landing?.withheld else amount
+
+  fn land(touch: TouchEvent) {
+    @landing = Landing { has_caught_page: stage.catches_page(touch) }
+  }
+
+  fn slide(to: F64) {
+    if edit @landing is some(landing) and landing.withheld is none {
+      landing.withheld = to
+    } else {
+      @landing = none
+      on.slide(to)
+    }
+  }
+
+  fn lift() {
+    tap = @landing.take() else return
+    if not tap.has_caught_page and tap.withheld is some(to) { on.slide(to) }
+  }
+
   <label class="slider">
     <span>{label}</span>
     <b aria-hidden="true">{shown}</b>
@@ -13,8 +41,11 @@ pub view Slider(label: Str, shown: Str, amount: F64, on.slide: F64, on.settle, .
       type="range"
       aria-label={label}
       aria-valuetext={shown}
-      value={amount}
-      on.input={on.slide(value)}
+      value={@thumb}
+      on.mount={element.on_touchstart(touch => land(touch), passive: false)}
+      on.input={slide(value)}
+      on.pointerup={lift()}
+      on.pointercancel={@landing = none}
       on.change={on.settle()}
       ...
     />

@@ -28,11 +28,12 @@ live mark = plan.drawn.mark.point()
 live rival_boat = regatta.clock.map(_ => regatta.rival_pose.at)
 pub live words = layout.arrange(@mark, regatta.pose.at, @rival_boat)
 
+// The mark comes last, so a turn that's just as near is taken first.
+live handles = plan.drawn.turns.map(spot => spot.point()) + [@mark]
+
 fn press(point: Vector) {
-  // The mark comes last, so a turn that's just as near is taken first.
-  turns = plan.drawn.turns.map(spot => spot.point())
-  handle = stage.nearest_handle(turns + [@mark], point)
-  if handle == turns.size {
+  handle = stage.nearest_handle(@handles, point)
+  if handle == plan.drawn.turns.size {
     @pressed_mark_at = point
     plan.start_mark_drag()
   } else if handle is none and is_at_an_end(point) {
@@ -76,6 +77,7 @@ pub view Chart(children: view()) {
   <Stage
     label="A chart of the bay, with the mark {whereabouts(plan.drawn.mark)}"
     origin={Vector { x: 360.0, y: 490.0 }}
+    handles={@handles}
     on.press={press(value)}
     on.move={move(value)}
     on.release={release()}

@@ -108,6 +108,7 @@ view Plot() {
   <Stage
     label="A speed diagram with {notebook.logbook.trials.size.with_noun("point", "points")}"
     origin={Vector { x: 360.0, y: 305.0 }}
+    handles={[@bow]}
     on.press={steer(value)}
     on.move={steer(value)}
     on.release={log_run()}

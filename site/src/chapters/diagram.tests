@@ -28,7 +28,7 @@ test "a click on the diagram steers that way, and the point lands after the slip
 
 test "a drag adds just the heading where it ends, even if it's interrupted" {
   tab = open_chapter("Speed diagram")
-  tab.finger_down(css(".stage"), 100.0, -200.0)
+  tab.finger_down(css(".stage"), 43.0, -61.0)
   tab.finger_move(css(".stage"), 200.0, 0.0)
   expect tab.count(css(".point")) == 0
   tab.cancel_touch()

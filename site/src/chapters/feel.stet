@@ -102,6 +102,7 @@ view Triangle() {
   live wind = @now.true_wind() * pixels_per_knot
   live motion = @now.motion() * pixels_per_knot
   live felt = @now.felt_wind() * pixels_per_knot
+  live handles: List<Vector> = [@wind, @motion]
   live rig = Rig {
     heading: F64(@now.heading),
     side: boat.leeward_side(@now.off_wind()),
@@ -112,7 +113,8 @@ view Triangle() {
   <Stage
     label="The true wind and the boat’s headwind, joined tip to tail to make the felt wind"
     origin={Vector { x: 360.0, y: 175.0 }}
-    on.press={@grip = stage.nearest_handle([@wind, @motion], value).map(i => Grip.all[i])}
+    handles={@handles}
+    on.press={@grip = stage.nearest_handle(@handles, value).map(i => Grip.all[i])}
     on.move={if @grip is some(grip) { drag(grip, value) }}
   >
     <Waves/>

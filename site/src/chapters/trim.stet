@@ -30,6 +30,7 @@ pub live run = boat.settle(@setting)
 live trial = Trial.of(@run)
 live rig = Rig.of(@run)
 live split = Split.of(@run.force(), @rig, boat_size)
+live handles = Grip.all.map(grip => handle_of(grip))
 
 fn log_run() { notebook.add_trials([@setting]) }
 
@@ -89,7 +90,7 @@ fn handle_of(grip: Grip) -> Vector {
 fn bearing_from_mast(point: Vector) -> F64 { (point - @rig.mast(boat_size)).bearing() }
 
 fn take_hold(point: Vector) -> Hold? {
-  nearest = try stage.nearest_handle(Grip.all.map(grip => handle_of(grip)), point)
+  nearest = try stage.nearest_handle(@handles, point)
   to_boom = bearing_from_mast(handle_of(:boom)) - bearing_from_mast(point)
   Hold { grip: Grip.all[nearest], degrees_to_boom: to_boom }
 }
@@ -113,6 +114,7 @@ view Deck() {
   <Stage
     label="A jangada from above, with the sail’s force split into drive and a sideways push"
     origin={Vector { x: 360.0, y: 285.0 }}
+    handles={@handles}
     on.press={@hold = take_hold(value)}
     on.move={if @hold is some(hold) { drag(hold, value) }}
     on.release={if @hold is not none { log_run() }}

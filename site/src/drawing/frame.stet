@@ -1,5 +1,5 @@
-// The frame round a chapter's drawing, which keeps it still on the screen while it's pressed. A drag
-// changes the words around the drawing, and that would move it under the pointer.
+// The frame round a chapter's drawing, which keeps it still on the screen while it's pressed. A
+// drag changes the words around the drawing, and that would move it under the pointer.
 import page { Rect }
 
 // Where the frame was in the window when its drawing was pressed.
@@ -38,6 +38,7 @@ pub view Frame(children: view()) {
       unpin()
       @kept_height = 0.0
     })
+
     await sleep(forever)
   }
 
