@@ -392,3 +392,28 @@ test "on a phone, a finger drags a turn up or down without scrolling, and a tap 
   reading.tap_at(tab, (-200, -300))
   expect is_turn_near(tab, 1, (-200, -300)) and tab.count(css(".turn")) == 2
 }
+
+fn turns(tab: BrowserTab) -> List<(Int, Int)> {
+  List.filled_by(tab.count(css(".turn")), turn => center(tab, "#turn-{turn}"))
+}
+
+test "the keys act on the turn that was dragged out from under another" {
+  tab = open_chapter("The race")
+  for _ in 0..5 { tab.click("Add turn") }
+  reading.drag(tab, (200, -400), (300, -350))
+  tab.press("down")
+  expect turns(tab) == [(200, -100), (-200, -300), (300, -345), (-200, -400), (200, -400)]
+  tab.press("delete")
+  expect turns(tab) == [(200, -100), (-200, -300), (-200, -400), (200, -400)]
+}
+
+test "the keys act on a turn that has just been clicked onto the sea" {
+  tab = open_chapter("The race")
+  click_at(tab, (330, -200))
+  before = reading.scrolled(tab)
+  tab.press("down")
+  expect turns(tab) == [(330, -195)] and readings(tab)[2] == "361 s"
+  expect reading.scrolled(tab) == before
+  tab.press("delete")
+  expect turns(tab) == []
+}
