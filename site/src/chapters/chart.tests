@@ -417,3 +417,53 @@ test "the keys act on a turn that has just been clicked onto the sea" {
   tab.press("delete")
   expect turns(tab) == []
 }
+
+test "however a turn was touched, the keys act on that one alone, and on none once it's gone" {
+  set_time_limit(120s)
+  start: List<(Int, Int)> = [(-200, -100), (300, -200), (305, -210)]
+
+  // These add a turn before the others, press beside one, drag one that's partly covered, and press
+  // the turn that covers it.
+  (from, to, position) = each(
+    ((100, -60), (100, -60), 0),
+    ((-225, -100), (-225, -100), 0),
+    ((300, -203), (200, -300), 1),
+    ((304, -208), (304, -208), 2),
+  )
+
+  is_finger = each(false, true)
+  tab = open_chapter("The race")
+  reading.set_race(tab, (0, 400), 0, start.map(((x, y)) => (x, -y)))
+  tab.focus(if is_finger { "The mark" } else { "Turn 3" })
+  if is_finger {
+    reading.swipe(tab, reading.on_screen(tab, from), reading.on_screen(tab, to))
+  } else {
+    reading.drag(tab, from, to)
+  }
+
+  var expected = turns(tab)
+  expect center(tab, ".turn.selected") == expected[position]
+  tab.press("left")
+  expected[position].0 -= 5
+  expect turns(tab) == expected
+  _ = expected.remove(position)
+  for key in ["delete", "delete", "left"] { tab.press(key) }
+  expect turns(tab) == expected and center(tab, ".mark") == (0, -400)
+}
+
+test "after a press on the mark, the arrows move the mark and not the orange turn" {
+  tab = open_chapter("The race")
+  click_at(tab, (330, -200))
+  reading.tap_at(tab, (each(0, 25), -400))
+  for key in ["down", "delete"] { tab.press(key) }
+  expect center(tab, ".mark") == (0, -395) and turns(tab) == [(330, -200)]
+}
+
+test "giving the keys to a turn that's just off the screen doesn't scroll the page" {
+  tab = reading.open_on_screen("The race", (844, 390), has_touch: true)
+  reading.set_race(tab, (0, 400), 0, [(330, 200)])
+  reading.scroll_point_to(tab, (330, -200), -20.0)
+  (before, beside) = (reading.scrolled(tab), reading.on_screen(tab, (330, -170)))
+  reading.swipe(tab, beside, beside)
+  expect tab.is_focused("Turn 1") and reading.scrolled(tab) == before
+}
