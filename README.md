@@ -147,6 +147,9 @@ speed with little slip. The model's numbers are plausible, and weren't measured 
   reach is the mouse's, which is 40 m on the chart. Anywhere else, even on a slider, a swipe up or
   down scrolls the page and changes nothing, and so does a touch that stops the page gliding. A tap,
   or a drag that sets off sideways, does what the mouse would.
+- The turn or the mark that was just placed, pressed or dragged gets the focus, and so the keys,
+  even if another turn lies over it. Once Delete has removed a turn, the keys act on no other until
+  one is chosen.
 
 ## Setting a race
 

@@ -1,4 +1,5 @@
 // The chart that the course is drawn on, with the pointer or the keys.
+import browser
 import widgets/toasts
 import ../controls { Slider }
 import ../drawing/arrows { TradeWind }
@@ -8,7 +9,7 @@ import ../drawing/leg_labels { LegLabels }
 import ../drawing/stage { Mark, Stage, Waves }
 import ../figures
 import ../notebook
-import ../plan
+import ../plan { Grip }
 import ../regatta
 import ../rules/course { Spot }
 import ../rules/current { Current }
@@ -43,6 +44,21 @@ fn press(point: Vector) {
   } else {
     plan.start_drag(handle, point)
   }
+
+  if plan.grip is some(grip) { give_keys_to(grip) }
+}
+
+// The browser would focus whatever is drawn on top, which may not be what the press took hold of.
+action give_keys_to(grip: Grip) {
+  restart if running
+
+  await next_draw()
+  handle = match grip {
+    :turn(turn) => document.get_element_by_id("turn-{turn}")
+    :mark => document.get_element_by_id("mark")
+  }
+
+  if handle is some(element) { element.focus(prevent_scroll: true) }
 }
 
 fn move(point: Vector) {
@@ -52,8 +68,6 @@ fn move(point: Vector) {
 }
 
 fn release() {
-  // The browser may have given the focus to a turn that lies over the mark.
-  if plan.grip == :mark { Window.focus("mark") }
   if @pressed_mark_at.take() is not none { explain_the_ends() }
   plan.end_drag()
 }
@@ -81,6 +95,7 @@ pub view Chart(children: view()) {
     on.press={press(value)}
     on.move={move(value)}
     on.release={release()}
+    on.mousedown={event.prevent_default()}
   >
     <Waves/>
     if regatta.clock is none { <Guides/> }
@@ -94,7 +109,11 @@ pub view Chart(children: view()) {
     <NameTag name={@words.mark} text="the mark"/>
     if not regatta.is_running { <LegLabels legs={plan.legs} words={@words}/> }
     <MarkHandle/>
-    for i, spot in plan.drawn.turns key i { <TurnHandle turn={i} spot={spot}/> }
+
+    // Adding or removing a turn renumbers the rest, and the focus mustn't pass to one of those.
+    for i, spot in plan.drawn.turns key (i, plan.drawn.turns.size) {
+      <TurnHandle turn={i} spot={spot}/>
+    }
   </Stage>
 }
 

@@ -24,6 +24,7 @@ pub view Stage(
   on.move: Vector,
   on.release,
   children: view(),
+  ...svg,
 ) {
   var pointer: Int? = none
 
@@ -111,6 +112,7 @@ pub view Stage(
     on.pointermove={move(event)}
     on.pointerup={lift(event)}
     on.pointercancel={let_go(event)}
+    ...
   >
     children()
   </svg>
