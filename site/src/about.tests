@@ -1,6 +1,8 @@
+import json
 import test_tabs { BrowserTab, css, open_tab, role }
 import ./reading { open_chapter, slide }
 import ./rules/goals { Chapter }
+import ./rules/notes { Notes }
 
 test "starting over asks first, and then erases all that the reader made" with test_tabs {
   tab = open_chapter("The race")
@@ -59,4 +61,58 @@ test "starting over takes the tick for 6 knots, until 90° is tried again" with 
   tab.click("Speed diagram")
   slide(tab, "Heading", 90)
   expect tab.texts(css(".done span")) == ["Find a heading that passes 6 knots."]
+}
+
+// Earns ticks in every chapter, and leaves each with controls that still meet a goal.
+fn leave_goals_met() -> BrowserTab {
+  tab = open_chapter("The felt wind")
+  slide(tab, "Heading", 0)
+  tab.click("Drive and slip")
+  for (slider, amount) in [("Centerboard", 100), ("Sail", 30)] { slide(tab, slider, amount) }
+  tab.click("Speed diagram")
+  for heading in [48, 90] { slide(tab, "Heading", heading) }
+  tab.click("The race")
+  reading.set_race(tab, (0, 400), 0, [(330, 200)])
+  _ = reading.run_race(tab)
+  tab
+}
+
+test "whichever chapter shows, and whichever tab starts over, no tick comes back" with test_tabs {
+  set_time_limit(120s)
+  (showing, is_elsewhere) = (Chapter.all[each(0..4)], each(true, false))
+  tab = leave_goals_met()
+  tab.click(role(:tab, showing.title))
+  expect tab.count(css(".done")) == 2
+  start_over_in(if is_elsewhere { open_tab("/") } else { tab })
+  expect count_ticks(tab) == 0
+  expect tab.stored(:local, "jangada-notes") == json.encode(Notes {})
+}
+
+test "a tab that slept while another started over brings back no tick either" with test_tabs {
+  set_time_limit(120s)
+  tab = leave_goals_met()
+  tab.click("Speed diagram")
+  for key in ["jangada-notes", "jangada-course"] { tab.store(:local, key, "\{}", is_heard: false) }
+  slide(tab, "Heading", 30)
+  expect count_ticks(tab) == 0
+}
+
+test "once another tab has started over, a cleared diagram can't be brought back" with test_tabs {
+  tab = open_chapter("Speed diagram")
+  slide(tab, "Heading", 48)
+  tab.click(css("summary"))
+  tab.click("Clear the diagram")
+  expect tab.is_visible("Bring it back")
+  start_over_in(open_tab("/"))
+  test_tabs.wait(1s)
+  expect not tab.is_visible("Bring it back")
+}
+
+test "another tab's work, or its clearing the diagram, leaves the controls alone" with test_tabs {
+  (tab, other) = (open_chapter("Speed diagram"), open_chapter("Speed diagram"))
+  slide(tab, "Heading", 90)
+  slide(other, "Heading", 48)
+  other.click(css("summary"))
+  other.click("Clear the diagram")
+  expect tab.value("Heading") == "90" and tab.count(css(".done")) == 2
 }
