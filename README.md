@@ -125,8 +125,12 @@ later.**
 
 - Proved: given both finish times, a race earns such a tick just when it was won, with the mark or
   the current that the goal asks for (`goals.stet`).
-- Only tested: that the race has to be run first, and keeping and erasing ticks. Starting over can
-  leave a tick of the third chapter behind (see REVIEWS.md).
+- Only tested: that the race has to be run first, and keeping ticks.
+
+**After starting over, there's no tick until the next sailor earns it.**
+
+- Only tested: from each chapter, with a goal met on the controls of all four, and whether this tab
+  or another starts over. A tab that loses a tick puts its controls back as they were at first.
 
 Page tests read back the figures, arrows, points, tables and results, and measure the labels of
 legs, spokes, forces and the scale on a phone that's 390 pixels wide. The room for the chart's keys

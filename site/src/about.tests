@@ -54,8 +54,9 @@ fn count_ticks(tab: BrowserTab) -> Int {
 test "starting over takes the tick for 6 knots, until 90° is tried again" with test_tabs {
   set_time_limit(120s)
   tab = open_chapter("Speed diagram")
-  for heading in [48, 90] { slide(tab, "Heading", heading) }
-  expect tab.count(css(".done")) == 2
+  headings = each([48, 90][..], [90][..])
+  for heading in headings { slide(tab, "Heading", heading) }
+  expect tab.count(css(".done")) == headings.size
   start_over_in(if each(false, true) { open_tab("/") } else { tab })
   expect count_ticks(tab) == 0 and count_ticks(open_tab("/")) == 0
   tab.click("Speed diagram")

@@ -23,11 +23,26 @@ pub fn is_complete(chapter: Chapter) -> Bool {
   Goal.all.all(goal => goal.chapter != chapter or notebook.done.has(goal))
 }
 
+// Goals are judged by what the chapters show, so what one sailor left there would earn her ticks
+// again for the next.
+fn forget_last_sailor() {
+  feel.start_over()
+  trim.start_over()
+  diagram.start_over()
+  regatta.call_off()
+}
+
 pub view Coach(chapter: Chapter) {
+  var ticks_seen = notebook.done
+
   live met = met_now(chapter)
 
   task tick_off {
-    restart on @met
+    restart on @met, notebook.done
+
+    // Only starting over takes a tick away, whether that's done in this tab or in another.
+    if @ticks_seen.any(goal => not notebook.done.has(goal)) { forget_last_sailor() }
+    @ticks_seen = notebook.done
 
     for goal in @met {
       if not notebook.done.has(goal) { notebook.mark_done(goal) }

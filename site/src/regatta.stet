@@ -33,6 +33,8 @@ pub live is_running = @clock is not none and not @is_over
 
 pub fn start() { @clock = 0.0 }
 
+pub fn call_off() { @clock = none }
+
 pub fn skip_to_finish() { set_clock(@last_second) }
 
 fn set_clock(time: F64) { @clock = min(time, @last_second) }
@@ -53,8 +55,8 @@ task run_clock {
 }
 
 // A result belongs to the course that was raced, so any change to that calls the race off.
-task call_off {
+task call_off_on_change {
   restart on plan.drawn
 
-  @clock = none
+  call_off()
 }

@@ -15,8 +15,9 @@ import ../rules/vector { Vector, toward }
 import ./trials { Trials }
 
 const steering_radius = 75.0
+const opening = Setting { heading: 35, sheet: 15, board: 100 }
 
-var setting = Setting { heading: 35, sheet: 15, board: 100 }
+var setting = opening
 var crew_trims = true
 var shows_model = false
 
@@ -27,6 +28,13 @@ live run = if @crew_trims {
 }
 
 pub live trial = Trial.of(@run)
+
+pub fn start_over() {
+  @setting = opening
+  @crew_trims = true
+  @shows_model = false
+  trials.forget_cleared()
+}
 
 fn log_run() { notebook.add_trials([@run.setting]) }
 

@@ -18,7 +18,11 @@ const fastest_boat = 8.0
 
 type Grip = wind | boat
 
-pub var now = Winds { wind_knots: 14.0, wind_from: 0, boat_knots: 6.5, heading: 65 }
+const opening = Winds { wind_knots: 14.0, wind_from: 0, boat_knots: 6.5, heading: 65 }
+
+pub var now = opening
+
+pub fn start_over() { @now = opening }
 
 pub view Feel() {
   <div class="intro">

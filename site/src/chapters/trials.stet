@@ -41,6 +41,8 @@ action clear_diagram() {
   }
 }
 
+pub fn forget_cleared() { clear_diagram.stop() }
+
 pub view Trials() {
   live columns = [
     column("heading", "Heading"),

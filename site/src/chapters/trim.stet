@@ -24,13 +24,17 @@ type Grip = bow | boom | force | board
 data Hold { grip: Grip, degrees_to_boom: F64 }
 
 // The lesson starts with something to mend: the sail is too tight, and the board is nearly up.
-var setting = Setting { heading: 68, sheet: 17, board: 10 }
+const opening = Setting { heading: 68, sheet: 17, board: 10 }
+
+var setting = opening
 
 pub live run = boat.settle(@setting)
 live trial = Trial.of(@run)
 live rig = Rig.of(@run)
 live split = Split.of(@run.force(), @rig, boat_size)
 live handles = Grip.all.map(grip => handle_of(grip))
+
+pub fn start_over() { @setting = opening }
 
 fn log_run() { notebook.add_trials([@setting]) }
 
