@@ -159,3 +159,27 @@ test "on a phone, the force's labels can be read, from the opening to the hardes
     expect reading.are_readable(tab, ".forces ~ text")
   }
 }
+
+test "running downwind, a sail that's hauled right in is too tight" with test_tabs {
+  set_time_limit(120s)
+  too_tight = "The sail is too tight, and has stalled. Let it out."
+  tab = open_chapter("Drive and slip")
+  reading.slide(tab, "Centerboard", 100)
+  reading.slide(tab, "Heading", 180)
+  for (sheet, speed, said) in [
+    (5, "2.01 kn", too_tight),
+    (17, "3.39 kn", too_tight),
+    (35, "4.29 kn", too_tight),
+    (90, "4.79 kn", "With the wind behind, the sail is simply pushed along."),
+  ] {
+    reading.slide(tab, "Sail", sheet)
+    expect readings(tab)[2] == speed and tab.texts(css(".callout")) == [said]
+    expect tab.attribute(css(".sail g"), "transform") == "scale(0.7 1)"
+  }
+
+  for (heading, sheet, said) in [(170, 17, too_tight), (120, 85, "The sail is drawing.")] {
+    reading.slide(tab, "Heading", heading)
+    reading.slide(tab, "Sail", sheet)
+    expect tab.has_text(css(".callout"), said)
+  }
+}
