@@ -183,3 +183,17 @@ test "running downwind, a sail that's hauled right in is too tight" with test_ta
     expect tab.has_text(css(".callout"), said)
   }
 }
+
+test "at any heading and depth of board, hauling in never cures a sail that's too tight" {
+  set_time_limit(5m)
+  heading = each(0..=180)
+  for board in 0..=100 {
+    var was_too_tight = false
+    for sheet in reverse 5..=90 {
+      shown = boat.settle(Setting { heading, sheet, board })
+      is_too_tight = advice(shown).contains("too tight")
+      if was_too_tight { expect is_too_tight and Rig.of(shown).shape == :stalled }
+      was_too_tight = is_too_tight
+    }
+  }
+}
