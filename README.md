@@ -137,8 +137,9 @@ legs, spokes, forces and the scale on a phone that's 390 pixels wide. The room f
 and names is tested at every place that the mark can take, and measured at eight. Tests also check
 the angles in Iracema's advice against the model.
 
-Two more things are only tested, but at every heading from 0° to 180°, with every sheet and depth of
-board: that the boat settles where its forces balance, and that no sheet does better than the crew's
+Three more things are only tested, but at every heading from 0° to 180°, with every sheet and depth
+of board: that the boat settles where its forces balance, that a sail that's tighter than one called
+too tight is called that too and is drawn as stalled, and that no sheet does better than the crew's
 trim. Up to 60°, better means more progress upwind, and further off it's the crew's own measure of
 speed with little slip. The model's numbers are plausible, and weren't measured on a real jangada.
 

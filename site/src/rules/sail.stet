@@ -66,7 +66,14 @@ pub fn shape(wind: FeltWind, sheet: Sheet) -> Shape {
   claim if wind.is_head_on() { result == :flapping }
 
   sine = attack(wind, sheet)
-  if sine > stalls_at { :stalled } else if sine > fills_at { :drawing } else { :flapping }
+  if not (sine > fills_at) { return :flapping }
+  if sine > stalls_at or is_past_square(wind, sheet) { :stalled } else { :drawing }
+}
+
+// Whether the wind meets the boom at more than a right angle, where the angle's sine falls again.
+fn is_past_square(wind: FeltWind, sheet: Sheet) -> Bool {
+  boom = boom_for(sheet)
+  wind.ahead * boom.aft + wind.across * boom.out < 0.0
 }
 
 // How far out and how far aft a boom of length 1 reaches. It never comes in to the centerline,
