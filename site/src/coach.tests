@@ -203,6 +203,7 @@ test "when she races hard, a win is judged against the time that she took" {
 }
 
 test "her lesson on tacking allows for the switch" {
-  expect goals.lesson(:win)
-    .starts_with("I tack twice in a zigzag, or once if I’m racing hard and the bay has room.")
+  expect goals.lesson(:win).starts_with(
+    "I tack twice in a zigzag, or once if I’m racing hard and the bay has room at my angle."
+  )
 }

@@ -401,12 +401,14 @@ test "racing hard, she stays on the chart where her longer side would run off it
   tab = open_hard_race((200, 400), 0, [])
   expect run_race(tab).contains("starting to the left, and tacked once.")
   expect her_trail(tab, 2) == [0, 0, -230, -139, 200, -400] and readings(tab)[3] == "360 s"
+  expect rows(tab)[1..] == ["1 48° left 59° 0 s 122 s 122 s", "2 48° right 59° 10 s 228 s 360 s"]
 }
 
 test "the result says why she tacked twice, if she was racing hard" {
   story = "tacked twice. She held a heading of 48° on a track of 59°, sailing for 387 s and tacking for 20 s."
-  tab = open_hard_race((0, 440), 0, [])
-  expect run_race(tab).ends_with("{story} With just one tack, she would have left the racing area.")
+  why = "One tack on her heading of 48° would have taken her out of the racing area."
+  tab = open_hard_race((0, 440), 0, [(340, 220)])
+  expect run_race(tab).ends_with("{story} {why}") and readings(tab)[2..] == ["398 s", "407 s"]
   tab.click(races_hard)
   expect run_race(tab).ends_with(story)
 }
