@@ -21,15 +21,6 @@ another tab.
     stet prove          # proves the claims
     stet release        # writes the site to site/dist
 
-## An open question
-
-Should Iracema be allowed out of the racing area when she races hard? She's asked to sail all of
-her longer side first, but in about a third of all races that would take her more than 340 m to one
-side, where the reader can't go. With the mark 200 m right and 400 m upwind, she'd tack 430 m out.
-Her rule of staying in the area comes first, so in just those races she starts on her shorter side,
-and still tacks once. If that would leave the area too, as with the mark 412 m or more dead upwind
-and no current, she sails as she does with the switch off, and tacks twice.
-
 ## The rules that it keeps
 
 The proofs are about the model's answers. They don't cover what's drawn, what the browser saves, or
@@ -169,10 +160,13 @@ speed with little slip. The model's numbers are plausible, and weren't measured 
 - Iracema starts on the side where she must sail for longer, or the left if they're level. She sails
   half of that, all of the other side, and then the rest. She takes one straight leg instead if no
   such zigzag reaches the mark, or if that leg can be sailed and finishes no later.
-- With the switch "Iracema races hard" on, she sails all of her longer side, tacks once, and sails
-  the other side to the mark, unless that would leave the area (see the open question). She takes
-  one straight leg by the same rule as before. The result says how many times she tacked, with the
-  switch on or off, and says why if she raced hard and still tacked twice.
+- With the switch "Iracema races hard" on, she holds her best heading and stays in the racing area.
+  She sails her longer side first and tacks once. If that would leave the area, she sails her
+  shorter side first. If that would too, as with the mark 412 m or more dead upwind and no current,
+  she tacks twice, as with the switch off. She takes one straight leg by the same rule as above.
+- The result says how many times she tacked, with the switch on or off. If she raced hard and still
+  tacked twice, it says that one tack on her heading of 48° would have taken her out of the area.
+  The reader may still fit one in, by pointing higher.
 - Changing the mark, the current or the switch calls off a race, and is one step to undo, even a
   whole drag. "Clear" removes only the turns, "Usual race" puts the mark 400 m dead upwind with no
   current and the switch off, and starting over resets them all. A course that was saved without a
@@ -190,7 +184,8 @@ speed with little slip. The model's numbers are plausible, and weren't measured 
 - In the usual race she tacks at a quarter and at three quarters of the way upwind, and takes 371
   seconds. So one tack beats her, but only near the best angle. A tick that's been earned stays
   until you start over.
-- Her lesson on tacking has one wording, which is true with the switch on or off.
+- Her lesson on tacking has one wording, which is true with the switch on or off. It says that the
+  room for one tack is room at her angle.
 - The third chapter's introduction names 48° only once the best angle's tick has been earned.
 - After a race, each leg's label says that it's yours, since it may lie across Iracema's trail.
 - When both boats finish, the result says how many more or fewer seconds you spent sailing, and how

@@ -61,7 +61,7 @@ pub view Race() {
         if regatta.margin is some(margin) { " {where_the_seconds_went(margin)}" }
         " {rival_story()}"
         if plan.drawn.rival_races_hard and regatta.rival_tacks > 1 {
-          " With just one tack, she would have left the racing area."
+          " One tack on her heading of {regatta.rival_legs[0].heading.abs()}° would have taken her out of the racing area."
         }
       } else {
         {progress()}

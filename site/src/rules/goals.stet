@@ -42,7 +42,7 @@ pub table lesson(goal: Goal) -> Str {
   :top_speed      => "Sailing across the wind is fast, but straight across it, the slip loses ground."
   :best_angle     => "There it is. Point the bow about 48° off the wind, and slip makes the track about 59°. With no current, draw your zigzag along that track."
   :finish         => "No leg went straight upwind, and still you got there."
-  :win            => "I tack twice in a zigzag, or once if I’m racing hard and the bay has room. One tack costs less, but it only pays if you hold a good angle."
+  :win            => "I tack twice in a zigzag, or once if I’m racing hard and the bay has room at my angle. One tack costs less, but it only pays if you hold a good angle."
   :win_to_side    => "Move the mark to one side, and a zigzag needs longer on that side’s tack, and less on the other."
   :win_in_current => "Going upwind, the current widens your track when you sail with it, and narrows it when you sail against it."
 }
