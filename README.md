@@ -14,7 +14,7 @@ In the first three chapters, sliders do all that dragging does. In the race, the
 turn or the mark that has the focus by 5 m, or by 1 m with Shift, and Delete removes a turn. The
 browser keeps your diagram, your course with its mark, current and switch, and the goals that you've
 met, and its tabs share them. Undo goes back as far as the last reload, or the last change in
-another tab.
+another tab, up to 1000 steps.
 
     stet run --watch    # serves the page, and needs Node 22.15 or later
     stet test           # runs the tests, and needs Chromium
@@ -137,8 +137,8 @@ speed with little slip. The model's numbers are plausible, and weren't measured 
 ## Pressing and dragging
 
 - Every drawing stays still on the screen while it's pressed or dragged, even if the page is
-  scrolled meanwhile. If the words beside it get shorter, their room is kept until it's scrolled out
-  of sight, so that the drawing doesn't jump when it's let go either.
+  scrolled meanwhile. Nor does it jump when it's let go: if the words around it have got longer, the
+  page scrolls to make up for them, and if shorter, their room is kept until it's out of sight.
 - A finger that lands within reach of a turn, the mark or a ring drags it, in any direction. That
   reach is the mouse's, which is 40 m on the chart. Anywhere else, even on a slider, a swipe up or
   down scrolls the page and changes nothing, and so does a touch that stops the page gliding. A tap,
@@ -146,6 +146,9 @@ speed with little slip. The model's numbers are plausible, and weren't measured 
 - The turn or the mark that was just placed, pressed or dragged gets the focus, and so the keys,
   even if another turn lies over it. Once Delete has removed a turn, the keys act on no other until
   one is chosen.
+
+These are only tested, in Chromium with emulated touches, and in every chapter that they apply to.
+The touch that stops a glide was only tried by hand, since a page test can't make the page glide.
 
 ## Setting a race
 

@@ -1,5 +1,6 @@
 // The frame round a chapter's drawing, which keeps it still on the screen while it's pressed. A
 // drag changes the words around the drawing, and that would move it under the pointer.
+import browser
 import page { Rect }
 
 // Where the frame was in the window when its drawing was pressed.
@@ -14,6 +15,21 @@ pub fn pin() {
 }
 
 pub fn unpin() { @pinned = none }
+
+// Unpins the frame, and scrolls the page to meet it, if words that were added have moved its place.
+pub action unpin_in_place() {
+  restart if running
+
+  held = @pinned.take() else return
+  _ = await Window.next_frame()
+
+  // A frame that sticks to the top of the window follows only a part of each scroll.
+  while page.rect(".frame figure") is some(now) and (now.y - held.y).abs() >= 1.0 {
+    before = window.scroll_y
+    window.scroll_by(0.0, now.y - held.y)
+    if window.scroll_y == before { return }
+  }
+}
 
 // How much of its height the chapter needs, for the page and the frame to stay where they are.
 fn height_in_view() -> F64 {

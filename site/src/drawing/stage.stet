@@ -85,8 +85,12 @@ pub view Stage(
   fn let_go(event: PointerEvent) {
     if @pointer != event.id { return }
     @pointer = none
-    frame.unpin()
-    if @undecided.take() is none { on.release() }
+    if @undecided.take() is none {
+      frame.unpin_in_place()
+      on.release()
+    } else {
+      frame.unpin()
+    }
   }
 
   // A key or a second finger can change the chapter in the middle of a drag.

@@ -58,6 +58,17 @@ test "a double click that calls off a race adds one turn, and the room comes bac
   expect tab.bounding_box(css(".chapter")).height < kept
 }
 
+test "a drawing stays still when it's let go, though that adds words above it or beside it" {
+  set_time_limit(120s)
+  (size, scroll) = each(((390, 844), 460.0), ((1280, 720), 330.0), ((1280, 720), 230.0))
+  tab = open_on_screen("Speed diagram", size)
+  scroll_to(tab, scroll)
+  (top, best) = (tab.bounding_box(css(".stage")).y, on_screen(tab, (149, -134)))
+  expect reading.drag_on_screen(tab, best, best, 1)
+  test_tabs.wait(100ms)
+  expect tab.has_text(css(".intro"), "48°") and tab.bounding_box(css(".stage")).y.is_near(top, 1.0)
+}
+
 test "a chapter that's opened in the middle of a drag has its usual layout" {
   tab = open_on_screen("Speed diagram", (768, 1024))
   usual = tab.bounding_boxes(css(".chapter, .stage"))
