@@ -1,14 +1,15 @@
 import json
 import test_tabs { BrowserTab, css, open_tab, role }
-import ./reading { open_chapter, slide }
+import ./driving { open_chapter, races_hard, run_race, set_race, slide }
+import ./reading { center }
 import ./rules/goals { Chapter }
 import ./rules/notes { Notes }
 
 test "starting over asks first, and then erases all that the reader made" with test_tabs {
   tab = open_chapter("The race")
-  reading.set_race(tab, (200, 300), 5, [])
+  set_race(tab, (200, 300), 5, [])
   tab.click("Add turn")
-  tab.click(reading.races_hard)
+  tab.click(races_hard)
   tab.click("Speed diagram")
   slide(tab, "Heading", 48)
   tab.click("Start over for the next sailor")
@@ -21,8 +22,8 @@ test "starting over asks first, and then erases all that the reader made" with t
   expect tab.count(css(".point")) == 0 and tab.count(css(".done")) == 0
   tab.click("The race")
   expect tab.count(css(".turn")) == 0
-  expect reading.center(tab, ".mark") == (0, -400) and tab.is_disabled("Usual race")
-  expect not tab.is_checked(reading.races_hard)
+  expect center(tab, ".mark") == (0, -400) and tab.is_disabled("Usual race")
+  expect not tab.is_checked(races_hard)
 }
 
 test "the page's words explain the track beside the heading" with test_tabs {
@@ -73,8 +74,8 @@ fn leave_goals_met() -> BrowserTab {
   tab.click("Speed diagram")
   for heading in [48, 90] { slide(tab, "Heading", heading) }
   tab.click("The race")
-  reading.set_race(tab, (0, 400), 0, [(330, 200)])
-  _ = reading.run_race(tab)
+  set_race(tab, (0, 400), 0, [(330, 200)])
+  _ = run_race(tab)
   tab
 }
 

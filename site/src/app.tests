@@ -1,5 +1,5 @@
 import test_tabs { css, open_blank_tab, open_tab, role }
-import ./reading { slide }
+import ./driving { open_chapter, slide }
 
 with test_tabs
 
@@ -23,7 +23,7 @@ test "every chapter fits a phone, with its table open" {
 }
 
 test "the diagram works when nothing can be saved" {
-  tab = reading.open_chapter("Speed diagram")
+  tab = open_chapter("Speed diagram")
   tab.set_storage_full(true)
   for heading in [40, 50] { slide(tab, "Heading", heading) }
   expect tab.count(css(".point")) == 2
@@ -39,7 +39,7 @@ test "notes with an impossible heading are set aside" {
 
 test "no chapter breaks under random use" {
   set_time_limit(120s)
-  reading.open_chapter(Chapter.all[each(0..4)].title).run_random_steps(30)
+  open_chapter(Chapter.all[each(0..4)].title).run_random_steps(30)
 }
 
 test "in every chapter, a drag that's cut short saves just what letting go would" {

@@ -1,5 +1,8 @@
 import test_tabs { BrowserTab, css }
-import ./reading { click_at, open_chapter, run_race, set_race, slide }
+import ./driving {
+  click_point, drag_point, open_chapter, races_hard, run_race, set_current, set_race, slide,
+}
+import ./reading { angles_in, readings }
 
 with test_tabs
 
@@ -31,7 +34,7 @@ test "the bow is in the wind at 2.49° off it, where there's no drive, and not a
   slide(tab, "Heading", each(3, -3))
   expect ticked(tab) == []
   tab.type("Boat’s speed", "2.9")
-  expect ticked(tab) == [:head_to_wind] and reading.readings(tab)[3] == "No drive"
+  expect ticked(tab) == [:head_to_wind] and readings(tab)[3] == "No drive"
 }
 
 test "lowering the board and letting out the sail meets the second chapter's goals" {
@@ -56,12 +59,12 @@ test "the diagram's goals follow the points" {
 
 test "a race counts only once it's over, and a dead heat isn't a win" {
   tab = open_chapter("The race")
-  for turn in [(165, -100), (-165, -300)] { click_at(tab, turn) }
+  for turn in [(165, -100), (-165, -300)] { click_point(tab, turn) }
   tab.click("Start the race")
   expect ticked(tab) == []
   tab.click("Skip to the end")
   tab.click("Clear")
-  click_at(tab, (330, -200))
+  click_point(tab, (330, -200))
   expect ticked(tab) == [:finish]
   tab.click("Start the race")
   tab.click("Skip to the end")
@@ -72,7 +75,7 @@ test "a winning course that's drawn after a lost race still has to be raced" {
   tab = open_chapter("The race")
   tab.click("Start the race")
   tab.click("Skip to the end")
-  click_at(tab, (330, -200))
+  click_point(tab, (330, -200))
   expect ticked(tab) == []
 }
 
@@ -82,7 +85,7 @@ test "a run that passes 6 knots counts, though its heading keeps a slower one th
   slide(tab, "Heading", 84)
   expect ticked(tab) == []
   slide(tab, "Sail", 40)
-  expect reading.readings(tab)[1] == "6.18 kn" and ticked(tab) == [:top_speed]
+  expect readings(tab)[1] == "6.18 kn" and ticked(tab) == [:top_speed]
 }
 
 test "a slip of 1.00 knots isn't under 1" {
@@ -91,7 +94,7 @@ test "a slip of 1.00 knots isn't under 1" {
     slide(tab, slider, amount)
   }
 
-  expect reading.readings(tab)[2..] == ["4.01 kn", "1.00 kn"] and ticked(tab) == []
+  expect readings(tab)[2..] == ["4.01 kn", "1.00 kn"] and ticked(tab) == []
 }
 
 test "whatever was tried before, 6 knots is ticked off just when it has been shown" {
@@ -101,7 +104,7 @@ test "whatever was tried before, 6 knots is ticked off just when it has been sho
   var has_passed = false
   for sheet in [60, 52, 46, 42, 37, 30] {
     slide(tab, "Sail", sheet)
-    knots = reading.readings(tab)[1].cut(' ').0.replace("−", "-").to_float() else panic("no speed")
+    knots = readings(tab)[1].cut(' ').0.replace("−", "-").to_float() else panic("no speed")
     if knots > 6.0 { has_passed = true }
     expect ticked(tab).has(:top_speed) == has_passed
   }
@@ -117,7 +120,7 @@ test "her advice on the best angle gives both the heading and the track" {
 test "across the wind, she says that it's fast and loses ground, as the figures do" {
   tab = open_chapter("Speed diagram")
   slide(tab, "Heading", 90)
-  expect reading.readings(tab) == ["90° right", "6.24 kn", "0.48 kn", "−0.48 kn"]
+  expect readings(tab) == ["90° right", "6.24 kn", "0.48 kn", "−0.48 kn"]
   expect tab.texts(css(".done q"))
     == ["Sailing across the wind is fast, but straight across it, the slip loses ground."]
 }
@@ -130,14 +133,14 @@ test "180° left and right are one of the eight headings, and not two" {
   expect tab.count(css("tbody tr")) == 7
   slide(tab, "Heading", 48)
   expect ticked(tab) == [:many_points, :top_speed, :best_angle]
-  expect reading.angles_in(tab.texts(css(".done q"))[2]) == [48, 59]
+  expect angles_in(tab.texts(css(".done q"))[2]) == [48, 59]
 }
 
 test "one tack that pinches doesn't beat her, and losing takes back no tick" {
   tab = open_chapter("The race")
-  click_at(tab, (290, -200))
+  click_point(tab, (290, -200))
   for (from, to, goals_met) in [(290, 290, 1), (290, 330, 2), (330, 290, 2)] {
-    reading.drag(tab, (from, -200), (to, -200))
+    drag_point(tab, (from, -200), (to, -200))
     tab.click("Start the race")
     tab.click("Skip to the end")
     expect ticked(tab) == [Goal.finish, :win][..goals_met]
@@ -173,7 +176,7 @@ test "a race that's changed after a win has to be raced again for the new ticks"
   tab.press_in("The mark", "shift+left")
   expect ticked(tab) == [:finish, :win]
   _ = run_race(tab)
-  reading.set_current(tab, "-0.5")
+  set_current(tab, "-0.5")
   expect ticked(tab) == [:finish, :win, :win_to_side]
 }
 
@@ -193,12 +196,12 @@ test "when she races hard, a win is judged against the time that she took" {
 
   tab = open_chapter("The race")
   set_race(tab, (0, 400), current, [turn])
-  tab.click(reading.races_hard)
+  tab.click(races_hard)
   _ = run_race(tab)
   expect ticked(tab) == earned
 
   // The dead heat would have been a win with the switch off, but that hasn't been raced.
-  tab.click(reading.races_hard)
+  tab.click(races_hard)
   expect ticked(tab) == earned
 }
 

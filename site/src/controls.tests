@@ -1,5 +1,6 @@
 import test_tabs { css }
-import ./reading { open_on_screen, scroll_to, scrolled }
+import ./driving { open_on_screen, scroll_to, swipe }
+import ./reading { readings, scrolled }
 import ./rules/vector { Vector }
 
 test "a finger sets a slider by a tap or by sliding along it, and not by scrolling" with test_tabs {
@@ -15,11 +16,11 @@ test "a finger sets a slider by a tap or by sliding along it, and not by scrolli
   scroll_to(tab, 400.0)
   track = tab.bounding_box(css("input[aria-label='Heading']"))
   middle = Vector { x: track.x + track.width / 2.0, y: track.y + track.height / 2.0 }
-  reading.swipe(tab, middle, middle + by)
-  expect tab.value("Heading") == heading and reading.readings(tab)[0].starts_with("{heading}°")
+  swipe(tab, middle, middle + by)
+  expect tab.value("Heading") == heading and readings(tab)[0].starts_with("{heading}°")
   expect tab.count(css(".point")) == points and (scrolled(tab) == 400.0) == (points == 1)
 
   // The keys work as ever afterward.
   tab.press_in("Heading", "home")
-  expect reading.readings(tab)[0] == "180° left"
+  expect readings(tab)[0] == "180° left"
 }

@@ -1,5 +1,8 @@
 import test_tabs { BrowserTab, css }
-import ./reading { center, click_at, open_chapter, races_hard }
+import ./driving {
+  click_point, drag_point, open_chapter, races_hard, run_race, set_current, set_race,
+}
+import ./reading { center, readings }
 
 with test_tabs
 
@@ -7,8 +10,8 @@ type Edit = click | drag | add | nudge | delete | remove | clear | undo
 
 fn make(tab: BrowserTab, change: Edit) {
   match change {
-    :click => click_at(tab, (300, -200))
-    :drag => reading.drag(tab, (200, -100), (250, -120))
+    :click => click_point(tab, (300, -200))
+    :drag => drag_point(tab, (200, -100), (250, -120))
     :add => tab.click("Add turn")
     :nudge => tab.press_in("Turn 1", "left")
     :delete => tab.press_in("Turn 1", "delete")
@@ -63,7 +66,7 @@ test "a drag of the mark stops if another tab changes the race" {
   tab.point_at(css(".stage"), 0.0, -400.0)
   tab.pointer_down()
   tab.point_at(css(".stage"), 50.0, -400.0)
-  reading.set_race(tab, (-200, 300), 0, [])
+  set_race(tab, (-200, 300), 0, [])
   tab.point_at(css(".stage"), 100.0, -400.0)
   tab.pointer_up()
   expect center(tab, ".mark") == (-200, -300) and tab.is_disabled("Undo")
@@ -110,18 +113,18 @@ test "an old course opens in the usual race, and a new race is kept, restored an
   tab.store(:local, "jangada-course", `{"turns":[{"across":330,"upwind":200}]}`)
   tab.reload()
   tab.click("The race")
-  _ = reading.run_race(tab)
-  expect race(tab) == ((0, -400), "none") and reading.readings(tab)[2..] == ["360 s", "371 s"]
+  _ = run_race(tab)
+  expect race(tab) == ((0, -400), "none") and readings(tab)[2..] == ["360 s", "371 s"]
 
-  reading.drag(tab, (0, -400), (200, -400))
-  reading.set_current(tab, "-0.5")
+  drag_point(tab, (0, -400), (200, -400))
+  set_current(tab, "-0.5")
   tab.reload()
   tab.click("The race")
   expect race(tab) == ((200, -400), "0.5 kn to the left") and turns(tab) == [(330, -200)]
   expect race(open_chapter("The race")) == race(tab)
 
   tab.click("Usual race")
-  expect race(tab) == ((0, -400), "none") and reading.readings(tab)[2] == "360 s"
+  expect race(tab) == ((0, -400), "none") and readings(tab)[2] == "360 s"
   tab.click("Undo")
   expect race(tab) == ((200, -400), "0.5 kn to the left") and turns(tab) == [(330, -200)]
   tab.click("Clear")
@@ -177,12 +180,12 @@ test "an old course opens with the switch off, and the switch is kept, turned of
   tab.store(:local, "jangada-course", old_course)
   tab.reload()
   tab.click("The race")
-  expect not tab.is_checked(races_hard) and reading.readings(tab)[2] == "273 s"
+  expect not tab.is_checked(races_hard) and readings(tab)[2] == "273 s"
 
   tab.click(races_hard)
   tab.reload()
   tab.click("The race")
-  expect tab.is_checked(races_hard) and reading.readings(tab)[2] == "273 s"
+  expect tab.is_checked(races_hard) and readings(tab)[2] == "273 s"
 
   tab.click("Clear")
   expect tab.is_checked(races_hard) and turns(tab) == []
@@ -205,15 +208,15 @@ test "no change to the turns, the mark or the current turns the switch off" {
   tab = open_with_two_turns()
   tab.click(races_hard)
   tab.press_in("The mark", "left")
-  reading.drag(tab, (-5, -400), (50, -400))
-  reading.set_current(tab, "0.5")
+  drag_point(tab, (-5, -400), (50, -400))
+  set_current(tab, "0.5")
   for change in [Edit.click, :drag, :add, :nudge, :delete, :clear] { make(tab, change) }
   expect tab.is_checked(races_hard) and race(tab) == ((50, -400), "0.5 kn to the right")
 }
 
 test "two tabs share the switch, and one calls off the other's race with it" {
   (one, other) = (open_with_two_turns(), open_chapter("The race"))
-  _ = reading.run_race(one)
+  _ = run_race(one)
   other.click(races_hard)
   expect one.is_checked(races_hard) and one.count(css(".result")) == 0 and one.is_disabled("Undo")
   one.click(races_hard)

@@ -1,5 +1,9 @@
 import test_tabs { BrowserTab, css }
-import ../reading { center, click_at, numbers, open_chapter, readings, slide }
+import ../driving {
+  click_point, drag_on_screen, drag_point, open_chapter, open_on_screen, run_race, scroll_point_to,
+  scroll_to, set_current, set_race, slide, swipe, tap_point,
+}
+import ../reading { are_readable, center, numbers, on_screen, readings, scrolled }
 import ../rules/boat { Setting }
 import ../rules/survey { Survey }
 
@@ -8,7 +12,7 @@ with test_tabs
 test "the straight line is too close, and one click makes a course that can be sailed" {
   tab = open_chapter("The race")
   expect tab.texts(css(".leg-label")) == ["too close track 0°"] and readings(tab)[2] == "–"
-  click_at(tab, (330, -200))
+  click_point(tab, (330, -200))
   expect tab.texts(css(".leg-label"))
     == ["heading 48° track 59° · 175 s", "heading 48° track 59° · 175 s"]
   expect readings(tab)[..3] == ["350 s", "10 s", "360 s"]
@@ -17,8 +21,8 @@ test "the straight line is too close, and one click makes a course that can be s
 
 test "a drag stays in the bay, and is one step to undo" {
   tab = open_chapter("The race")
-  click_at(tab, (200, -100))
-  reading.drag(tab, (200, -100), (500, -150))
+  click_point(tab, (200, -100))
+  drag_point(tab, (200, -100), (500, -150))
   expect center(tab, ".turn") == (340, -150)
   tab.click("Undo")
   expect center(tab, ".turn") == (200, -100)
@@ -30,8 +34,8 @@ test "a drag stays in the bay, and is one step to undo" {
 
 test "the turn that's removed is the one that was last touched" {
   tab = open_chapter("The race")
-  click_at(tab, (-170, -300))
-  click_at(tab, (170, -100))
+  click_point(tab, (-170, -300))
+  click_point(tab, (170, -100))
   tab.click("Remove turn")
   expect center(tab, ".turn") == (-170, -300) and tab.is_disabled("Remove turn")
 }
@@ -48,8 +52,8 @@ test "a course can be drawn with the keys" {
 
 test "deleting a turn in the middle of dragging it leaves the others alone" {
   tab = open_chapter("The race")
-  click_at(tab, (170, -100))
-  click_at(tab, (-170, -300))
+  click_point(tab, (170, -100))
+  click_point(tab, (-170, -300))
   tab.point_at(css(".stage"), 170.0, -100.0)
   tab.pointer_down()
   tab.press("delete")
@@ -60,7 +64,7 @@ test "deleting a turn in the middle of dragging it leaves the others alone" {
 
 test "a thirteenth turn is refused, with a reason" {
   tab = open_chapter("The race")
-  for i in 0..13 { click_at(tab, (i * 50 - 300, -100)) }
+  for i in 0..13 { click_point(tab, (i * 50 - 300, -100)) }
   expect tab.count(css(".turn")) == 12 and tab.is_disabled("Add turn")
   expect tab.is_visible("A course has room for 12 turns.")
 }
@@ -78,15 +82,15 @@ test "the gold lines follow the recommended heading's track, with its slip" {
 
 test "the dark water opens from the first leg that's too close" {
   tab = open_chapter("The race")
-  click_at(tab, (200, -100))
-  click_at(tab, (150, -350))
+  click_point(tab, (200, -100))
+  click_point(tab, (150, -350))
   expect numbers(tab, ".no-go", "points")[2..4] == [200, -100]
   expect tab.has_text(css(".callout"), "Leg 2 is too close")
 }
 
 test "a course is still there after a reload" {
   tab = open_chapter("The race")
-  click_at(tab, (330, -200))
+  click_point(tab, (330, -200))
   tab.reload()
   tab.click("The race")
   expect readings(tab)[2] == "360 s"
@@ -96,9 +100,9 @@ test "a click anywhere on the mark, the boat or the beach behind it leaves the c
   set_time_limit(120s)
   y = each(-400, 0, 80)
   tab = open_chapter("The race")
-  click_at(tab, (330, -200))
+  click_point(tab, (330, -200))
   for (right, down) in [(0, 0), (2, -1), (-20, 0), (14, 14), (0, -20), (-3, 19)] {
-    click_at(tab, (right, y + down))
+    click_point(tab, (right, y + down))
     expect tab.count(css(".turn")) == 1 and readings(tab)[2] == "360 s"
   }
 
@@ -107,8 +111,8 @@ test "a click anywhere on the mark, the boat or the beach behind it leaves the c
 
 test "a turn that was dragged onto the mark can be dragged off again" {
   tab = open_chapter("The race")
-  reading.drag(tab, (330, -200), (5, -400))
-  reading.drag(tab, (5, -400), (330, -200))
+  drag_point(tab, (330, -200), (5, -400))
+  drag_point(tab, (5, -400), (330, -200))
   expect center(tab, ".turn") == (330, -200)
 }
 
@@ -139,8 +143,8 @@ test "whichever run is recommended, its gold lines can be sailed, on the heading
 
 test "Add turn goes on from the last turn, even if that's been dragged below another" {
   tab = open_chapter("The race")
-  click_at(tab, (330, -200))
-  reading.drag(tab, (-100, -300), (-20, -60))
+  click_point(tab, (330, -200))
+  drag_point(tab, (-100, -300), (-20, -60))
   tab.click("Add turn")
   expect center(tab, "#turn-0") == (330, -200) and center(tab, "#turn-2") == (200, -170)
 }
@@ -171,7 +175,7 @@ test "the keys reach each spot between their long steps, in every direction" {
 
 test "a leg that's drawn at 50° is too close, and shows its track and no heading" {
   tab = open_chapter("The race")
-  click_at(tab, (238, -200))
+  click_point(tab, (238, -200))
   expect tab.texts(css(".leg-label"))[0] == "too close track 50°"
   tab.click("Your legs, one by one")
   expect tab.texts(css("thead tr")) == ["Leg Heading Track Turn Sailing Clock"]
@@ -181,9 +185,9 @@ test "a leg that's drawn at 50° is too close, and shows its track and no headin
 test "the scale's 100 m are as long as 100 m between two turns, and can be read on a phone" {
   tab = open_chapter("The race")
   tab.resize(390, 800)
-  for across in [100, 200] { click_at(tab, (across, -100)) }
+  for across in [100, 200] { click_point(tab, (across, -100)) }
   turns = tab.bounding_boxes(css(".turn"))
-  expect tab.texts(css(".scale")) == ["100 m"] and reading.are_readable(tab, ".scale text")
+  expect tab.texts(css(".scale")) == ["100 m"] and are_readable(tab, ".scale text")
   expect tab.bounding_box(css(".scale path")).width.is_near(turns[1].x - turns[0].x, 2.0)
 }
 
@@ -197,7 +201,7 @@ test "the third added turn stops level with the mark" {
 
 test "the mark is dragged in whole meters, as one step to undo, and the turns stay" {
   tab = open_chapter("The race")
-  click_at(tab, (-230, -140))
+  click_point(tab, (-230, -140))
   tab.point_at(css(".stage"), 0.0, -400.0)
   tab.pointer_down()
   for x in [50.0, 120.0, 200.3] { tab.point_at(css(".stage"), x, -399.8) }
@@ -219,7 +223,7 @@ test "the mark stops at the edges of its water, by pointer or by key" {
   )
 
   tab = open_chapter("The race")
-  reading.drag(tab, (0, -400), target)
+  drag_point(tab, (0, -400), target)
   tab.press(key)
   expect center(tab, ".mark") == edge and tab.count(css(".turn")) == 0
   tab.click("Undo")
@@ -237,8 +241,8 @@ test "the keys move the mark as they do a turn, but can't delete it" {
 test "where a turn and the mark overlap, a press takes the nearer, and the turn if they're level" {
   (turn, pressed, takes_mark) = each((8, 3, true), (8, 5, false), (0, 0, false), (0, -20, false))
   tab = open_chapter("The race")
-  reading.set_race(tab, (0, 400), 0, [(turn, 400)])
-  reading.drag(tab, (pressed, -400), (200, -300))
+  set_race(tab, (0, 400), 0, [(turn, 400)])
+  drag_point(tab, (pressed, -400), (200, -300))
   expect center(tab, ".mark") == if takes_mark { (200, -300) } else { (0, -400) }
   expect center(tab, ".turn") == if takes_mark { (turn, -400) } else { (200, -300) }
   expect tab.is_focused("The mark") == takes_mark
@@ -246,10 +250,10 @@ test "where a turn and the mark overlap, a press takes the nearer, and the turn 
 
 test "a click where the mark used to be adds a turn, and one beside the moved mark doesn't" {
   tab = open_chapter("The race")
-  reading.drag(tab, (0, -400), (340, -440))
-  for beside in [(330, -430), (355, -485)] { click_at(tab, beside) }
+  drag_point(tab, (0, -400), (340, -440))
+  for beside in [(330, -430), (355, -485)] { click_point(tab, beside) }
   expect tab.count(css(".turn")) == 0 and center(tab, ".mark") == (340, -440)
-  click_at(tab, (0, -400))
+  click_point(tab, (0, -400))
   expect center(tab, ".turn") == (0, -400)
 }
 
@@ -260,7 +264,7 @@ test "the chart shows the current's direction and strength" {
     ("-0.3", "current 0.3 kn", -1, "0.3 kn to the left"),
     ("1", "current 1.0 kn", 1, "1.0 kn to the right"),
   ] {
-    reading.set_current(tab, knots)
+    set_current(tab, knots)
     expect tab.texts(css(".current")) == [key] and tab.texts(css(".slider b")) == [said]
     for arrow in [".current path", ".scale + .stream"] {
       expect numbers(tab, arrow, "transform")[2] == side
@@ -270,8 +274,8 @@ test "the chart shows the current's direction and strength" {
 
 test "twelve added turns stay level with a near mark, and can be sailed in the strongest current" {
   tab = open_chapter("The race")
-  reading.drag(tab, (0, -400), (0, -30))
-  reading.set_current(tab, "1")
+  drag_point(tab, (0, -400), (0, -30))
+  set_current(tab, "1")
   for _ in 0..12 { tab.click("Add turn") }
   for turn in 0..12 { expect center(tab, "#turn-{turn}").1 >= -100 }
   expect center(tab, ".mark") == (0, -100)
@@ -291,8 +295,8 @@ test "the guides and the hint allow for the current, and the speed diagram doesn
   tab = open_chapter("Speed diagram")
   slide(tab, "Heading", each(48, -48))
   tab.click("The race")
-  click_at(tab, (330, -200))
-  reading.set_current(tab, "1")
+  click_point(tab, (330, -200))
+  set_current(tab, "1")
   expect tab.texts(css(".leg-label"))[0] == "too close track 59°"
   expect arms(tab, ".no-go") == [-33, 62] and arms(tab, ".no-go + .layline") == [-50, 65]
   expect numbers(tab, ".no-go + .layline", "points")[2..4] == [0, 0]
@@ -308,7 +312,7 @@ test "the gold lines lead up to the mark wherever it is" {
   tab = open_chapter("Speed diagram")
   slide(tab, "Heading", 48)
   tab.click("The race")
-  reading.drag(tab, (0, -400), (-150, -250))
+  drag_point(tab, (0, -400), (-150, -250))
   expect numbers(tab, ".layline + .layline", "points")[2..4] == [-150, -250]
 }
 
@@ -319,9 +323,9 @@ fn is_turn_near(tab: BrowserTab, turn: Int, place: (Int, Int)) -> Bool {
 }
 
 fn open_finished_race(size: (Int, Int), has_touch: Bool = false) -> BrowserTab {
-  tab = reading.open_on_screen("The race", size, has_touch: has_touch)
-  reading.set_race(tab, (0, 400), 0, [(330, 200)])
-  _ = reading.run_race(tab)
+  tab = open_on_screen("The race", size, has_touch: has_touch)
+  set_race(tab, (0, 400), 0, [(330, 200)])
+  _ = run_race(tab)
   tab
 }
 
@@ -330,66 +334,66 @@ test "after a race, on a scrolled page, a turn that's dragged sideways goes just
   (shows_her_legs, scroll) = each((false, 400.0), (true, 500.0))
   tab = open_finished_race((1280, 720))
   if shows_her_legs { tab.click(css("summary", text: "Iracema’s legs")) }
-  reading.scroll_to(tab, scroll)
-  expect reading.scrolled(tab) == scroll
-  turn = reading.on_screen(tab, (330, -200))
-  expect reading.drag_on_screen(tab, turn, turn + Vector { x: -6.0 }, 6)
+  scroll_to(tab, scroll)
+  expect scrolled(tab) == scroll
+  turn = on_screen(tab, (330, -200))
+  expect drag_on_screen(tab, turn, turn + Vector { x: -6.0 }, 6)
   expect is_turn_near(tab, 0, (322, -200)) and readings(tab)[2] == "360 s"
 }
 
 test "after a race, on a scrolled page, a click that slips a pixel adds a turn where it was" {
   tab = open_finished_race((1280, 720))
-  reading.scroll_to(tab, 400.0)
-  sea = reading.on_screen(tab, (-200, -300))
-  expect reading.drag_on_screen(tab, sea, sea + Vector { x: 1.0 }, 1)
+  scroll_to(tab, 400.0)
+  sea = on_screen(tab, (-200, -300))
+  expect drag_on_screen(tab, sea, sea + Vector { x: 1.0 }, 1)
   expect is_turn_near(tab, 1, (-199, -300))
 }
 
 test "on a narrow screen that's scrolled, a turn follows a drag that changes the words below it" {
   set_time_limit(120s)
-  tab = reading.open_on_screen("The race", each((768, 1024), (844, 390)))
-  reading.set_race(tab, (0, 400), 0, [(330, 200)])
-  reading.scroll_to(tab, 500.0)
-  (from, to) = (reading.on_screen(tab, (330, -200)), reading.on_screen(tab, (330, -245)))
-  expect reading.drag_on_screen(tab, from, to, 10)
+  tab = open_on_screen("The race", each((768, 1024), (844, 390)))
+  set_race(tab, (0, 400), 0, [(330, 200)])
+  scroll_to(tab, 500.0)
+  (from, to) = (on_screen(tab, (330, -200)), on_screen(tab, (330, -245)))
+  expect drag_on_screen(tab, from, to, 10)
   expect is_turn_near(tab, 0, (330, -245))
 }
 
 test "on a phone, swipes on open sea reach the buttons, and leave the course and the result" {
   set_time_limit(120s)
   (width, height) = each((844, 390), (390, 844))
-  tab = reading.open_on_screen("The race", (width, height), has_touch: true)
-  reading.set_race(tab, (0, 400), 0, [(330, 200)])
-  reading.scroll_point_to(tab, (-200, -300), 300.0)
-  sea = reading.on_screen(tab, (-200, -300))
+  tab = open_on_screen("The race", (width, height), has_touch: true)
+  set_race(tab, (0, 400), 0, [(330, 200)])
+  scroll_point_to(tab, (-200, -300), 300.0)
+  sea = on_screen(tab, (-200, -300))
   above = sea + Vector { y: -150.0 }
   for _ in 0..5 {
-    if tab.bounding_box("Start the race").y + 40.0 > F64(height) { reading.swipe(tab, sea, above) }
+    if tab.bounding_box("Start the race").y + 40.0 > F64(height) { swipe(tab, sea, above) }
   }
 
   expect tab.bounding_box("Start the race").y + 40.0 <= F64(height)
   expect tab.count(css(".turn")) == 1 and tab.is_disabled("Undo")
 
-  _ = reading.run_race(tab)
+  _ = run_race(tab)
   for way in [100.0, -100.0] {
-    reading.scroll_point_to(tab, (-200, -300), 200.0)
-    (from, before) = (reading.on_screen(tab, (-200, -300)), reading.scrolled(tab))
-    reading.swipe(tab, from, from + Vector { y: way })
-    expect reading.scrolled(tab) != before and tab.count(css(".result")) == 1
+    scroll_point_to(tab, (-200, -300), 200.0)
+    (from, before) = (on_screen(tab, (-200, -300)), scrolled(tab))
+    swipe(tab, from, from + Vector { y: way })
+    expect scrolled(tab) != before and tab.count(css(".result")) == 1
   }
 }
 
 test "on a phone, a finger drags a turn up or down without scrolling, and a tap adds one" {
   set_time_limit(120s)
   tab = open_finished_race(each((844, 390), (390, 844)), has_touch: true)
-  reading.scroll_point_to(tab, (330, -200), 250.0)
-  before = reading.scrolled(tab)
+  scroll_point_to(tab, (330, -200), 250.0)
+  before = scrolled(tab)
   for (from, to) in [((330, -200), (330, -280)), ((330, -280), (330, -150))] {
-    reading.swipe(tab, reading.on_screen(tab, from), reading.on_screen(tab, to))
-    expect is_turn_near(tab, 0, to) and reading.scrolled(tab) == before
+    swipe(tab, on_screen(tab, from), on_screen(tab, to))
+    expect is_turn_near(tab, 0, to) and scrolled(tab) == before
   }
 
-  reading.tap_at(tab, (-200, -300))
+  tap_point(tab, (-200, -300))
   expect is_turn_near(tab, 1, (-200, -300)) and tab.count(css(".turn")) == 2
 }
 
@@ -400,7 +404,7 @@ fn turns(tab: BrowserTab) -> List<(Int, Int)> {
 test "the keys act on the turn that was dragged out from under another" {
   tab = open_chapter("The race")
   for _ in 0..5 { tab.click("Add turn") }
-  reading.drag(tab, (200, -400), (300, -350))
+  drag_point(tab, (200, -400), (300, -350))
   tab.press("down")
   expect turns(tab) == [(200, -100), (-200, -300), (300, -345), (-200, -400), (200, -400)]
   tab.press("delete")
@@ -409,11 +413,11 @@ test "the keys act on the turn that was dragged out from under another" {
 
 test "the keys act on a turn that has just been clicked onto the sea" {
   tab = open_chapter("The race")
-  click_at(tab, (330, -200))
-  before = reading.scrolled(tab)
+  click_point(tab, (330, -200))
+  before = scrolled(tab)
   tab.press("down")
   expect turns(tab) == [(330, -195)] and readings(tab)[2] == "361 s"
-  expect reading.scrolled(tab) == before
+  expect scrolled(tab) == before
   tab.press("delete")
   expect turns(tab) == []
 }
@@ -433,12 +437,12 @@ test "however a turn was touched, the keys act on that one alone, and on none on
 
   is_finger = each(false, true)
   tab = open_chapter("The race")
-  reading.set_race(tab, (0, 400), 0, start.map(((x, y)) => (x, -y)))
+  set_race(tab, (0, 400), 0, start.map(((x, y)) => (x, -y)))
   tab.focus(if is_finger { "The mark" } else { "Turn 3" })
   if is_finger {
-    reading.swipe(tab, reading.on_screen(tab, from), reading.on_screen(tab, to))
+    swipe(tab, on_screen(tab, from), on_screen(tab, to))
   } else {
-    reading.drag(tab, from, to)
+    drag_point(tab, from, to)
   }
 
   var expected = turns(tab)
@@ -453,17 +457,17 @@ test "however a turn was touched, the keys act on that one alone, and on none on
 
 test "after a press on the mark, the arrows move the mark and not the orange turn" {
   tab = open_chapter("The race")
-  click_at(tab, (330, -200))
-  reading.tap_at(tab, (each(0, 25), -400))
+  click_point(tab, (330, -200))
+  tap_point(tab, (each(0, 25), -400))
   for key in ["down", "delete"] { tab.press(key) }
   expect center(tab, ".mark") == (0, -395) and turns(tab) == [(330, -200)]
 }
 
 test "giving the keys to a turn that's just off the screen doesn't scroll the page" {
-  tab = reading.open_on_screen("The race", (844, 390), has_touch: true)
-  reading.set_race(tab, (0, 400), 0, [(330, 200)])
-  reading.scroll_point_to(tab, (330, -200), -20.0)
-  (before, beside) = (reading.scrolled(tab), reading.on_screen(tab, (330, -170)))
-  reading.swipe(tab, beside, beside)
-  expect tab.is_focused("Turn 1") and reading.scrolled(tab) == before
+  tab = open_on_screen("The race", (844, 390), has_touch: true)
+  set_race(tab, (0, 400), 0, [(330, 200)])
+  scroll_point_to(tab, (330, -200), -20.0)
+  (before, beside) = (scrolled(tab), on_screen(tab, (330, -170)))
+  swipe(tab, beside, beside)
+  expect tab.is_focused("Turn 1") and scrolled(tab) == before
 }

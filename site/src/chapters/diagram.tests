@@ -1,6 +1,9 @@
 // The expected figures come from solving the model's equations separately, by bisection.
 import test_tabs { BrowserTab, css }
-import ../reading { center, open_chapter, readings, slide, tip }
+import ../driving {
+  drag_point, open_chapter, open_on_screen, scroll_point_to, slide, swipe, tap_point,
+}
+import ../reading { are_readable, center, numbers, on_screen, readings, scrolled, tip }
 
 with test_tabs
 
@@ -15,12 +18,12 @@ test "each heading adds a point, and the highest is recommended" {
   expect tab.count(css(".point")) == 4 and tab.count(css(".join")) == 2
   expect advice(tab).starts_with("Recommended: 48° left.") and advice(tab).ends_with(" 2.23 kn.")
   expect center(tab, ".best") == (-191, -116)
-  expect reading.numbers(tab, ".ceiling", "d") == [-116]
+  expect numbers(tab, ".ceiling", "d") == [-116]
 }
 
 test "a click on the diagram steers that way, and the point lands after the slip" {
   tab = open_chapter("Speed diagram")
-  reading.drag(tab, (173, -100), (173, -100))
+  drag_point(tab, (173, -100), (173, -100))
   expect readings(tab) == ["60° right", "5.10 kn", "0.72 kn", "1.93 kn"]
   expect tip(tab, ".ink-plain") == (230, -133)
   expect center(tab, ".point") == (249, -100) and tip(tab, ".ink-slip") == (249, -100)
@@ -131,7 +134,7 @@ test "180° can be sailed with the sail on either side, and its line goes to bot
   tab = open_chapter("Speed diagram")
   for heading in [150, -150, side * 180] { slide(tab, "Heading", heading) }
   expect readings(tab)[0] == if side == 1 { "180° right" } else { "180° left" }
-  expect reading.numbers(tab, ".jangada", "transform")[2..4] == [side * 180, side]
+  expect numbers(tab, ".jangada", "transform")[2..4] == [side * 180, side]
   expect tab.count(css(".point")) == 3 and tab.count(css(".join")) == 2
 }
 
@@ -139,7 +142,7 @@ test "a run that drifts backward has a point, but no line" {
   tab = open_chapter("Speed diagram")
   for heading in [10, 20, 35, 48] { slide(tab, "Heading", heading) }
   expect tab.count(css(".point")) == 4 and tab.count(css(".join")) == 1
-  expect reading.numbers(tab, ".join", "points") == [121, -92, 191, -116]
+  expect numbers(tab, ".join", "points") == [121, -92, 191, -116]
 }
 
 test "each spoke is labeled with its angle, which the page says is the track" {
@@ -154,7 +157,7 @@ test "each spoke is labeled with its angle, which the page says is the track" {
   expect tab.texts(css(".spoke")) == spokes.map(degrees => "{degrees.abs()}°")
   for i, degrees in spokes {
     label = ".spoke:nth-of-type({i + 1})"
-    (across, down) = (reading.numbers(tab, label, "x")[0], reading.numbers(tab, label, "y")[0])
+    (across, down) = (numbers(tab, label, "x")[0], numbers(tab, label, "y")[0])
     expect Vector { x: F64(across), y: F64(down) }.bearing().is_near(F64(degrees), 4.0)
   }
 }
@@ -166,7 +169,7 @@ test "on a phone, the spokes' labels can be read wherever the best run is" {
   tab.resize(390, 800)
   for heading in [84, 75, 65, 48] {
     slide(tab, "Heading", side * heading)
-    expect tab.count(css(".best")) == 1 and reading.are_readable(tab, ".spoke, .spokes-key")
+    expect tab.count(css(".best")) == 1 and are_readable(tab, ".spoke, .spokes-key")
   }
 }
 
@@ -181,11 +184,11 @@ test "the introduction keeps 48° back until the best angle's tick is earned" {
 
 test "on a phone, a swipe away from the ring scrolls and adds no point, and a tap adds one" {
   set_time_limit(120s)
-  tab = reading.open_on_screen("Speed diagram", each((844, 390), (390, 844)), has_touch: true)
-  reading.scroll_point_to(tab, (173, -100), 300.0)
-  (from, before) = (reading.on_screen(tab, (173, -100)), reading.scrolled(tab))
-  reading.swipe(tab, from, from + Vector { y: -100.0 })
-  expect reading.scrolled(tab) > before and tab.count(css(".point")) == 0
-  reading.tap_at(tab, (173, -100))
+  tab = open_on_screen("Speed diagram", each((844, 390), (390, 844)), has_touch: true)
+  scroll_point_to(tab, (173, -100), 300.0)
+  (from, before) = (on_screen(tab, (173, -100)), scrolled(tab))
+  swipe(tab, from, from + Vector { y: -100.0 })
+  expect scrolled(tab) > before and tab.count(css(".point")) == 0
+  tap_point(tab, (173, -100))
   expect center(tab, ".point") == (249, -100)
 }

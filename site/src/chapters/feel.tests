@@ -1,5 +1,6 @@
 import test_tabs { css, open_tab }
-import ../reading { readings, tip }
+import ../driving { drag_point }
+import ../reading { center, readings, tip }
 
 with test_tabs
 
@@ -16,16 +17,16 @@ test "12 knots on the beam and 5 knots of motion feel like 13" {
 
 test "dragging the bow into the wind leaves no drive" {
   tab = open_tab("/")
-  reading.drag(tab, reading.center(tab, ".handle.ink-motion"), (0, -90))
+  drag_point(tab, center(tab, ".handle.ink-motion"), (0, -90))
   expect readings(tab) == ["14.0 kn", "19.0 kn", "0°", "No drive"]
 }
 
 test "the wind's arrow stops at its limits, and a drag on open water does nothing" {
   tab = open_tab("/")
-  reading.drag(tab, (0, 252), (340, 20))
+  drag_point(tab, (0, 252), (340, 20))
   expect tab.value("Wind from") == "-45" and tab.value("Wind’s speed") == "15"
   before = readings(tab)
-  reading.drag(tab, (-300, 0), (0, 100))
+  drag_point(tab, (-300, 0), (0, 100))
   expect readings(tab) == before
 }
 

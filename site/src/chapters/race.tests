@@ -1,8 +1,7 @@
 import json
 import test_tabs { BrowserTab, css, wait }
-import ../reading {
-  angles_in, click_at, numbers, open_chapter, races_hard, readings, run_race, set_race, slide,
-}
+import ../driving { click_point, open_chapter, races_hard, run_race, set_current, set_race, slide }
+import ../reading { angles_in, numbers, readings }
 import ../rules/course { Course, Spot }
 import ../rules/survey { Survey }
 import ../rules/vector { toward }
@@ -13,7 +12,7 @@ with test_tabs
 fn start_race(turns: [(Int, Int)]) -> BrowserTab {
   tab = open_chapter("The race")
   tab.set_frame_rate(5)
-  for turn in turns { click_at(tab, turn) }
+  for turn in turns { click_point(tab, turn) }
   tab.click("Start the race")
   tab
 }
@@ -89,7 +88,7 @@ test "a boat gets no further than a leg that's too close" {
 test "changing the course calls off the race, and takes down its result" {
   tab = start_race([(330, -200)])
   wait(2s)
-  click_at(tab, (-100, -380))
+  click_point(tab, (-100, -380))
   expect tab.is_visible("Start the race") and tab.count(css(".clock")) == 0
   tab.click("Start the race")
   tab.click("Skip to the end")
@@ -107,7 +106,7 @@ test "a double click doesn't skip the race" {
 test "touching a turn without moving it leaves the result up" {
   tab = start_race([(330, -200)])
   tab.click("Skip to the end")
-  click_at(tab, (330, -200))
+  click_point(tab, (330, -200))
   expect tab.count(css(".result")) == 1
 }
 
@@ -297,7 +296,7 @@ test "a leg that goes right with the bow to the left is a tack, and a stuck boat
 
 test "moving the mark calls off the race, and a click on it doesn't" {
   tab = start_race([(330, -200)])
-  click_at(tab, (6, -392))
+  click_point(tab, (6, -392))
   expect tab.is_visible("Skip to the end")
   tab.press_in("The mark", "left")
   expect tab.is_visible("Start the race") and tab.count(css(".clock")) == 0
@@ -308,7 +307,7 @@ test "moving the mark calls off the race, and a click on it doesn't" {
 
 test "changing the current calls off the race" {
   tab = start_race([(330, -200)])
-  reading.set_current(tab, "-0.1")
+  set_current(tab, "-0.1")
   expect tab.is_visible("Start the race") and tab.count(css(".clock")) == 0
 }
 
@@ -419,7 +418,7 @@ test "on a phone, the switch can be tapped, and is clear of the current and of t
   tab.resize(390, 800)
   tab.visit("/")
   tab.click("The race")
-  reading.set_current(tab, "1")
+  set_current(tab, "1")
   tab.tap(races_hard)
   expect tab.is_checked(races_hard) and not tab.overflows_horizontally(css("html"))
 

@@ -1,5 +1,5 @@
 import test_tabs { css }
-import ../reading { open_chapter, slide }
+import ../driving { open_chapter, slide }
 
 with test_tabs
 

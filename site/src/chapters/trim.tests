@@ -1,6 +1,7 @@
 // The expected figures come from solving the model's equations separately, by bisection.
 import test_tabs { css }
-import ../reading { center, numbers, open_chapter, readings, tip }
+import ../driving { click_point, drag_point, open_chapter, slide }
+import ../reading { are_readable, center, numbers, readings, tip }
 
 test "lowering the board cuts the slip" with test_tabs {
   tab = open_chapter("Drive and slip")
@@ -8,7 +9,7 @@ test "lowering the board cuts the slip" with test_tabs {
   tab.type("Sail", "45")
   tab.type("Centerboard", "0")
   expect readings(tab) == ["468 N", "542 N", "5.89 kn", "1.77 kn"]
-  reading.drag(tab, center(tab, ".grip-board circle"), (-285, 0))
+  drag_point(tab, center(tab, ".grip-board circle"), (-285, 0))
   expect readings(tab) == ["574 N", "662 N", "6.28 kn", "0.51 kn"]
   expect tab.is_visible("The sail is drawing. You travel 5° off where you point.")
 }
@@ -34,7 +35,7 @@ test "the arrows show the figures, on either side" with test_tabs {
 
 test "steered into the wind, the sail flaps and no trim gives drive" with test_tabs {
   tab = open_chapter("Drive and slip")
-  reading.drag(tab, center(tab, ".grip-bow circle"), (0, -240))
+  drag_point(tab, center(tab, ".grip-bow circle"), (0, -240))
   for sheet in ["5", "45", "90"] {
     tab.type("Sail", sheet)
     expect readings(tab) == ["−43 N", "0 N", "−2.03 kn", "0.00 kn"]
@@ -48,26 +49,22 @@ test "the boom and the force's arrow both trim the sail" with test_tabs {
   tab.type("Heading", "-90")
 
   // The mast is at (-44, 0).
-  reading.drag(tab, center(tab, ".grip-boom circle"), (56, 100))
+  drag_point(tab, center(tab, ".grip-boom circle"), (56, 100))
   expect tab.value("Sail") == "45"
 
   // This takes the arrow 15° further round the mast.
   (x, y) = center(tab, ".grip-force circle")
   swung = toward(Vector { x: F64(x + 44), y: F64(y) }.bearing() + 15.0, 180.0)
-  reading.drag(
-    tab,
-    (x, y),
-    (swung.x.round().to_int_clamped() - 44, swung.y.round().to_int_clamped()),
-  )
+  drag_point(tab, (x, y), (swung.x.round().to_int_clamped() - 44, swung.y.round().to_int_clamped()))
   expect tab.value("Sail") == "60"
-  reading.drag(tab, center(tab, ".grip-boom circle"), (100, -100))
+  drag_point(tab, center(tab, ".grip-boom circle"), (100, -100))
   expect tab.value("Sail") == "5"
 }
 
 test "steering adds a point to the diagram, and a click on open water doesn't" with test_tabs {
   tab = open_chapter("Drive and slip")
-  reading.click_at(tab, (-300, 250))
-  reading.drag(tab, center(tab, ".grip-bow circle"), (0, -240))
+  click_point(tab, (-300, 250))
+  drag_point(tab, center(tab, ".grip-bow circle"), (0, -240))
   tab.click("Speed diagram")
   expect center(tab, ".point") == (0, 106)
 }
@@ -90,7 +87,7 @@ test "touching the force's ring doesn't haul in a loose sail" with test_tabs {
   tab = open_chapter("Drive and slip")
   tab.type("Sail", "60")
   (x, y) = center(tab, ".grip-force circle")
-  reading.drag(tab, (x, y), (x, y + 1))
+  drag_point(tab, (x, y), (x, y + 1))
   expect tab.value("Sail") == "60"
 }
 
@@ -102,9 +99,9 @@ test "moving any ring by a pixel changes no setting by more than a pixel's worth
   start = each([68, 17, 10], [-48, 22, 100], [68, 45, 50], [-30, 80, 0], [170, 85, 100])
   tab = open_chapter("Drive and slip")
   for grip in Grip.all {
-    for i, slider in sliders { reading.slide(tab, slider, start[i]) }
+    for i, slider in sliders { slide(tab, slider, start[i]) }
     (x, y) = center(tab, ".grip-{grip.name} circle")
-    reading.drag(tab, (x, y), (x + 1, y))
+    drag_point(tab, (x, y), (x + 1, y))
     for i, slider in sliders {
       expect tab.value(slider).to_int() is some(amount) and (amount - start[i]).abs() <= 1
     }
@@ -153,10 +150,10 @@ test "on a phone, the force's labels can be read, from the opening to the hardes
     [120, 70, 100],
     [180, 90, 100],
   ] {
-    reading.slide(tab, "Heading", side * setting[0])
-    reading.slide(tab, "Sail", setting[1])
-    reading.slide(tab, "Centerboard", setting[2])
-    expect reading.are_readable(tab, ".forces ~ text")
+    slide(tab, "Heading", side * setting[0])
+    slide(tab, "Sail", setting[1])
+    slide(tab, "Centerboard", setting[2])
+    expect are_readable(tab, ".forces ~ text")
   }
 }
 
@@ -164,22 +161,22 @@ test "running downwind, a sail that's hauled right in is too tight" with test_ta
   set_time_limit(120s)
   too_tight = "The sail is too tight, and has stalled. Let it out."
   tab = open_chapter("Drive and slip")
-  reading.slide(tab, "Centerboard", 100)
-  reading.slide(tab, "Heading", 180)
+  slide(tab, "Centerboard", 100)
+  slide(tab, "Heading", 180)
   for (sheet, speed, said) in [
     (5, "2.01 kn", too_tight),
     (17, "3.39 kn", too_tight),
     (35, "4.29 kn", too_tight),
     (90, "4.79 kn", "With the wind behind, the sail is simply pushed along."),
   ] {
-    reading.slide(tab, "Sail", sheet)
+    slide(tab, "Sail", sheet)
     expect readings(tab)[2] == speed and tab.texts(css(".callout")) == [said]
     expect tab.attribute(css(".sail g"), "transform") == "scale(0.7 1)"
   }
 
   for (heading, sheet, said) in [(170, 17, too_tight), (120, 85, "The sail is drawing.")] {
-    reading.slide(tab, "Heading", heading)
-    reading.slide(tab, "Sail", sheet)
+    slide(tab, "Heading", heading)
+    slide(tab, "Sail", sheet)
     expect tab.has_text(css(".callout"), said)
   }
 }

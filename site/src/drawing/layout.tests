@@ -1,5 +1,6 @@
 import test_tabs { css }
-import ../reading { are_readable, open_chapter, run_race, set_race }
+import ../driving { open_chapter, run_race, set_race }
+import ../reading { are_readable }
 import ../rules/course { Mark, Spot }
 
 fn is_clear(words: Layout) -> Bool {

@@ -1,6 +1,7 @@
 import json
 import test_tabs { css }
-import ../reading { are_readable, open_chapter }
+import ../driving { open_chapter, run_race, set_race }
+import ../reading { are_readable }
 import ../rules/course { Course, Spot }
 import ../rules/survey { Survey }
 
@@ -71,8 +72,8 @@ test "with one tack or two, every long leg of a course that can be sailed has ro
 test "after a race every label says that it's the reader's, until her trail is gone"
     with test_tabs {
   tab = open_chapter("The race")
-  reading.set_race(tab, (0, 400), 0, [(165, 100)])
-  _ = reading.run_race(tab)
+  set_race(tab, (0, 400), 0, [(165, 100)])
+  _ = run_race(tab)
   expect tab.texts(css(".leg-label"))
     == ["you: heading 48° track 59° · 88 s", "you: too close track 29°"]
   tab.press_in("Turn 1", "shift+right")

@@ -1,6 +1,9 @@
 // What holds of the drawing in every chapter, whichever pointer is on it.
 import test_tabs { BrowserTab, css }
-import ../reading { center, on_screen, open_on_screen, scroll_to, scrolled }
+import ../driving {
+  drag_on_screen, drag_point, move_mouse, open_on_screen, run_race, scroll_to, set_race, swipe,
+}
+import ../reading { center, on_screen, saved, scrolled }
 
 with test_tabs
 
@@ -20,8 +23,8 @@ const drags = [
 fn open_in_use(title: Str, size: (Int, Int), has_touch: Bool = false) -> BrowserTab {
   tab = open_on_screen(title, size, has_touch: has_touch)
   if title == "The race" {
-    reading.set_race(tab, (0, 400), 0, [(330, 200)])
-    _ = reading.run_race(tab)
+    set_race(tab, (0, 400), 0, [(330, 200)])
+    _ = run_race(tab)
   }
 
   tab
@@ -41,7 +44,7 @@ test "every drawing stays still on the screen while it's dragged, however the pa
   from = center(tab, drag.handle)
   scroll_up_to(tab, from, drag.to)
   words = tab.texts(css(".panel, .coach"))
-  expect reading.drag_on_screen(tab, on_screen(tab, from), on_screen(tab, drag.to), 4)
+  expect drag_on_screen(tab, on_screen(tab, from), on_screen(tab, drag.to), 4)
   expect tab.texts(css(".panel, .coach")) != words
 }
 
@@ -50,7 +53,7 @@ test "a double click that calls off a race adds one turn, and the room comes bac
   tab = open_in_use("The race", each((1280, 720), (768, 1024)))
   scroll_up_to(tab, (-200, -300), (-200, -300))
   (stage, sea) = (tab.bounding_box(css(".stage")), on_screen(tab, (-200, -300)))
-  for _ in 0..2 { expect reading.drag_on_screen(tab, sea, sea, 1) }
+  for _ in 0..2 { expect drag_on_screen(tab, sea, sea, 1) }
   expect tab.bounding_box(css(".stage")) == stage and tab.count(css(".turn")) == 2
 
   kept = tab.bounding_box(css(".chapter")).height
@@ -64,7 +67,7 @@ test "a drawing stays still when it's let go, though that adds words above it or
   tab = open_on_screen("Speed diagram", size)
   scroll_to(tab, scroll)
   (top, best) = (tab.bounding_box(css(".stage")).y, on_screen(tab, (149, -134)))
-  expect reading.drag_on_screen(tab, best, best, 1)
+  expect drag_on_screen(tab, best, best, 1)
   test_tabs.wait(100ms)
   expect tab.has_text(css(".intro"), "48°") and tab.bounding_box(css(".stage")).y.is_near(top, 1.0)
 }
@@ -73,7 +76,7 @@ test "a chapter that's opened in the middle of a drag has its usual layout" {
   tab = open_on_screen("Speed diagram", (768, 1024))
   usual = tab.bounding_boxes(css(".chapter, .stage"))
   tab.click("The race")
-  reading.move_mouse(tab, on_screen(tab, (200, -300)))
+  move_mouse(tab, on_screen(tab, (200, -300)))
   tab.pointer_down()
   tab.press_in("The race", "left")
   expect tab.bounding_boxes(css(".chapter, .stage")) == usual
@@ -84,7 +87,7 @@ test "a drawing that's held stays still when the page is scrolled, and nothing i
   tab = open_in_use("The race", each((1280, 720), (768, 1024)))
   scroll_to(tab, 400.0)
   (stage, course) = (tab.bounding_box(css(".stage")), tab.stored(:local, "jangada-course"))
-  reading.move_mouse(tab, on_screen(tab, (330, -200)))
+  move_mouse(tab, on_screen(tab, (330, -200)))
   tab.pointer_down()
   tab.press("pageup")
   test_tabs.wait(1s)
@@ -100,16 +103,14 @@ fn handles(tab: BrowserTab) -> List<Vector> {
 }
 
 // All that a reader could lose: the figures, the words and what's saved.
-fn work(tab: BrowserTab) -> List<Text> {
-  tab.texts(css(".readings, .panel, .coach")) + reading.saved(tab)
-}
+fn work(tab: BrowserTab) -> List<Text> { tab.texts(css(".readings, .panel, .coach")) + saved(tab) }
 
 // Swipes from a place on the page, and returns whether the page followed the finger.
 fn scrolls(tab: BrowserTab, from: Vector, by: Vector) -> Bool {
   scroll_to(tab, from.y - 200.0)
   before = scrolled(tab)
   start = from - Vector { y: before }
-  reading.swipe(tab, start, start + by)
+  swipe(tab, start, start + by)
   (before - scrolled(tab)) / by.y > 0.5
 }
 
@@ -149,7 +150,7 @@ test "a finger drags every handle from the edge of its reach, and doesn't scroll
   for i in 0..handles(tab).size {
     grip = handles(tab)[i]
     from = grip + Vector { y: -36.0 * scale }
-    reading.swipe(tab, from, from + Vector { x: -20.0, y: 60.0 })
+    swipe(tab, from, from + Vector { x: -20.0, y: 60.0 })
     expect scrolled(tab) == 200.0 and handles(tab)[i] != grip
   }
 }
@@ -159,7 +160,7 @@ test "a tap, or a drag that sets off sideways, does with a finger what it does w
   (title, to) = (each("Speed diagram", "The race"), each((-200, -100), (100, -160)))
   (phone, desk) = (open_on_screen(title, (1280, 800)), test_tabs.open_tab("/", browser: "desk"))
   desk.click(title)
-  reading.swipe(phone, on_screen(phone, (-200, -100)), on_screen(phone, to))
-  reading.drag(desk, (-200, -100), to)
-  expect reading.saved(phone).size == 1 and work(phone) == work(desk)
+  swipe(phone, on_screen(phone, (-200, -100)), on_screen(phone, to))
+  drag_point(desk, (-200, -100), to)
+  expect saved(phone).size == 1 and work(phone) == work(desk)
 }

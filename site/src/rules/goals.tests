@@ -1,6 +1,6 @@
 // A goal is met just when the figures that the page prints do what it asks.
 import ../figures
-import ../reading
+import ../reading { angles_in }
 import ./boat { Setting }
 import ./survey { Survey }
 import ./vector
@@ -38,7 +38,7 @@ test "a run's goals agree with its figures" {
 
 test "a lesson that names an angle gives the best heading, and then the track that sails it" {
   model = Survey()
-  advice = Goal.all.map(goal => reading.angles_in(lesson(goal))).filter(said => said.size > 0)
+  advice = Goal.all.map(goal => angles_in(lesson(goal))).filter(said => said.size > 0)
   expect not advice.is_empty()
   for said in advice {
     drawn = vector.toward(F64(said[said.size - 1]), 100.0)
