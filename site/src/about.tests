@@ -1,7 +1,7 @@
 import json
 import test_tabs { BrowserTab, css, open_tab, role }
 import ./driving { open_chapter, races_hard, run_race, set_race, slide }
-import ./reading { center }
+import ./reading { place_of }
 import ./rules/goals { Chapter }
 import ./rules/notes { Notes }
 
@@ -22,7 +22,7 @@ test "starting over asks first, and then erases all that the reader made" with t
   expect tab.count(css(".point")) == 0 and tab.count(css(".done")) == 0
   tab.click("The race")
   expect tab.count(css(".turn")) == 0
-  expect center(tab, ".mark") == (0, -400) and tab.is_disabled("Usual race")
+  expect place_of(tab, ".mark") == (0, 400) and tab.is_disabled("Usual race")
   expect not tab.is_checked(races_hard)
 }
 

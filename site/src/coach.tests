@@ -1,8 +1,9 @@
 import test_tabs { BrowserTab, css }
 import ./driving {
-  click_point, drag_point, open_chapter, races_hard, run_race, set_current, set_race, slide,
+  click_place, drag_place, open_chapter, races_hard, run_race, set_current, set_race, slide,
 }
 import ./reading { angles_in, readings }
+import ./rules/places { Place }
 
 with test_tabs
 
@@ -59,12 +60,12 @@ test "the diagram's goals follow the points" {
 
 test "a race counts only once it's over, and a dead heat isn't a win" {
   tab = open_chapter("The race")
-  for turn in [(165, -100), (-165, -300)] { click_point(tab, turn) }
+  for turn in [(165, 100), (-165, 300)] { click_place(tab, turn) }
   tab.click("Start the race")
   expect ticked(tab) == []
   tab.click("Skip to the end")
   tab.click("Clear")
-  click_point(tab, (330, -200))
+  click_place(tab, (330, 200))
   expect ticked(tab) == [:finish]
   tab.click("Start the race")
   tab.click("Skip to the end")
@@ -75,7 +76,7 @@ test "a winning course that's drawn after a lost race still has to be raced" {
   tab = open_chapter("The race")
   tab.click("Start the race")
   tab.click("Skip to the end")
-  click_point(tab, (330, -200))
+  click_place(tab, (330, 200))
   expect ticked(tab) == []
 }
 
@@ -138,9 +139,9 @@ test "180° left and right are one of the eight headings, and not two" {
 
 test "one tack that pinches doesn't beat her, and losing takes back no tick" {
   tab = open_chapter("The race")
-  click_point(tab, (290, -200))
+  click_place(tab, (290, 200))
   for (from, to, goals_met) in [(290, 290, 1), (290, 330, 2), (330, 290, 2)] {
-    drag_point(tab, (from, -200), (to, -200))
+    drag_place(tab, (from, 200), (to, 200))
     tab.click("Start the race")
     tab.click("Skip to the end")
     expect ticked(tab) == [Goal.finish, :win][..goals_met]
@@ -152,7 +153,7 @@ test "one tack that pinches doesn't beat her, and losing takes back no tick" {
 test "a win earns the ticks for its mark and its current, and nothing less than a win does" {
   set_time_limit(120s)
   won = [Goal.finish, :win]
-  races: List<((Int, Int), Int, List<(Int, Int)>, List<Goal>)> = [
+  races: List<(Place, Int, List<Place>, List<Goal>)> = [
     ((200, 400), 0, [(-230, 140)], won + [Goal.win_to_side]),
     ((0, 400), 10, [(-305, 255)], won + [Goal.win_in_current]),
     ((-100, 400), -5, [(287, 199)], won + [Goal.win_to_side, :win_in_current]),

@@ -1,8 +1,8 @@
 // Helpers that open the page and work it. Those that read it back are in reading.tests.
 import json
 import test_tabs { BrowserTab, css, open_tab, role }
-import ./reading { on_screen, scrolled }
-import ./rules/course { Course, Spot }
+import ./reading { Point, point_of, point_on_screen, scrolled }
+import ./rules/places { Place, course_of }
 import ./rules/vector { Vector }
 
 pub fn open_chapter(title: Str) -> BrowserTab {
@@ -24,22 +24,20 @@ pub fn slide(tab: BrowserTab, slider: Str, amount: Int) {
   tab.type(css("input[aria-label='{slider}']"), "{amount}")
 }
 
-pub fn set_current(tab: BrowserTab, knots: Str) {
-  tab.type(css("input[aria-label='Current']"), knots)
+fn move_to_point(tab: BrowserTab, point: Point) {
+  tab.point_at(css(".stage"), F64(point.0), F64(point.1))
 }
 
-pub const races_hard = "Iracema races hard"
-
-pub fn drag_point(tab: BrowserTab, from: (Int, Int), to: (Int, Int)) {
-  tab.point_at(css(".stage"), F64(from.0), F64(from.1))
+pub fn drag_point(tab: BrowserTab, from: Point, to: Point) {
+  move_to_point(tab, from)
   tab.pointer_down()
-  tab.point_at(css(".stage"), F64(to.0), F64(to.1))
+  move_to_point(tab, to)
   tab.pointer_up()
 }
 
-pub fn click_point(tab: BrowserTab, point: (Int, Int)) { drag_point(tab, point, point) }
+pub fn click_point(tab: BrowserTab, point: Point) { drag_point(tab, point, point) }
 
-pub fn tap_point(tab: BrowserTab, point: (Int, Int)) {
+pub fn tap_point(tab: BrowserTab, point: Point) {
   tab.finger_down(css(".stage"), F64(point.0), F64(point.1))
   tab.finger_up()
 }
@@ -50,8 +48,8 @@ pub fn scroll_to(tab: BrowserTab, pixels: F64) {
 }
 
 // Scrolls a point of the drawing to this many pixels from the window's top, or as near as it can.
-pub fn scroll_point_to(tab: BrowserTab, point: (Int, Int), y: F64) {
-  scroll_to(tab, scrolled(tab) + on_screen(tab, point).y - y)
+pub fn scroll_point_to(tab: BrowserTab, point: Point, y: F64) {
+  scroll_to(tab, scrolled(tab) + point_on_screen(tab, point).y - y)
 }
 
 // A hand stays where it is in the window, whatever the page does under it.
@@ -82,17 +80,32 @@ pub fn swipe(tab: BrowserTab, from: Vector, to: Vector) {
   tab.finger_up()
 }
 
-// Sets a race as another tab would. A place is (meters to the right, meters upwind), and the
-// current is in tenths of a knot.
-pub fn set_race(tab: BrowserTab, mark: (Int, Int), current: Int, turns: [(Int, Int)]) {
-  drawn = Course {
-    turns: turns.map(((across, upwind)) => Spot { across, upwind }),
-    mark: Spot { across: mark.0, upwind: mark.1 },
-    current,
-  }
+// The rest are for the race, and take places in the bay where those above take points.
 
-  tab.store(:local, "jangada-course", json.encode(drawn))
+pub fn click_place(tab: BrowserTab, place: Place) { click_point(tab, point_of(place)) }
+
+pub fn drag_place(tab: BrowserTab, from: Place, to: Place) {
+  drag_point(tab, point_of(from), point_of(to))
 }
+
+// Presses the mouse's button, and keeps it down.
+pub fn hold_place(tab: BrowserTab, place: Place) {
+  move_to_place(tab, place)
+  tab.pointer_down()
+}
+
+pub fn move_to_place(tab: BrowserTab, place: Place) { move_to_point(tab, point_of(place)) }
+
+// Sets a race as another tab would. The current is in tenths of a knot.
+pub fn set_race(tab: BrowserTab, mark: Place, current: Int, turns: [Place]) {
+  tab.store(:local, "jangada-course", json.encode(course_of(turns, mark: mark, current: current)))
+}
+
+pub fn set_current(tab: BrowserTab, knots: Str) {
+  tab.type(css("input[aria-label='Current']"), knots)
+}
+
+pub const races_hard = "Iracema races hard"
 
 // Races to the end, and returns the result.
 pub fn run_race(tab: BrowserTab) -> Text {

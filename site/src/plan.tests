@@ -1,8 +1,10 @@
 import test_tabs { BrowserTab, css }
 import ./driving {
-  click_point, drag_point, open_chapter, races_hard, run_race, set_current, set_race,
+  click_place, drag_place, hold_place, move_to_place, open_chapter, races_hard, run_race,
+  set_current, set_race,
 }
-import ./reading { center, readings }
+import ./reading { place_of, readings, turn_places }
+import ./rules/places { Place }
 
 with test_tabs
 
@@ -10,8 +12,8 @@ type Edit = click | drag | add | nudge | delete | remove | clear | undo
 
 fn make(tab: BrowserTab, change: Edit) {
   match change {
-    :click => click_point(tab, (300, -200))
-    :drag => drag_point(tab, (200, -100), (250, -120))
+    :click => click_place(tab, (300, 200))
+    :drag => drag_place(tab, (200, 100), (250, 120))
     :add => tab.click("Add turn")
     :nudge => tab.press_in("Turn 1", "left")
     :delete => tab.press_in("Turn 1", "delete")
@@ -19,10 +21,6 @@ fn make(tab: BrowserTab, change: Edit) {
     :clear => tab.click("Clear")
     :undo => tab.click("Undo")
   }
-}
-
-fn turns(tab: BrowserTab) -> List<(Int, Int)> {
-  List.filled_by(tab.count(css(".turn")), turn => center(tab, "#turn-{turn}"))
 }
 
 fn open_with_two_turns() -> BrowserTab {
@@ -34,78 +32,75 @@ fn open_with_two_turns() -> BrowserTab {
 test "every kind of change to the course lasts through a reload" {
   set_time_limit(120s)
   tab = open_with_two_turns()
-  before = turns(tab)
+  before = turn_places(tab)
   make(tab, Edit.all[each(0..Edit.all.size)])
-  after = turns(tab)
+  after = turn_places(tab)
   tab.reload()
   tab.click("The race")
-  expect after != before and turns(tab) == after
+  expect after != before and turn_places(tab) == after
 }
 
 test "two tabs draw the same course, and neither can undo the other's work" {
   one = open_with_two_turns()
   other = open_chapter("The race")
-  expect turns(other) == turns(one)
+  expect turn_places(other) == turn_places(one)
   make(other, :delete)
-  expect turns(one) == [(-200, -300)]
+  expect turn_places(one) == [(-200, 300)]
   expect one.is_disabled("Undo") and one.is_disabled("Remove turn")
 }
 
 test "a drag stops if another tab changes the course" {
   tab = open_with_two_turns()
-  tab.point_at(css(".stage"), -200.0, -300.0)
-  tab.pointer_down()
+  hold_place(tab, (-200, 300))
   tab.store(:local, "jangada-course", `{"turns":[{"across":330,"upwind":200}]}`)
-  tab.point_at(css(".stage"), -100.0, -300.0)
+  move_to_place(tab, (-100, 300))
   tab.pointer_up()
-  expect turns(tab) == [(330, -200)]
+  expect turn_places(tab) == [(330, 200)]
 }
 
 test "a drag of the mark stops if another tab changes the race" {
   tab = open_chapter("The race")
-  tab.point_at(css(".stage"), 0.0, -400.0)
-  tab.pointer_down()
-  tab.point_at(css(".stage"), 50.0, -400.0)
+  hold_place(tab, (0, 400))
+  move_to_place(tab, (50, 400))
   set_race(tab, (-200, 300), 0, [])
-  tab.point_at(css(".stage"), 100.0, -400.0)
+  move_to_place(tab, (100, 400))
   tab.pointer_up()
-  expect center(tab, ".mark") == (-200, -300) and tab.is_disabled("Undo")
+  expect place_of(tab, ".mark") == (-200, 300) and tab.is_disabled("Undo")
 }
 
 test "a saved mark or current that couldn't have been set is set aside" {
   tab = open_chapter("The race")
   tab.store(:local, "jangada-course", each(`{"mark":{"across":0,"upwind":0}}`, `{"current":11}`))
-  expect center(tab, ".mark") == (0, -400) and tab.is_disabled("Usual race")
+  expect place_of(tab, ".mark") == (0, 400) and tab.is_disabled("Usual race")
 }
 
 test "a course can be drawn when nothing can be saved" {
   tab = open_chapter("The race")
   tab.set_storage_full(true)
   for change in [Edit.add, :add, :clear, :undo] { make(tab, change) }
-  expect turns(tab) == [(200, -100), (-200, -300)]
+  expect turn_places(tab) == [(200, 100), (-200, 300)]
 }
 
 test "a saved course that leaves the bay is set aside" {
   tab = open_chapter("The race")
   tab.store(:local, "jangada-course", `{"turns":[{"across":999,"upwind":200}]}`)
   make(tab, :add)
-  expect turns(tab) == [(200, -100)]
+  expect turn_places(tab) == [(200, 100)]
 }
 
 test "a turn that's still held when the chapter changes is kept" {
   tab = open_chapter("The race")
-  tab.point_at(css(".stage"), 170.0, -100.0)
-  tab.pointer_down()
+  hold_place(tab, (170, 100))
   tab.press_in("The race", "left")
   tab.pointer_up()
   tab.click("The race")
   expect not tab.is_disabled("Undo")
-  expect turns(open_chapter("The race")) == [(170, -100)]
+  expect turn_places(open_chapter("The race")) == [(170, 100)]
 }
 
 // Where the mark is, and what the slider says of the current.
-fn race(tab: BrowserTab) -> ((Int, Int), Text) {
-  (center(tab, ".mark"), tab.texts(css(".slider b"))[0])
+fn race(tab: BrowserTab) -> (Place, Text) {
+  (place_of(tab, ".mark"), tab.texts(css(".slider b"))[0])
 }
 
 test "an old course opens in the usual race, and a new race is kept, restored and undone" {
@@ -114,21 +109,21 @@ test "an old course opens in the usual race, and a new race is kept, restored an
   tab.reload()
   tab.click("The race")
   _ = run_race(tab)
-  expect race(tab) == ((0, -400), "none") and readings(tab)[2..] == ["360 s", "371 s"]
+  expect race(tab) == ((0, 400), "none") and readings(tab)[2..] == ["360 s", "371 s"]
 
-  drag_point(tab, (0, -400), (200, -400))
+  drag_place(tab, (0, 400), (200, 400))
   set_current(tab, "-0.5")
   tab.reload()
   tab.click("The race")
-  expect race(tab) == ((200, -400), "0.5 kn to the left") and turns(tab) == [(330, -200)]
+  expect race(tab) == ((200, 400), "0.5 kn to the left") and turn_places(tab) == [(330, 200)]
   expect race(open_chapter("The race")) == race(tab)
 
   tab.click("Usual race")
-  expect race(tab) == ((0, -400), "none") and readings(tab)[2] == "360 s"
+  expect race(tab) == ((0, 400), "none") and readings(tab)[2] == "360 s"
   tab.click("Undo")
-  expect race(tab) == ((200, -400), "0.5 kn to the left") and turns(tab) == [(330, -200)]
+  expect race(tab) == ((200, 400), "0.5 kn to the left") and turn_places(tab) == [(330, 200)]
   tab.click("Clear")
-  expect race(tab) == ((200, -400), "0.5 kn to the left") and turns(tab) == []
+  expect race(tab) == ((200, 400), "0.5 kn to the left") and turn_places(tab) == []
 }
 
 // Presses on the current's slider and moves along it, by shares of its length, without letting go.
@@ -165,12 +160,11 @@ test "a current that's still held when the chapter changes is kept" {
 
 test "a mark that's still held when the chapter changes is kept" {
   tab = open_chapter("The race")
-  tab.point_at(css(".stage"), 0.0, -400.0)
-  tab.pointer_down()
-  tab.point_at(css(".stage"), -120.0, -300.0)
+  hold_place(tab, (0, 400))
+  move_to_place(tab, (-120, 300))
   tab.press_in("The race", "left")
   tab.pointer_up()
-  expect race(open_chapter("The race")).0 == (-120, -300)
+  expect race(open_chapter("The race")).0 == (-120, 300)
 }
 
 test "an old course opens with the switch off, and the switch is kept, turned off and undone" {
@@ -188,11 +182,11 @@ test "an old course opens with the switch off, and the switch is kept, turned of
   expect tab.is_checked(races_hard) and readings(tab)[2] == "273 s"
 
   tab.click("Clear")
-  expect tab.is_checked(races_hard) and turns(tab) == []
+  expect tab.is_checked(races_hard) and turn_places(tab) == []
   tab.click("Usual race")
-  expect not tab.is_checked(races_hard) and race(tab).0 == (0, -400)
+  expect not tab.is_checked(races_hard) and race(tab).0 == (0, 400)
   tab.click("Undo")
-  expect tab.is_checked(races_hard) and race(tab).0 == (100, -300)
+  expect tab.is_checked(races_hard) and race(tab).0 == (100, 300)
 }
 
 test "the switch is off at first, makes the race unusual by itself, and is one step to undo" {
@@ -208,10 +202,10 @@ test "no change to the turns, the mark or the current turns the switch off" {
   tab = open_with_two_turns()
   tab.click(races_hard)
   tab.press_in("The mark", "left")
-  drag_point(tab, (-5, -400), (50, -400))
+  drag_place(tab, (-5, 400), (50, 400))
   set_current(tab, "0.5")
   for change in [Edit.click, :drag, :add, :nudge, :delete, :clear] { make(tab, change) }
-  expect tab.is_checked(races_hard) and race(tab) == ((50, -400), "0.5 kn to the right")
+  expect tab.is_checked(races_hard) and race(tab) == ((50, 400), "0.5 kn to the right")
 }
 
 test "two tabs share the switch, and one calls off the other's race with it" {
@@ -220,7 +214,7 @@ test "two tabs share the switch, and one calls off the other's race with it" {
   other.click(races_hard)
   expect one.is_checked(races_hard) and one.count(css(".result")) == 0 and one.is_disabled("Undo")
   one.click(races_hard)
-  expect not other.is_checked(races_hard) and turns(other) == [(200, -100), (-200, -300)]
+  expect not other.is_checked(races_hard) and turn_places(other) == [(200, 100), (-200, 300)]
 }
 
 test "the switch is the next stop after the current, and the space bar works it" {
@@ -235,11 +229,10 @@ test "the switch is the next stop after the current, and the space bar works it"
 
 test "a key that works the switch in the middle of a drag keeps both, as two steps" {
   tab = open_chapter("The race")
-  tab.point_at(css(".stage"), 170.0, -100.0)
-  tab.pointer_down()
+  hold_place(tab, (170, 100))
   tab.press_in(races_hard, "space")
   tab.pointer_up()
-  expect tab.is_checked(races_hard) and turns(tab) == [(170, -100)]
+  expect tab.is_checked(races_hard) and turn_places(tab) == [(170, 100)]
   tab.click("Undo")
-  expect not tab.is_checked(races_hard) and turns(tab) == [(170, -100)]
+  expect not tab.is_checked(races_hard) and turn_places(tab) == [(170, 100)]
 }

@@ -3,7 +3,7 @@ import test_tabs { BrowserTab, css }
 import ../driving {
   drag_point, open_chapter, open_on_screen, scroll_point_to, slide, swipe, tap_point,
 }
-import ../reading { are_readable, center, numbers, on_screen, readings, scrolled, tip }
+import ../reading { are_readable, center, numbers, point_on_screen, readings, scrolled, tip }
 
 with test_tabs
 
@@ -186,7 +186,7 @@ test "on a phone, a swipe away from the ring scrolls and adds no point, and a ta
   set_time_limit(120s)
   tab = open_on_screen("Speed diagram", each((844, 390), (390, 844)), has_touch: true)
   scroll_point_to(tab, (173, -100), 300.0)
-  (from, before) = (on_screen(tab, (173, -100)), scrolled(tab))
+  (from, before) = (point_on_screen(tab, (173, -100)), scrolled(tab))
   swipe(tab, from, from + Vector { y: -100.0 })
   expect scrolled(tab) > before and tab.count(css(".point")) == 0
   tap_point(tab, (173, -100))

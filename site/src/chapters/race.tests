@@ -1,35 +1,34 @@
-import json
 import test_tabs { BrowserTab, css, wait }
-import ../driving { click_point, open_chapter, races_hard, run_race, set_current, set_race, slide }
-import ../reading { angles_in, numbers, readings }
-import ../rules/course { Course, Spot }
+import ../driving { click_place, open_chapter, races_hard, run_race, set_current, set_race, slide }
+import ../reading { angles_in, boat_place, places_along, readings }
+import ../rules/places { Place }
 import ../rules/survey { Survey }
 import ../rules/vector { toward }
 import ../rules/zigzags { Scatter }
 
 with test_tabs
 
-fn start_race(turns: [(Int, Int)]) -> BrowserTab {
+fn start_race(turns: [Place]) -> BrowserTab {
   tab = open_chapter("The race")
   tab.set_frame_rate(5)
-  for turn in turns { click_point(tab, turn) }
+  for turn in turns { click_place(tab, turn) }
   tab.click("Start the race")
   tab
 }
 
-fn result_of(turns: [(Int, Int)]) -> List<Text> {
+fn result_of(turns: [Place]) -> List<Text> {
   tab = start_race(turns)
   tab.click("Skip to the end")
   tab.texts(css(".callout strong"))
 }
 
 test "one tack at the best angle beats two" {
-  tab = start_race([(330, -200)])
+  tab = start_race([(330, 200)])
   wait(4s)
 
   // The first leg gains 200 m in 175 s.
   clock = tab.texts(css(".clock"))[0].cut(' ').0.to_int() else 0
-  upwind = -numbers(tab, ".racer.ink-plain .jangada", "transform")[1]
+  upwind = boat_place(tab, "plain").1
   expect 90 < clock < 120 and (upwind - clock * 200 / 175).abs() <= 2
   expect readings(tab)[3] == "?"
 
@@ -38,21 +37,21 @@ test "one tack at the best angle beats two" {
   expect tab.texts(css(".callout")) == [
     "You win by 11 seconds! You spent 1 s less sailing, and 10 s less turning. Iracema zigzagged, starting to the left, and tacked twice. She held a heading of 48° on a track of 59°, sailing for 351 s and tacking for 20 s.",
   ]
-  expect numbers(tab, ".ink-felt .trail", "points")[..8] == [0, 0, -165, -100, 165, -300, 0, -400]
+  expect places_along(tab, ".ink-felt .trail")[..4] == [(0, 0), (-165, 100), (165, 300), (0, 400)]
 }
 
 test "her own course is a dead heat" {
-  expect result_of([(-165, -100), (165, -300)]) == ["A dead heat!"]
+  expect result_of([(-165, 100), (165, 300)]) == ["A dead heat!"]
 }
 
 test "more tacks lose" {
   // These legs take 35 + 4 × 70 + 35 seconds, with five tacks between them.
-  busy = [(66, -40), (-66, -120), (66, -200), (-66, -280), (66, -360)]
+  busy = [(66, 40), (-66, 120), (66, 200), (-66, 280), (66, 360)]
   expect result_of(busy) == ["Iracema wins by 29 seconds."]
 }
 
 test "both tables of legs add up to their finish times" {
-  tab = start_race([(165, -100), (-165, -300)])
+  tab = start_race([(165, 100), (-165, 300)])
   tab.click("Skip to the end")
   tab.click(css("summary", text: "Your legs, one by one"))
   tab.click(css("summary", text: "Iracema’s legs"))
@@ -68,27 +67,25 @@ test "both tables of legs add up to their finish times" {
 }
 
 test "the clock stops on the slower boat's finish time, with both boats at the mark" {
-  busy: List<(Int, Int)> = [(66, -40), (-66, -120), (66, -200), (-66, -280), (66, -360)]
-  (turns, clock) = each((busy, "400 s"), ([(330, -200)], "371 s"))
+  busy: List<Place> = [(66, 40), (-66, 120), (66, 200), (-66, 280), (66, 360)]
+  (turns, clock) = each((busy, "400 s"), ([(330, 200)], "371 s"))
   tab = start_race(turns)
   tab.click("Skip to the end")
   expect tab.texts(css(".clock")) == [clock]
-  for ink in ["plain", "felt"] {
-    expect numbers(tab, ".racer.ink-{ink} .jangada", "transform")[..2] == [0, -400]
-  }
+  for ink in ["plain", "felt"] { expect boat_place(tab, ink) == (0, 400) }
 }
 
 test "a boat gets no further than a leg that's too close" {
-  tab = start_race([(165, -100)])
+  tab = start_race([(165, 100)])
   tab.click("Skip to the end")
   expect tab.is_visible("You got stuck on leg 2, too close to the wind.")
-  expect numbers(tab, ".racer.ink-plain .jangada", "transform")[..2] == [165, -100]
+  expect boat_place(tab, "plain") == (165, 100)
 }
 
 test "changing the course calls off the race, and takes down its result" {
-  tab = start_race([(330, -200)])
+  tab = start_race([(330, 200)])
   wait(2s)
-  click_point(tab, (-100, -380))
+  click_place(tab, (-100, 380))
   expect tab.is_visible("Start the race") and tab.count(css(".clock")) == 0
   tab.click("Start the race")
   tab.click("Skip to the end")
@@ -104,20 +101,19 @@ test "a double click doesn't skip the race" {
 }
 
 test "touching a turn without moving it leaves the result up" {
-  tab = start_race([(330, -200)])
+  tab = start_race([(330, 200)])
   tab.click("Skip to the end")
-  click_point(tab, (330, -200))
+  click_place(tab, (330, 200))
   expect tab.count(css(".result")) == 1
 }
 
 test "a zigzag that's ended with a click on the mark reaches the mark" {
-  expect result_of([(330, -200), (1, -397)]) == ["You win by 11 seconds!"]
+  expect result_of([(330, 200), (1, 397)]) == ["You win by 11 seconds!"]
 }
 
 test "legs across the wind and down it show their tracks too" {
   tab = open_chapter("The race")
-  turns = [(-300, 150), (100, 150), (100, 0)].map(((across, upwind)) => Spot { across, upwind })
-  tab.store(:local, "jangada-course", json.encode(Course { turns }))
+  set_race(tab, (0, 400), 0, [(-300, 150), (100, 150), (100, 0)])
   tab.click("Your legs, one by one")
   angles: List<List<Int>> = [[54, 63], [85, 90], [180, 180], [14]]
   expect tab.texts(css("tbody tr")).map(row => angles_in(row)) == angles
@@ -142,14 +138,14 @@ test "wherever the race names a heading to follow, it gives the track to draw fo
 }
 
 // The result, up to the story of Iracema's race.
-fn outcome_of(turns: [(Int, Int)]) -> Text {
+fn outcome_of(turns: [Place]) -> Text {
   tab = start_race(turns)
   tab.click("Skip to the end")
   tab.texts(css(".result"))[0].cut_text(" Iracema zigzagged").0
 }
 
 test "a boat that pinches loses more in sailing than it saves in turning" {
-  tab = start_race([(290, -200)])
+  tab = start_race([(290, 200)])
   tab.click("Skip to the end")
   expect tab.texts(css(".leg-label")) == List.filled(2, "you: heading 42° track 55° · 183 s")
   expect readings(tab) == ["366 s", "10 s", "376 s", "371 s"]
@@ -158,27 +154,27 @@ test "a boat that pinches loses more in sailing than it saves in turning" {
 }
 
 test "her course's mirror image is level in both sailing and turning" {
-  expect outcome_of([(165, -100), (-165, -300)])
+  expect outcome_of([(165, 100), (-165, 300)])
     == "A dead heat! You were level in both sailing and turning."
 }
 
 test "a dead heat that isn't level says where the seconds went" {
-  expect outcome_of([(294, -201)])
+  expect outcome_of([(294, 201)])
     == "A dead heat! You spent 10 s more sailing, and 10 s less turning."
 }
 
 test "the result says so when just the sailing is level" {
-  expect outcome_of([(321, -201)])
+  expect outcome_of([(321, 201)])
     == "You win by 10 seconds! You were level in sailing, and spent 10 s less turning."
 }
 
 test "the result says so when just the turning is level" {
-  expect outcome_of([(145, -100), (-145, -300)])
+  expect outcome_of([(145, 100), (-145, 300)])
     == "Iracema wins by 16 seconds. You spent 16 s more sailing, and were level in turning."
 }
 
 test "a stuck boat's result compares no seconds" {
-  expect outcome_of([(238, -200)]) == "You got stuck on leg 1, too close to the wind."
+  expect outcome_of([(238, 200)]) == "You got stuck on leg 1, too close to the wind."
 }
 
 // The seconds that a result's words give for sailing or for turning. Fewer are negative.
@@ -204,7 +200,7 @@ test "for any two finishes, the differences in the words add up to the margin" (
 }
 
 test "on a phone, every column of both tables shows without scrolling" {
-  tab = start_race([(340, -20), (-340, -190), (340, -440)])
+  tab = start_race([(340, 20), (-340, 190), (340, 440)])
   tab.resize(390, 800)
   tab.click("Skip to the end")
   for table in ["Your legs, one by one", "Iracema’s legs"] {
@@ -237,9 +233,7 @@ test "with the mark to one side, a short tack and a long one beat her" {
     "2 48° left 59° 10 s 122 s 246 s",
     "3 48° right 59° 10 s 114 s 370 s",
   ]
-  for ink in ["plain", "felt"] {
-    expect numbers(tab, ".racer.ink-{ink} .jangada", "transform")[..2] == [200, -400]
-  }
+  for ink in ["plain", "felt"] { expect boat_place(tab, ink) == (200, 400) }
 }
 
 test "in a current, her two tracks differ, and she starts against it" {
@@ -291,12 +285,12 @@ test "a leg that goes right with the bow to the left is a tack, and a stuck boat
 
   set_race(tab, (300, 400), 10, [(300, 120)])
   expect run_race(tab).starts_with("You got stuck on leg 2")
-  expect numbers(tab, ".racer.ink-plain .jangada", "transform")[..2] == [300, -120]
+  expect boat_place(tab, "plain") == (300, 120)
 }
 
 test "moving the mark calls off the race, and a click on it doesn't" {
-  tab = start_race([(330, -200)])
-  click_point(tab, (6, -392))
+  tab = start_race([(330, 200)])
+  click_place(tab, (6, 392))
   expect tab.is_visible("Skip to the end")
   tab.press_in("The mark", "left")
   expect tab.is_visible("Start the race") and tab.count(css(".clock")) == 0
@@ -306,12 +300,12 @@ test "moving the mark calls off the race, and a click on it doesn't" {
 }
 
 test "changing the current calls off the race" {
-  tab = start_race([(330, -200)])
+  tab = start_race([(330, 200)])
   set_current(tab, "-0.1")
   expect tab.is_visible("Start the race") and tab.count(css(".clock")) == 0
 }
 
-fn open_hard_race(mark: (Int, Int), current: Int, turns: [(Int, Int)]) -> BrowserTab {
+fn open_hard_race(mark: Place, current: Int, turns: [Place]) -> BrowserTab {
   tab = open_chapter("The race")
   set_race(tab, mark, current, turns)
   tab.click(races_hard)
@@ -319,8 +313,8 @@ fn open_hard_race(mark: (Int, Int), current: Int, turns: [(Int, Int)]) -> Browse
 }
 
 // The start, and the ends of her first legs, as her trail shows them.
-fn her_trail(tab: BrowserTab, legs: Int) -> List<Int> {
-  numbers(tab, ".ink-felt .trail", "points")[..2 * legs + 2]
+fn her_trail(tab: BrowserTab, legs: Int) -> List<Place> {
+  places_along(tab, ".ink-felt .trail")[..legs + 1]
 }
 
 test "racing hard, she's level with one tack at the best angle, and the switch calls off a race" {
@@ -329,7 +323,7 @@ test "racing hard, she's level with one tack at the best angle, and the switch c
     == "A dead heat! You were level in both sailing and turning. Iracema zigzagged, starting to the left, and tacked once. She held a heading of 48° on a track of 59°, sailing for 350 s and tacking for 10 s."
   expect readings(tab) == ["350 s", "10 s", "360 s", "360 s"]
   expect rows(tab)[2..] == ["1 48° left 59° 0 s 175 s 175 s", "2 48° right 59° 10 s 175 s 360 s"]
-  expect her_trail(tab, 2) == [0, 0, -330, -200, 0, -400]
+  expect her_trail(tab, 2) == [(0, 0), (-330, 200), (0, 400)]
 
   tab.click(races_hard)
   expect tab.count(css(".result")) == 0 and tab.count(css(".clock")) == 0
@@ -371,7 +365,7 @@ test "her table has two rows when she races hard, and three when she doesn't" {
   tab.click(css("summary", text: "Iracema’s legs"))
   expect tab.texts(css("tbody tr"))
     == ["1 48° right 59° 0 s 158 s 158 s", "2 48° left 59° 10 s 105 s 273 s"]
-  expect her_trail(tab, 2) == [0, 0, 298, -180, 100, -300]
+  expect her_trail(tab, 2) == [(0, 0), (298, 180), (100, 300)]
 
   tab.click(races_hard)
   _ = run_race(tab)
@@ -399,7 +393,7 @@ test "racing hard, she takes the straight leg only if it's as quick as one tack"
 test "racing hard, she stays on the chart where her longer side would run off it" {
   tab = open_hard_race((200, 400), 0, [])
   expect run_race(tab).contains("starting to the left, and tacked once.")
-  expect her_trail(tab, 2) == [0, 0, -230, -139, 200, -400] and readings(tab)[3] == "360 s"
+  expect her_trail(tab, 2) == [(0, 0), (-230, 139), (200, 400)] and readings(tab)[3] == "360 s"
   expect rows(tab)[1..] == ["1 48° left 59° 0 s 122 s 122 s", "2 48° right 59° 10 s 228 s 360 s"]
 }
 

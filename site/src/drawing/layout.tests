@@ -2,6 +2,7 @@ import test_tabs { css }
 import ../driving { open_chapter, run_race, set_race }
 import ../reading { are_readable }
 import ../rules/course { Mark, Spot }
+import ../rules/places { Place }
 
 fn is_clear(words: Layout) -> Bool {
   areas = words.areas()
@@ -61,7 +62,7 @@ test "on a phone, the chart's words can be read with the mark in any corner" wit
 
   // The two lines of the wind's key touch each other, but any other words on it would be found.
   words = ".stage text:not(.trade-wind text)"
-  for turns in [List<(Int, Int)>(), [turn]] {
+  for turns in [List<Place>(), [turn]] {
     set_race(tab, mark, 10, turns)
     expect are_readable(tab, words)
     _ = run_race(tab)

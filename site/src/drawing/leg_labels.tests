@@ -1,8 +1,8 @@
-import json
 import test_tabs { css }
 import ../driving { open_chapter, run_race, set_race }
 import ../reading { are_readable }
-import ../rules/course { Course, Spot }
+import ../rules/course { Course }
+import ../rules/places { Place, course_of }
 import ../rules/survey { Survey }
 
 // The chart before a race, and once both boats have gone as far as they can.
@@ -12,24 +12,20 @@ fn layouts_for(legs: [Leg]) -> List<Layout> {
   [layout.arrange(mark, Vector {}, none), layout.arrange(mark, you, mark)]
 }
 
-fn course_of(turns: [(Int, Int)]) -> Course {
-  Course { turns: turns.map(((across, upwind)) => Spot { across, upwind }) }
-}
-
 test "on a phone, the labels can be read before a race and after it" with test_tabs {
   set_time_limit(120s)
-  (drawn, labels) = each(
-    (course_of([]), 1),
-    (course_of([(330, 200)]), 2),
-    (course_of([(-238, 200)]), 2),
-    (course_of([(165, 100), (-165, 300)]), 3),
-    (course_of([(-340, 0), (-340, 440), (340, 440), (340, 0)]), 5),
-    (course_of([(66, 40), (-66, 120), (66, 200), (-66, 280), (66, 360)]), 4),
+  (turns, labels) = each(
+    (List<Place>(), 1),
+    ([(330, 200)], 2),
+    ([(-238, 200)], 2),
+    ([(165, 100), (-165, 300)], 3),
+    ([(-340, 0), (-340, 440), (340, 440), (340, 0)], 5),
+    ([(66, 40), (-66, 120), (66, 200), (-66, 280), (66, 360)], 4),
   )
 
   tab = open_chapter("The race")
   tab.resize(390, 800)
-  tab.store(:local, "jangada-course", json.encode(drawn))
+  set_race(tab, (0, 400), 0, turns)
   expect tab.count(css(".leg-label")) == labels and are_readable(tab, ".leg-label")
   tab.click("Start the race")
   tab.click("Skip to the end")

@@ -3,20 +3,20 @@ import test_tabs { BrowserTab, css }
 import ../driving {
   drag_on_screen, drag_point, move_mouse, open_on_screen, run_race, scroll_to, set_race, swipe,
 }
-import ../reading { center, on_screen, saved, scrolled }
+import ../reading { Point, center, place_on_screen, point_of, point_on_screen, saved, scrolled }
 
 with test_tabs
 
 // A drag that changes the words around the drawing, by earning a tick, changing the advice or
 // calling off a race.
-data Drag { chapter: Str, handle: Str, to: (Int, Int) }
+data Drag { chapter: Str, handle: Str, to: Point }
 
 const drags = [
   Drag { chapter: "The felt wind", handle: ".handle.ink-motion", to: (0, -140) },
   Drag { chapter: "Drive and slip", handle: ".grip-bow circle", to: (10, -100) },
   Drag { chapter: "Speed diagram", handle: ".handle", to: (75, 0) },
-  Drag { chapter: "The race", handle: ".turn", to: (200, -300) },
-  Drag { chapter: "The race", handle: ".mark", to: (300, -350) },
+  Drag { chapter: "The race", handle: ".turn", to: point_of((200, 300)) },
+  Drag { chapter: "The race", handle: ".mark", to: point_of((300, 350)) },
 ]
 
 // Opens a chapter with its page as long as it gets, which is after a race if it has one.
@@ -31,9 +31,9 @@ fn open_in_use(title: Str, size: (Int, Int), has_touch: Bool = false) -> Browser
 }
 
 // Scrolls as far down as leaves both points in view, where a change in the page's length matters.
-fn scroll_up_to(tab: BrowserTab, one: (Int, Int), other: (Int, Int)) {
+fn scroll_up_to(tab: BrowserTab, one: Point, other: Point) {
   scroll_to(tab, 5000.0)
-  hidden = 20.0 - min(on_screen(tab, one).y, on_screen(tab, other).y)
+  hidden = 20.0 - min(point_on_screen(tab, one).y, point_on_screen(tab, other).y)
   if hidden > 0.0 { scroll_to(tab, scrolled(tab) - hidden) }
 }
 
@@ -44,15 +44,15 @@ test "every drawing stays still on the screen while it's dragged, however the pa
   from = center(tab, drag.handle)
   scroll_up_to(tab, from, drag.to)
   words = tab.texts(css(".panel, .coach"))
-  expect drag_on_screen(tab, on_screen(tab, from), on_screen(tab, drag.to), 4)
+  expect drag_on_screen(tab, point_on_screen(tab, from), point_on_screen(tab, drag.to), 4)
   expect tab.texts(css(".panel, .coach")) != words
 }
 
 test "a double click that calls off a race adds one turn, and the room comes back out of sight" {
   set_time_limit(120s)
   tab = open_in_use("The race", each((1280, 720), (768, 1024)))
-  scroll_up_to(tab, (-200, -300), (-200, -300))
-  (stage, sea) = (tab.bounding_box(css(".stage")), on_screen(tab, (-200, -300)))
+  scroll_up_to(tab, point_of((-200, 300)), point_of((-200, 300)))
+  (stage, sea) = (tab.bounding_box(css(".stage")), place_on_screen(tab, (-200, 300)))
   for _ in 0..2 { expect drag_on_screen(tab, sea, sea, 1) }
   expect tab.bounding_box(css(".stage")) == stage and tab.count(css(".turn")) == 2
 
@@ -66,7 +66,7 @@ test "a drawing stays still when it's let go, though that adds words above it or
   (size, scroll) = each(((390, 844), 460.0), ((1280, 720), 330.0), ((1280, 720), 230.0))
   tab = open_on_screen("Speed diagram", size)
   scroll_to(tab, scroll)
-  (top, best) = (tab.bounding_box(css(".stage")).y, on_screen(tab, (149, -134)))
+  (top, best) = (tab.bounding_box(css(".stage")).y, point_on_screen(tab, (149, -134)))
   expect drag_on_screen(tab, best, best, 1)
   test_tabs.wait(100ms)
   expect tab.has_text(css(".intro"), "48°") and tab.bounding_box(css(".stage")).y.is_near(top, 1.0)
@@ -76,7 +76,7 @@ test "a chapter that's opened in the middle of a drag has its usual layout" {
   tab = open_on_screen("Speed diagram", (768, 1024))
   usual = tab.bounding_boxes(css(".chapter, .stage"))
   tab.click("The race")
-  move_mouse(tab, on_screen(tab, (200, -300)))
+  move_mouse(tab, place_on_screen(tab, (200, 300)))
   tab.pointer_down()
   tab.press_in("The race", "left")
   expect tab.bounding_boxes(css(".chapter, .stage")) == usual
@@ -87,7 +87,7 @@ test "a drawing that's held stays still when the page is scrolled, and nothing i
   tab = open_in_use("The race", each((1280, 720), (768, 1024)))
   scroll_to(tab, 400.0)
   (stage, course) = (tab.bounding_box(css(".stage")), tab.stored(:local, "jangada-course"))
-  move_mouse(tab, on_screen(tab, (330, -200)))
+  move_mouse(tab, place_on_screen(tab, (330, 200)))
   tab.pointer_down()
   tab.press("pageup")
   test_tabs.wait(1s)
@@ -160,7 +160,7 @@ test "a tap, or a drag that sets off sideways, does with a finger what it does w
   (title, to) = (each("Speed diagram", "The race"), each((-200, -100), (100, -160)))
   (phone, desk) = (open_on_screen(title, (1280, 800)), test_tabs.open_tab("/", browser: "desk"))
   desk.click(title)
-  swipe(phone, on_screen(phone, (-200, -100)), on_screen(phone, to))
+  swipe(phone, point_on_screen(phone, (-200, -100)), point_on_screen(phone, to))
   drag_point(desk, (-200, -100), to)
   expect saved(phone).size == 1 and work(phone) == work(desk)
 }

@@ -1,9 +1,9 @@
+import ./places { Place, course_of }
 import ./rival
 import ./zigzags { Scatter, Turns }
 
-fn legs_of(turns: [(Across, Upwind)], current: Current = 0) -> List<Leg> {
-  drawn = Course { turns: turns.map(((across, upwind)) => Spot { across, upwind }), current }
-  drawn.legs(Survey())
+fn legs_of(turns: [Place], current: Current = 0) -> List<Leg> {
+  course_of(turns, current: current).legs(Survey())
 }
 
 test "one tack at the best angle takes two legs and one penalty" {

@@ -1,4 +1,5 @@
-import ./course { Course, Spot }
+import ./course { Course }
+import ./places { course_of }
 import ./survey { Survey }
 import ./zigzags { Scatter }
 
@@ -60,8 +61,7 @@ test "a boat is still closing on the mark in the last moment before its finish" 
 }
 
 test "a course that passes over the mark and goes on isn't finished until it's back" {
-  turns = [(330, 200), (0, 400), (-100, 400)].map(((across, upwind)) => Spot { across, upwind })
-  legs = Course { turns }.legs(Survey())
+  legs = course_of([(330, 200), (0, 400), (-100, 400)]).legs(Survey())
   expect pose_at(legs, 360.0).at == course.usual_mark.point()
     and pose_at(legs, 360.0).doing == :turning
 }
