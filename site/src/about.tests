@@ -70,12 +70,12 @@ fn leave_goals_met() -> BrowserTab {
   tab = open_chapter("The felt wind")
   slide(tab, "Heading", 0)
   tab.click("Drive and slip")
-  for (slider, amount) in [("Centerboard", 100), ("Sail", 30)] { slide(tab, slider, amount) }
+  for (label, amount) in [("Centerboard", 100), ("Sail", 30)] { slide(tab, label, amount) }
   tab.click("Speed diagram")
   for heading in [48, 90] { slide(tab, "Heading", heading) }
   tab.click("The race")
   set_race(tab, (0, 400), 0, [(330, 200)])
-  _ = run_race(tab)
+  run_race(tab)
   tab
 }
 

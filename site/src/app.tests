@@ -1,5 +1,6 @@
 import test_tabs { css, open_blank_tab, open_tab, role }
-import ./driving { open_chapter, slide }
+import ./driving { open_chapter, open_on_screen, slide }
+import ./reading { saved }
 
 with test_tabs
 
@@ -12,8 +13,7 @@ test "the banner doesn't say to point away from the mark, since one straight leg
 }
 
 test "every chapter fits a phone, with its table open" {
-  tab = open_tab("/")
-  tab.resize(360, 740)
+  tab = open_on_screen("The felt wind", (360, 740))
   for item in Chapter.all {
     tab.click(role(:tab, item.title))
     if item == :diagram { slide(tab, "Heading", 50) }
@@ -50,7 +50,7 @@ test "in every chapter, a drag that's cut short saves just what letting go would
     ("The race", 20.0, -100.0),
   )
 
-  var saved = List<List<Text>>()
+  var kept = List<List<Text>>()
   for ending in ["lift", "cancel", "leave"] {
     tab = open_tab("/", browser: ending)
     tab.click(role(:tab, title))
@@ -58,8 +58,8 @@ test "in every chapter, a drag that's cut short saves just what letting go would
     tab.finger_move(css(".stage"), 200.0, -150.0)
     if ending == "leave" { tab.press_in(role(:tab, title), "left") }
     if ending == "cancel" { tab.cancel_touch() } else { tab.finger_up() }
-    saved.push(["jangada-notes", "jangada-course"].filter_map(key => tab.stored(:local, key)))
+    kept.push(saved(tab))
   }
 
-  expect saved[0].size == 1 and saved[1] == saved[0] and saved[2] == saved[0]
+  expect kept[0].size == 1 and kept[1] == kept[0] and kept[2] == kept[0]
 }

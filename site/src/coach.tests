@@ -1,6 +1,7 @@
 import test_tabs { BrowserTab, css }
 import ./driving {
-  click_place, drag_place, open_chapter, races_hard, run_race, set_current, set_race, slide,
+  click_place, drag_place, open_chapter, open_course, races_hard, run_race, set_current, set_race,
+  slide,
 }
 import ./reading { angles_in, readings }
 import ./rules/places { Place }
@@ -59,23 +60,20 @@ test "the diagram's goals follow the points" {
 }
 
 test "a race counts only once it's over, and a dead heat isn't a win" {
-  tab = open_chapter("The race")
-  for turn in [(165, 100), (-165, 300)] { click_place(tab, turn) }
+  tab = open_course([(165, 100), (-165, 300)])
   tab.click("Start the race")
   expect ticked(tab) == []
   tab.click("Skip to the end")
   tab.click("Clear")
   click_place(tab, (330, 200))
   expect ticked(tab) == [:finish]
-  tab.click("Start the race")
-  tab.click("Skip to the end")
+  run_race(tab)
   expect ticked(tab) == [:finish, :win]
 }
 
 test "a winning course that's drawn after a lost race still has to be raced" {
   tab = open_chapter("The race")
-  tab.click("Start the race")
-  tab.click("Skip to the end")
+  run_race(tab)
   click_place(tab, (330, 200))
   expect ticked(tab) == []
 }
@@ -91,8 +89,8 @@ test "a run that passes 6 knots counts, though its heading keeps a slower one th
 
 test "a slip of 1.00 knots isn't under 1" {
   tab = open_chapter("Drive and slip")
-  for (slider, amount) in [("Heading", 46), ("Sail", 20), ("Centerboard", 77)] {
-    slide(tab, slider, amount)
+  for (label, amount) in [("Heading", 46), ("Sail", 20), ("Centerboard", 77)] {
+    slide(tab, label, amount)
   }
 
   expect readings(tab)[2..] == ["4.01 kn", "1.00 kn"] and ticked(tab) == []
@@ -138,12 +136,10 @@ test "180° left and right are one of the eight headings, and not two" {
 }
 
 test "one tack that pinches doesn't beat her, and losing takes back no tick" {
-  tab = open_chapter("The race")
-  click_place(tab, (290, 200))
+  tab = open_course([(290, 200)])
   for (from, to, goals_met) in [(290, 290, 1), (290, 330, 2), (330, 290, 2)] {
     drag_place(tab, (from, 200), (to, 200))
-    tab.click("Start the race")
-    tab.click("Skip to the end")
+    run_race(tab)
     expect ticked(tab) == [Goal.finish, :win][..goals_met]
   }
 
@@ -166,17 +162,17 @@ test "a win earns the ticks for its mark and its current, and nothing less than 
   (mark, current, turns, earned) = races[each(0..7)]
   tab = open_chapter("The race")
   set_race(tab, mark, current, turns)
-  _ = run_race(tab)
+  run_race(tab)
   expect ticked(tab) == earned
 }
 
 test "a race that's changed after a win has to be raced again for the new ticks" {
   tab = open_chapter("The race")
   set_race(tab, (-99, 400), -4, [(286, 194)])
-  _ = run_race(tab)
+  run_race(tab)
   tab.press_in("The mark", "shift+left")
   expect ticked(tab) == [:finish, :win]
-  _ = run_race(tab)
+  run_race(tab)
   set_current(tab, "-0.5")
   expect ticked(tab) == [:finish, :win, :win_to_side]
 }
@@ -198,7 +194,7 @@ test "when she races hard, a win is judged against the time that she took" {
   tab = open_chapter("The race")
   set_race(tab, (0, 400), current, [turn])
   tab.click(races_hard)
-  _ = run_race(tab)
+  run_race(tab)
   expect ticked(tab) == earned
 
   // The dead heat would have been a win with the switch off, but that hasn't been raced.

@@ -1,6 +1,6 @@
 import test_tabs { css }
 import ./driving { open_on_screen, scroll_to, swipe }
-import ./reading { readings, scrolled }
+import ./reading { readings, scrolled, slider }
 import ./rules/vector { Vector }
 
 test "a finger sets a slider by a tap or by sliding along it, and not by scrolling" with test_tabs {
@@ -14,7 +14,7 @@ test "a finger sets a slider by a tap or by sliding along it, and not by scrolli
 
   tab = open_on_screen("Speed diagram", (390, 844), has_touch: true)
   scroll_to(tab, 400.0)
-  track = tab.bounding_box(css("input[aria-label='Heading']"))
+  track = tab.bounding_box(slider("Heading"))
   middle = Vector { x: track.x + track.width / 2.0, y: track.y + track.height / 2.0 }
   swipe(tab, middle, middle + by)
   expect tab.value("Heading") == heading and readings(tab)[0].starts_with("{heading}°")

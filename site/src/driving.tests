@@ -1,7 +1,7 @@
 // Helpers that open the page and work it. Those that read it back are in reading.tests.
 import json
 import test_tabs { BrowserTab, css, open_tab, role }
-import ./reading { Point, point_of, point_on_screen, scrolled }
+import ./reading { Point, point_of, point_on_screen, scrolled, slider }
 import ./rules/places { Place, course_of }
 import ./rules/vector { Vector }
 
@@ -20,9 +20,18 @@ pub fn open_on_screen(title: Str, size: (Int, Int), has_touch: Bool = false) -> 
   tab
 }
 
-pub fn slide(tab: BrowserTab, slider: Str, amount: Int) {
-  tab.type(css("input[aria-label='{slider}']"), "{amount}")
+// Opens a chapter with its page as long as it gets, which is after a race if it has one.
+pub fn open_in_use(title: Str, size: (Int, Int), has_touch: Bool = false) -> BrowserTab {
+  tab = open_on_screen(title, size, has_touch: has_touch)
+  if title == "The race" {
+    set_race(tab, (0, 400), 0, [(330, 200)])
+    run_race(tab)
+  }
+
+  tab
 }
+
+pub fn slide(tab: BrowserTab, label: Str, amount: Int) { tab.type(slider(label), "{amount}") }
 
 fn move_to_point(tab: BrowserTab, point: Point) {
   tab.point_at(css(".stage"), F64(point.0), F64(point.1))
@@ -82,6 +91,13 @@ pub fn swipe(tab: BrowserTab, from: Vector, to: Vector) {
 
 // The rest are for the race, and take places in the bay where those above take points.
 
+// Opens the usual race, and clicks each turn onto the sea.
+pub fn open_course(turns: [Place]) -> BrowserTab {
+  tab = open_chapter("The race")
+  for turn in turns { click_place(tab, turn) }
+  tab
+}
+
 pub fn click_place(tab: BrowserTab, place: Place) { click_point(tab, point_of(place)) }
 
 pub fn drag_place(tab: BrowserTab, from: Place, to: Place) {
@@ -101,14 +117,18 @@ pub fn set_race(tab: BrowserTab, mark: Place, current: Int, turns: [Place]) {
   tab.store(:local, "jangada-course", json.encode(course_of(turns, mark: mark, current: current)))
 }
 
-pub fn set_current(tab: BrowserTab, knots: Str) {
-  tab.type(css("input[aria-label='Current']"), knots)
-}
+pub fn set_current(tab: BrowserTab, knots: Str) { tab.type(slider("Current"), knots) }
 
 pub const races_hard = "Iracema races hard"
 
+// Starts a race and leaves it running, with few enough frames that it's quick to wait for.
+pub fn start_race(tab: BrowserTab) {
+  tab.set_frame_rate(5)
+  tab.click("Start the race")
+}
+
 // Races to the end, and returns the result.
-pub fn run_race(tab: BrowserTab) -> Text {
+pub fn run_race(tab: BrowserTab) -> ignorable Text {
   tab.click("Start the race")
   tab.click("Skip to the end")
   tab.texts(css(".result"))[0]

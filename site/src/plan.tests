@@ -3,7 +3,7 @@ import ./driving {
   click_place, drag_place, hold_place, move_to_place, open_chapter, races_hard, run_race,
   set_current, set_race,
 }
-import ./reading { place_of, readings, turn_places }
+import ./reading { place_of, readings, slider, turn_places }
 import ./rules/places { Place }
 
 with test_tabs
@@ -108,7 +108,7 @@ test "an old course opens in the usual race, and a new race is kept, restored an
   tab.store(:local, "jangada-course", `{"turns":[{"across":330,"upwind":200}]}`)
   tab.reload()
   tab.click("The race")
-  _ = run_race(tab)
+  run_race(tab)
   expect race(tab) == ((0, 400), "none") and readings(tab)[2..] == ["360 s", "371 s"]
 
   drag_place(tab, (0, 400), (200, 400))
@@ -128,10 +128,9 @@ test "an old course opens in the usual race, and a new race is kept, restored an
 
 // Presses on the current's slider and moves along it, by shares of its length, without letting go.
 fn hold_slider(tab: BrowserTab, shares: [F64]) {
-  slider = css("input[aria-label='Current']")
-  track = tab.bounding_box(slider)
+  track = tab.bounding_box(slider("Current"))
   for i, share in shares {
-    tab.point_at(slider, track.width * share, track.height / 2.0)
+    tab.point_at(slider("Current"), track.width * share, track.height / 2.0)
     if i == 0 { tab.pointer_down() }
   }
 }
@@ -210,7 +209,7 @@ test "no change to the turns, the mark or the current turns the switch off" {
 
 test "two tabs share the switch, and one calls off the other's race with it" {
   (one, other) = (open_with_two_turns(), open_chapter("The race"))
-  _ = run_race(one)
+  run_race(one)
   other.click(races_hard)
   expect one.is_checked(races_hard) and one.count(css(".result")) == 0 and one.is_disabled("Undo")
   one.click(races_hard)
@@ -219,7 +218,7 @@ test "two tabs share the switch, and one calls off the other's race with it" {
 
 test "the switch is the next stop after the current, and the space bar works it" {
   tab = open_chapter("The race")
-  tab.focus(css("input[aria-label='Current']"))
+  tab.focus(slider("Current"))
   tab.press("tab")
   for is_on in [true, false] {
     tab.press("space")

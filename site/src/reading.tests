@@ -8,6 +8,8 @@ import ./rules/vector { Vector }
 // instead, whose second number runs up.
 pub type Point = (Int, Int)
 
+pub fn slider(label: Str) -> Text { css("input[aria-label='{label}']") }
+
 pub fn readings(tab: BrowserTab) -> List<Text> { tab.texts(css(".readings dd")) }
 
 // The numbers in an attribute such as a transform or a path, each to the nearest whole.

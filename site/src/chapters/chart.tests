@@ -1,7 +1,8 @@
 import test_tabs { BrowserTab, css }
 import ../driving {
-  click_place, drag_on_screen, drag_place, hold_place, move_to_place, open_chapter, open_on_screen,
-  run_race, scroll_point_to, scroll_to, set_current, set_race, slide, swipe, tap_point,
+  click_place, drag_on_screen, drag_place, hold_place, move_to_place, open_chapter, open_course,
+  open_in_use, open_on_screen, run_race, scroll_point_to, scroll_to, set_current, set_race, slide,
+  swipe, tap_point,
 }
 import ../reading {
   are_readable, numbers, place_of, place_on_screen, places_along, point_of, readings, scrolled,
@@ -24,8 +25,7 @@ test "the straight line is too close, and one click makes a course that can be s
 }
 
 test "a drag stays in the bay, and is one step to undo" {
-  tab = open_chapter("The race")
-  click_place(tab, (200, 100))
+  tab = open_course([(200, 100)])
   drag_place(tab, (200, 100), (500, 150))
   expect place_of(tab, ".turn") == (340, 150)
   tab.click("Undo")
@@ -37,9 +37,7 @@ test "a drag stays in the bay, and is one step to undo" {
 }
 
 test "the turn that's removed is the one that was last touched" {
-  tab = open_chapter("The race")
-  click_place(tab, (-170, 300))
-  click_place(tab, (170, 100))
+  tab = open_course([(-170, 300), (170, 100)])
   tab.click("Remove turn")
   expect place_of(tab, ".turn") == (-170, 300) and tab.is_disabled("Remove turn")
 }
@@ -55,9 +53,7 @@ test "a course can be drawn with the keys" {
 }
 
 test "deleting a turn in the middle of dragging it leaves the others alone" {
-  tab = open_chapter("The race")
-  click_place(tab, (170, 100))
-  click_place(tab, (-170, 300))
+  tab = open_course([(170, 100), (-170, 300)])
   hold_place(tab, (170, 100))
   tab.press("delete")
   move_to_place(tab, (100, 50))
@@ -84,16 +80,13 @@ test "the gold lines follow the recommended heading's track, with its slip" {
 }
 
 test "the dark water opens from the first leg that's too close" {
-  tab = open_chapter("The race")
-  click_place(tab, (200, 100))
-  click_place(tab, (150, 350))
+  tab = open_course([(200, 100), (150, 350)])
   expect places_along(tab, ".no-go")[1] == (200, 100)
   expect tab.has_text(css(".callout"), "Leg 2 is too close")
 }
 
 test "a course is still there after a reload" {
-  tab = open_chapter("The race")
-  click_place(tab, (330, 200))
+  tab = open_course([(330, 200)])
   tab.reload()
   tab.click("The race")
   expect readings(tab)[2] == "360 s"
@@ -102,8 +95,7 @@ test "a course is still there after a reload" {
 test "a click anywhere on the mark, the boat or the beach behind it leaves the course as it was" {
   set_time_limit(120s)
   upwind = each(400, 0, -80)
-  tab = open_chapter("The race")
-  click_place(tab, (330, 200))
+  tab = open_course([(330, 200)])
   for (right, up) in [(0, 0), (2, 1), (-20, 0), (14, -14), (0, 20), (-3, -19)] {
     click_place(tab, (right, upwind + up))
     expect tab.count(css(".turn")) == 1 and readings(tab)[2] == "360 s"
@@ -145,8 +137,7 @@ test "whichever run is recommended, its gold lines can be sailed, on the heading
 }
 
 test "Add turn goes on from the last turn, even if that's been dragged below another" {
-  tab = open_chapter("The race")
-  click_place(tab, (330, 200))
+  tab = open_course([(330, 200)])
   drag_place(tab, (-100, 300), (-20, 60))
   tab.click("Add turn")
   expect place_of(tab, "#turn-0") == (330, 200) and place_of(tab, "#turn-2") == (200, 170)
@@ -177,8 +168,7 @@ test "the keys reach each spot between their long steps, in every direction" {
 }
 
 test "a leg that's drawn at 50° is too close, and shows its track and no heading" {
-  tab = open_chapter("The race")
-  click_place(tab, (238, 200))
+  tab = open_course([(238, 200)])
   expect tab.texts(css(".leg-label"))[0] == "too close track 50°"
   tab.click("Your legs, one by one")
   expect tab.texts(css("thead tr")) == ["Leg Heading Track Turn Sailing Clock"]
@@ -186,8 +176,7 @@ test "a leg that's drawn at 50° is too close, and shows its track and no headin
 }
 
 test "the scale's 100 m are as long as 100 m between two turns, and can be read on a phone" {
-  tab = open_chapter("The race")
-  tab.resize(390, 800)
+  tab = open_on_screen("The race", (390, 800))
   for across in [100, 200] { click_place(tab, (across, 100)) }
   turns = tab.bounding_boxes(css(".turn"))
   expect tab.texts(css(".scale")) == ["100 m"] and are_readable(tab, ".scale text")
@@ -202,8 +191,7 @@ test "the third added turn stops level with the mark" {
 }
 
 test "the mark is dragged in whole meters, as one step to undo, and the turns stay" {
-  tab = open_chapter("The race")
-  click_place(tab, (-230, 140))
+  tab = open_course([(-230, 140)])
   hold_place(tab, (0, 400))
 
   // These are points of the drawing, since a place has only whole meters.
@@ -325,17 +313,10 @@ fn is_turn_near(tab: BrowserTab, turn: Int, place: Place) -> Bool {
   (across - place.0).abs() <= 1 and (upwind - place.1).abs() <= 1
 }
 
-fn open_finished_race(size: (Int, Int), has_touch: Bool = false) -> BrowserTab {
-  tab = open_on_screen("The race", size, has_touch: has_touch)
-  set_race(tab, (0, 400), 0, [(330, 200)])
-  _ = run_race(tab)
-  tab
-}
-
 test "after a race, on a scrolled page, a turn that's dragged sideways goes just sideways" {
   set_time_limit(120s)
   (shows_her_legs, scroll) = each((false, 400.0), (true, 500.0))
-  tab = open_finished_race((1280, 720))
+  tab = open_in_use("The race", (1280, 720))
   if shows_her_legs { tab.click(css("summary", text: "Iracema’s legs")) }
   scroll_to(tab, scroll)
   expect scrolled(tab) == scroll
@@ -345,7 +326,7 @@ test "after a race, on a scrolled page, a turn that's dragged sideways goes just
 }
 
 test "after a race, on a scrolled page, a click that slips a pixel adds a turn where it was" {
-  tab = open_finished_race((1280, 720))
+  tab = open_in_use("The race", (1280, 720))
   scroll_to(tab, 400.0)
   sea = place_on_screen(tab, (-200, 300))
   expect drag_on_screen(tab, sea, sea + Vector { x: 1.0 }, 1)
@@ -377,7 +358,7 @@ test "on a phone, swipes on open sea reach the buttons, and leave the course and
   expect tab.bounding_box("Start the race").y + 40.0 <= F64(height)
   expect tab.count(css(".turn")) == 1 and tab.is_disabled("Undo")
 
-  _ = run_race(tab)
+  run_race(tab)
   for way in [100.0, -100.0] {
     scroll_point_to(tab, point_of((-200, 300)), 200.0)
     (from, before) = (place_on_screen(tab, (-200, 300)), scrolled(tab))
@@ -388,7 +369,7 @@ test "on a phone, swipes on open sea reach the buttons, and leave the course and
 
 test "on a phone, a finger drags a turn up or down without scrolling, and a tap adds one" {
   set_time_limit(120s)
-  tab = open_finished_race(each((844, 390), (390, 844)), has_touch: true)
+  tab = open_in_use("The race", each((844, 390), (390, 844)), has_touch: true)
   scroll_point_to(tab, point_of((330, 200)), 250.0)
   before = scrolled(tab)
   for (from, to) in [((330, 200), (330, 280)), ((330, 280), (330, 150))] {
@@ -411,8 +392,7 @@ test "the keys act on the turn that was dragged out from under another" {
 }
 
 test "the keys act on a turn that has just been clicked onto the sea" {
-  tab = open_chapter("The race")
-  click_place(tab, (330, 200))
+  tab = open_course([(330, 200)])
   before = scrolled(tab)
   tab.press("down")
   expect turn_places(tab) == [(330, 195)] and readings(tab)[2] == "361 s"
@@ -455,8 +435,7 @@ test "however a turn was touched, the keys act on that one alone, and on none on
 }
 
 test "after a press on the mark, the arrows move the mark and not the orange turn" {
-  tab = open_chapter("The race")
-  click_place(tab, (330, 200))
+  tab = open_course([(330, 200)])
   tap_point(tab, point_of((each(0, 25), 400)))
   for key in ["down", "delete"] { tab.press(key) }
   expect place_of(tab, ".mark") == (0, 395) and turn_places(tab) == [(330, 200)]

@@ -60,8 +60,8 @@ test "taking the sheet relieves the crew" {
 
 test "a heading from the chapter before is on the diagram, even after a reload" {
   tab = open_chapter("Drive and slip")
-  for (slider, amount) in [("Heading", 60), ("Sail", 29), ("Centerboard", 100)] {
-    slide(tab, slider, amount)
+  for (label, amount) in [("Heading", 60), ("Sail", 29), ("Centerboard", 100)] {
+    slide(tab, label, amount)
   }
 
   tab.reload()
@@ -165,8 +165,7 @@ test "each spoke is labeled with its angle, which the page says is the track" {
 test "on a phone, the spokes' labels can be read wherever the best run is" {
   set_time_limit(120s)
   side = each(1, -1)
-  tab = open_chapter("Speed diagram")
-  tab.resize(390, 800)
+  tab = open_on_screen("Speed diagram", (390, 800))
   for heading in [84, 75, 65, 48] {
     slide(tab, "Heading", side * heading)
     expect tab.count(css(".best")) == 1 and are_readable(tab, ".spoke, .spokes-key")

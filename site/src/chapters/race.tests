@@ -1,5 +1,8 @@
 import test_tabs { BrowserTab, css, wait }
-import ../driving { click_place, open_chapter, races_hard, run_race, set_current, set_race, slide }
+import ../driving {
+  click_place, open_chapter, open_course, open_on_screen, races_hard, run_race, set_current,
+  set_race, slide, start_race,
+}
 import ../reading { angles_in, boat_place, places_along, readings }
 import ../rules/places { Place }
 import ../rules/survey { Survey }
@@ -8,22 +11,9 @@ import ../rules/zigzags { Scatter }
 
 with test_tabs
 
-fn start_race(turns: [Place]) -> BrowserTab {
-  tab = open_chapter("The race")
-  tab.set_frame_rate(5)
-  for turn in turns { click_place(tab, turn) }
-  tab.click("Start the race")
-  tab
-}
-
-fn result_of(turns: [Place]) -> List<Text> {
-  tab = start_race(turns)
-  tab.click("Skip to the end")
-  tab.texts(css(".callout strong"))
-}
-
 test "one tack at the best angle beats two" {
-  tab = start_race([(330, 200)])
+  tab = open_course([(330, 200)])
+  start_race(tab)
   wait(4s)
 
   // The first leg gains 200 m in 175 s.
@@ -41,21 +31,21 @@ test "one tack at the best angle beats two" {
 }
 
 test "her own course is a dead heat" {
-  expect result_of([(-165, 100), (165, 300)]) == ["A dead heat!"]
+  expect outcome_of([(-165, 100), (165, 300)])
+    == "A dead heat! You were level in both sailing and turning."
 }
 
 test "more tacks lose" {
   // These legs take 35 + 4 × 70 + 35 seconds, with five tacks between them.
   busy = [(66, 40), (-66, 120), (66, 200), (-66, 280), (66, 360)]
-  expect result_of(busy) == ["Iracema wins by 29 seconds."]
+  expect outcome_of(busy)
+    == "Iracema wins by 29 seconds. You spent 1 s less sailing, and 30 s more turning."
 }
 
 test "both tables of legs add up to their finish times" {
-  tab = start_race([(165, 100), (-165, 300)])
-  tab.click("Skip to the end")
-  tab.click(css("summary", text: "Your legs, one by one"))
-  tab.click(css("summary", text: "Iracema’s legs"))
-  expect tab.texts(css("tbody tr")) == [
+  tab = open_course([(165, 100), (-165, 300)])
+  run_race(tab)
+  expect rows(tab) == [
     "1 48° right 59° 0 s 88 s 88 s",
     "2 48° left 59° 10 s 175 s 273 s",
     "3 48° right 59° 10 s 88 s 371 s",
@@ -69,26 +59,26 @@ test "both tables of legs add up to their finish times" {
 test "the clock stops on the slower boat's finish time, with both boats at the mark" {
   busy: List<Place> = [(66, 40), (-66, 120), (66, 200), (-66, 280), (66, 360)]
   (turns, clock) = each((busy, "400 s"), ([(330, 200)], "371 s"))
-  tab = start_race(turns)
-  tab.click("Skip to the end")
+  tab = open_course(turns)
+  run_race(tab)
   expect tab.texts(css(".clock")) == [clock]
   for ink in ["plain", "felt"] { expect boat_place(tab, ink) == (0, 400) }
 }
 
 test "a boat gets no further than a leg that's too close" {
-  tab = start_race([(165, 100)])
-  tab.click("Skip to the end")
+  tab = open_course([(165, 100)])
+  run_race(tab)
   expect tab.is_visible("You got stuck on leg 2, too close to the wind.")
   expect boat_place(tab, "plain") == (165, 100)
 }
 
 test "changing the course calls off the race, and takes down its result" {
-  tab = start_race([(330, 200)])
+  tab = open_course([(330, 200)])
+  start_race(tab)
   wait(2s)
   click_place(tab, (-100, 380))
   expect tab.is_visible("Start the race") and tab.count(css(".clock")) == 0
-  tab.click("Start the race")
-  tab.click("Skip to the end")
+  run_race(tab)
   expect tab.count(css(".result")) == 1
   tab.click("Undo")
   expect tab.count(css(".result")) == 0
@@ -101,14 +91,15 @@ test "a double click doesn't skip the race" {
 }
 
 test "touching a turn without moving it leaves the result up" {
-  tab = start_race([(330, 200)])
-  tab.click("Skip to the end")
+  tab = open_course([(330, 200)])
+  run_race(tab)
   click_place(tab, (330, 200))
   expect tab.count(css(".result")) == 1
 }
 
 test "a zigzag that's ended with a click on the mark reaches the mark" {
-  expect result_of([(330, 200), (1, 397)]) == ["You win by 11 seconds!"]
+  expect outcome_of([(330, 200), (1, 397)])
+    == "You win by 11 seconds! You spent 1 s less sailing, and 10 s less turning."
 }
 
 test "legs across the wind and down it show their tracks too" {
@@ -126,8 +117,7 @@ test "wherever the race names a heading to follow, it gives the track to draw fo
   slide(tab, "Heading", best)
   tab.click("The race")
   hint = angles_in(tab.texts(css(".callout"))[0])
-  tab.click("Start the race")
-  tab.click("Skip to the end")
+  run_race(tab)
   story = angles_in(tab.texts(css(".callout"))[0])
 
   for (said, heading) in [(hint, best.abs()), (story, 48)] {
@@ -139,14 +129,18 @@ test "wherever the race names a heading to follow, it gives the track to draw fo
 
 // The result, up to the story of Iracema's race.
 fn outcome_of(turns: [Place]) -> Text {
-  tab = start_race(turns)
-  tab.click("Skip to the end")
-  tab.texts(css(".result"))[0].cut_text(" Iracema zigzagged").0
+  tab = open_course(turns)
+  outcome = run_race(tab).cut_text(" Iracema zigzagged").0
+
+  // Its first sentence is the verdict, which stands out.
+  verdict_size = outcome.bytes.find_where(c => c is '.' | '!') else panic("there's no sentence")
+  expect tab.texts(css(".callout strong")) == [outcome[..verdict_size + 1]]
+  outcome
 }
 
 test "a boat that pinches loses more in sailing than it saves in turning" {
-  tab = start_race([(290, 200)])
-  tab.click("Skip to the end")
+  tab = open_course([(290, 200)])
+  run_race(tab)
   expect tab.texts(css(".leg-label")) == List.filled(2, "you: heading 42° track 55° · 183 s")
   expect readings(tab) == ["366 s", "10 s", "376 s", "371 s"]
   expect tab.texts(css(".result"))[0]
@@ -200,14 +194,10 @@ test "for any two finishes, the differences in the words add up to the margin" (
 }
 
 test "on a phone, every column of both tables shows without scrolling" {
-  tab = start_race([(340, 20), (-340, 190), (340, 440)])
+  tab = open_course([(340, 20), (-340, 190), (340, 440)])
   tab.resize(390, 800)
-  tab.click("Skip to the end")
-  for table in ["Your legs, one by one", "Iracema’s legs"] {
-    tab.click(css("summary", text: table))
-  }
-
-  expect tab.count(css("table")) == 2
+  run_race(tab)
+  expect rows(tab).size == 4 + 3 and tab.count(css("table")) == 2
   for cell in tab.bounding_boxes(css("th, td")) { expect cell.x + cell.width <= 390.0 }
 }
 
@@ -276,7 +266,7 @@ test "the result says whether she sailed straight or zigzagged" {
 test "a leg that goes right with the bow to the left is a tack, and a stuck boat doesn't drift" {
   tab = open_chapter("The race")
   set_race(tab, (0, 200), 10, [(300, 120), (310, 20)])
-  _ = run_race(tab)
+  run_race(tab)
   expect rows(tab)[..3] == [
     "1 55° right 68° 0 s 110 s 110 s",
     "2 174° left 174° 10 s 41 s 161 s",
@@ -289,18 +279,20 @@ test "a leg that goes right with the bow to the left is a tack, and a stuck boat
 }
 
 test "moving the mark calls off the race, and a click on it doesn't" {
-  tab = start_race([(330, 200)])
+  tab = open_course([(330, 200)])
+  start_race(tab)
   click_place(tab, (6, 392))
   expect tab.is_visible("Skip to the end")
   tab.press_in("The mark", "left")
   expect tab.is_visible("Start the race") and tab.count(css(".clock")) == 0
-  _ = run_race(tab)
+  run_race(tab)
   tab.click("Usual race")
   expect tab.count(css(".result")) == 0 and tab.is_disabled("Usual race")
 }
 
 test "changing the current calls off the race" {
-  tab = start_race([(330, 200)])
+  tab = open_course([(330, 200)])
+  start_race(tab)
   set_current(tab, "-0.1")
   expect tab.is_visible("Start the race") and tab.count(css(".clock")) == 0
 }
@@ -361,14 +353,14 @@ test "racing hard in a current, she has two tracks, and starts against it" {
 
 test "her table has two rows when she races hard, and three when she doesn't" {
   tab = open_hard_race((100, 300), 0, [])
-  _ = run_race(tab)
+  run_race(tab)
   tab.click(css("summary", text: "Iracema’s legs"))
   expect tab.texts(css("tbody tr"))
     == ["1 48° right 59° 0 s 158 s 158 s", "2 48° left 59° 10 s 105 s 273 s"]
   expect her_trail(tab, 2) == [(0, 0), (298, 180), (100, 300)]
 
   tab.click(races_hard)
-  _ = run_race(tab)
+  run_race(tab)
   tab.click(css("summary", text: "Iracema’s legs"))
   expect tab.texts(css("tbody tr")) == [
     "1 48° right 59° 0 s 79 s 79 s",
@@ -407,11 +399,7 @@ test "the result says why she tacked twice, if she was racing hard" {
 }
 
 test "on a phone, the switch can be tapped, and is clear of the current and of the button" {
-  tab = test_tabs.open_blank_tab()
-  tab.add_touch_screen()
-  tab.resize(390, 800)
-  tab.visit("/")
-  tab.click("The race")
+  tab = open_on_screen("The race", (390, 800), has_touch: true)
   set_current(tab, "1")
   tab.tap(races_hard)
   expect tab.is_checked(races_hard) and not tab.overflows_horizontally(css("html"))

@@ -1,6 +1,6 @@
 // The expected figures come from solving the model's equations separately, by bisection.
 import test_tabs { css }
-import ../driving { click_point, drag_point, open_chapter, slide }
+import ../driving { click_point, drag_point, open_chapter, open_on_screen, slide }
 import ../reading { are_readable, center, numbers, readings, tip }
 
 test "lowering the board cuts the slip" with test_tabs {
@@ -99,11 +99,11 @@ test "moving any ring by a pixel changes no setting by more than a pixel's worth
   start = each([68, 17, 10], [-48, 22, 100], [68, 45, 50], [-30, 80, 0], [170, 85, 100])
   tab = open_chapter("Drive and slip")
   for grip in Grip.all {
-    for i, slider in sliders { slide(tab, slider, start[i]) }
+    for i, label in sliders { slide(tab, label, start[i]) }
     (x, y) = center(tab, ".grip-{grip.name} circle")
     drag_point(tab, (x, y), (x + 1, y))
-    for i, slider in sliders {
-      expect tab.value(slider).to_int() is some(amount) and (amount - start[i]).abs() <= 1
+    for i, label in sliders {
+      expect tab.value(label).to_int() is some(amount) and (amount - start[i]).abs() <= 1
     }
   }
 }
@@ -140,8 +140,7 @@ test "on a phone, the force's labels can be read, from the opening to the hardes
     with test_tabs {
   set_time_limit(120s)
   side = each(1, -1)
-  tab = open_chapter("Drive and slip")
-  tab.resize(390, 800)
+  tab = open_on_screen("Drive and slip", (390, 800))
   for setting in [
     [68, 17, 10],
     [40, 9, 100],

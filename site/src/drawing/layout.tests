@@ -1,5 +1,5 @@
 import test_tabs { css }
-import ../driving { open_chapter, run_race, set_race }
+import ../driving { open_on_screen, run_race, set_race }
 import ../reading { are_readable }
 import ../rules/course { Mark, Spot }
 import ../rules/places { Place }
@@ -57,15 +57,14 @@ test "on a phone, the chart's words can be read with the mark in any corner" wit
     ((0, 100), (-100, 60)),
   )
 
-  tab = open_chapter("The race")
-  tab.resize(390, 800)
+  tab = open_on_screen("The race", (390, 800))
 
   // The two lines of the wind's key touch each other, but any other words on it would be found.
   words = ".stage text:not(.trade-wind text)"
   for turns in [List<Place>(), [turn]] {
     set_race(tab, mark, 10, turns)
     expect are_readable(tab, words)
-    _ = run_race(tab)
+    run_race(tab)
     expect tab.texts(css(".name")) == ["Iracema", "you"] and are_readable(tab, words)
   }
 }

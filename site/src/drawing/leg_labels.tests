@@ -1,5 +1,5 @@
 import test_tabs { css }
-import ../driving { open_chapter, run_race, set_race }
+import ../driving { open_chapter, open_on_screen, run_race, set_race }
 import ../reading { are_readable }
 import ../rules/course { Course }
 import ../rules/places { Place, course_of }
@@ -23,12 +23,10 @@ test "on a phone, the labels can be read before a race and after it" with test_t
     ([(66, 40), (-66, 120), (66, 200), (-66, 280), (66, 360)], 4),
   )
 
-  tab = open_chapter("The race")
-  tab.resize(390, 800)
+  tab = open_on_screen("The race", (390, 800))
   set_race(tab, (0, 400), 0, turns)
   expect tab.count(css(".leg-label")) == labels and are_readable(tab, ".leg-label")
-  tab.click("Start the race")
-  tab.click("Skip to the end")
+  run_race(tab)
   expect tab.count(css(".leg-label")) == labels and are_readable(tab, ".leg-label")
 }
 
@@ -69,7 +67,7 @@ test "after a race every label says that it's the reader's, until her trail is g
     with test_tabs {
   tab = open_chapter("The race")
   set_race(tab, (0, 400), 0, [(165, 100)])
-  _ = run_race(tab)
+  run_race(tab)
   expect tab.texts(css(".leg-label"))
     == ["you: heading 48° track 59° · 88 s", "you: too close track 29°"]
   tab.press_in("Turn 1", "shift+right")

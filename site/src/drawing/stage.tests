@@ -1,7 +1,7 @@
 // What holds of the drawing in every chapter, whichever pointer is on it.
 import test_tabs { BrowserTab, css }
 import ../driving {
-  drag_on_screen, drag_point, move_mouse, open_on_screen, run_race, scroll_to, set_race, swipe,
+  drag_on_screen, drag_point, move_mouse, open_in_use, open_on_screen, scroll_to, swipe,
 }
 import ../reading { Point, center, place_on_screen, point_of, point_on_screen, saved, scrolled }
 
@@ -18,17 +18,6 @@ const drags = [
   Drag { chapter: "The race", handle: ".turn", to: point_of((200, 300)) },
   Drag { chapter: "The race", handle: ".mark", to: point_of((300, 350)) },
 ]
-
-// Opens a chapter with its page as long as it gets, which is after a race if it has one.
-fn open_in_use(title: Str, size: (Int, Int), has_touch: Bool = false) -> BrowserTab {
-  tab = open_on_screen(title, size, has_touch: has_touch)
-  if title == "The race" {
-    set_race(tab, (0, 400), 0, [(330, 200)])
-    _ = run_race(tab)
-  }
-
-  tab
-}
 
 // Scrolls as far down as leaves both points in view, where a change in the page's length matters.
 fn scroll_up_to(tab: BrowserTab, one: Point, other: Point) {
@@ -86,14 +75,14 @@ test "a drawing that's held stays still when the page is scrolled, and nothing i
   set_time_limit(120s)
   tab = open_in_use("The race", each((1280, 720), (768, 1024)))
   scroll_to(tab, 400.0)
-  (stage, course) = (tab.bounding_box(css(".stage")), tab.stored(:local, "jangada-course"))
+  (stage, before) = (tab.bounding_box(css(".stage")), saved(tab))
   move_mouse(tab, place_on_screen(tab, (330, 200)))
   tab.pointer_down()
   tab.press("pageup")
   test_tabs.wait(1s)
   expect scrolled(tab) < 400.0 and tab.bounding_box(css(".stage")) == stage
   tab.pointer_up()
-  expect tab.stored(:local, "jangada-course") == course
+  expect saved(tab) == before
 }
 
 // Where the things that can be dragged are.
