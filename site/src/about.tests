@@ -1,7 +1,7 @@
 import json
 import test_tabs { BrowserTab, css, open_tab, role }
-import ./driving { open_chapter, races_hard, run_race, set_race, slide }
-import ./reading { place_of }
+import ./driving { open_chapter, races_hard, run_race, set_race, set_sliders, slide }
+import ./reading { place_of, readings }
 import ./rules/goals { Chapter }
 import ./rules/notes { Notes }
 
@@ -117,4 +117,26 @@ test "another tab's work, or its clearing the diagram, leaves the controls alone
   other.click(css("summary"))
   other.click("Clear the diagram")
   expect tab.value("Heading") == "90" and tab.count(css(".done")) == 2
+}
+
+test "starting over in another tab puts every chapter's controls back" with test_tabs {
+  set_time_limit(120s)
+  tab = open_chapter("The felt wind")
+  slide(tab, "Heading", 0)
+  tab.click("Drive and slip")
+  set_sliders(tab, 90, 45, 100)
+  tab.click("Speed diagram")
+  set_sliders(tab, 90, 40, 50)
+  tab.click("Show the model’s curve")
+  expect tab.count(css(".model")) == 2 and not tab.is_checked("The crew trims the sail")
+
+  start_over_in(open_tab("/"))
+  tab.click("The felt wind")
+  expect tab.texts(css(".slider b"))[0] == "65° right" and readings(tab)[1] == "17.8 kn"
+  tab.click("Drive and slip")
+  expect tab.texts(css(".slider b")) == ["68° right", "17° out", "10% down"]
+  tab.click("Speed diagram")
+  shown = tab.texts(css(".slider b"))
+  expect shown[0] == "35° right" and shown[2] == "100% down"
+  expect tab.is_checked("The crew trims the sail") and tab.count(css(".model")) == 0
 }

@@ -1,4 +1,4 @@
-import test_tabs { css, open_blank_tab, open_tab, role }
+import test_tabs { BrowserTab, css, open_blank_tab, open_tab, role }
 import ./driving { open_chapter, open_on_screen, slide }
 import ./reading { saved }
 
@@ -62,4 +62,21 @@ test "in every chapter, a drag that's cut short saves just what letting go would
   }
 
   expect kept[0].size == 1 and kept[1] == kept[0] and kept[2] == kept[0]
+}
+
+// The numeral on each chapter's tab, which is blank where a tick has replaced it.
+fn numerals(tab: BrowserTab) -> List<Text> { tab.texts(css(".numeral")) }
+
+test "a chapter's tab is ticked, and its Next button stands out, once all its goals are met" {
+  tab = open_chapter("The felt wind")
+  slide(tab, "Heading", 0)
+  expect tab.count(css(".done")) == 2 and numerals(tab) == ["1", "2", "3", "4"]
+  expect tab.count(css(".numeral svg")) == 0 and tab.count(css(".coach .primary")) == 0
+
+  slide(tab, "Heading", 180)
+  slide(tab, "Boat’s speed", 8)
+  expect numerals(tab) == ["", "2", "3", "4"] and tab.count(css(".numeral svg")) == 1
+  expect tab.texts(css(".coach .primary")) == ["Next: Drive and slip"]
+  tab.click("The race")
+  expect tab.count(css(".coach button")) == 0
 }

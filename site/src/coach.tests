@@ -1,7 +1,7 @@
 import test_tabs { BrowserTab, css }
 import ./driving {
   click_place, drag_place, open_chapter, open_course, races_hard, run_race, set_current, set_race,
-  slide,
+  set_sliders, slide,
 }
 import ./reading { angles_in, readings }
 import ./rules/places { Place }
@@ -89,10 +89,7 @@ test "a run that passes 6 knots counts, though its heading keeps a slower one th
 
 test "a slip of 1.00 knots isn't under 1" {
   tab = open_chapter("Drive and slip")
-  for (label, amount) in [("Heading", 46), ("Sail", 20), ("Centerboard", 77)] {
-    slide(tab, label, amount)
-  }
-
+  set_sliders(tab, 46, 20, 77)
   expect readings(tab)[2..] == ["4.01 kn", "1.00 kn"] and ticked(tab) == []
 }
 

@@ -33,6 +33,13 @@ pub fn open_in_use(title: Str, size: (Int, Int), has_touch: Bool = false) -> Bro
 
 pub fn slide(tab: BrowserTab, label: Str, amount: Int) { tab.type(slider(label), "{amount}") }
 
+// Sets the three sliders of the second chapter or the third.
+pub fn set_sliders(tab: BrowserTab, heading: Int, sheet: Int, board: Int) {
+  slide(tab, "Heading", heading)
+  slide(tab, "Sail", sheet)
+  slide(tab, "Centerboard", board)
+}
+
 fn move_to_point(tab: BrowserTab, point: Point) {
   tab.point_at(css(".stage"), F64(point.0), F64(point.1))
 }

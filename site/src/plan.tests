@@ -1,9 +1,9 @@
 import test_tabs { BrowserTab, css }
 import ./driving {
-  click_place, drag_place, hold_place, move_to_place, open_chapter, races_hard, run_race,
-  set_current, set_race,
+  click_place, drag_place, hold_place, move_to_place, open_chapter, open_on_screen, races_hard,
+  run_race, scroll_to, set_current, set_race, swipe,
 }
-import ./reading { place_of, readings, slider, turn_places }
+import ./reading { place_of, readings, scrolled, slider, turn_places }
 import ./rules/places { Place }
 
 with test_tabs
@@ -234,4 +234,33 @@ test "a key that works the switch in the middle of a drag keeps both, as two ste
   expect tab.is_checked(races_hard) and turn_places(tab) == [(170, 100)]
   tab.click("Undo")
   expect not tab.is_checked(races_hard) and turn_places(tab) == [(170, 100)]
+}
+
+// Where a share of the current's slider is in the window, from its left end.
+fn along_the_current(tab: BrowserTab, share: F64) -> Vector {
+  track = tab.bounding_box(slider("Current"))
+  Vector { x: track.x + track.width * share, y: track.y + track.height / 2.0 }
+}
+
+// What the slider says of the current, and what it says in a new tab, which has only what's saved.
+fn shown_and_saved(tab: BrowserTab) -> List<Text> {
+  [race(tab).1, race(open_chapter("The race")).1]
+}
+
+test "on a phone, a tap or a slide sets the current and saves it, and a swipe up doesn't" {
+  set_time_limit(120s)
+  tab = open_on_screen("The race", (390, 844), has_touch: true)
+  set_race(tab, (0, 400), 0, [(330, 200)])
+  scroll_to(tab, 400.0)
+  swipe(tab, along_the_current(tab, 0.99), along_the_current(tab, 0.99))
+  expect shown_and_saved(tab) == ["1.0 kn to the right", "1.0 kn to the right"]
+  tab.click("Undo")
+  expect race(tab).1 == "none" and tab.is_disabled("Undo")
+
+  swipe(tab, along_the_current(tab, 0.5), along_the_current(tab, 0.01))
+  expect shown_and_saved(tab) == ["1.0 kn to the left", "1.0 kn to the left"]
+  (from, before) = (along_the_current(tab, 0.75), scrolled(tab))
+  swipe(tab, from, from + Vector { y: -100.0 })
+  expect shown_and_saved(tab) == ["1.0 kn to the left", "1.0 kn to the left"]
+  expect scrolled(tab) > before
 }

@@ -449,3 +449,30 @@ test "giving the keys to a turn that's just off the screen doesn't scroll the pa
   swipe(tab, beside, beside)
   expect tab.is_focused("Turn 1") and scrolled(tab) == before
 }
+
+test "a right click adds no turn, and Backspace removes the one that's pressed, until Undo" {
+  tab = open_course([(330, 200)])
+  move_to_place(tab, (-200, 300))
+  tab.right_click(css(".stage"))
+  expect turn_places(tab) == [(330, 200)]
+
+  click_place(tab, (330, 200))
+  tab.press("backspace")
+  expect turn_places(tab) == []
+  expect tab.texts(css(".callout")) == [
+    "Leg 1 is too close to the wind to sail. Zigzag wider, outside the dark water. Find a heading on the speed diagram to get guide lines.",
+  ]
+  tab.click("Undo")
+  expect turn_places(tab) == [(330, 200)] and readings(tab)[2] == "360 s"
+}
+
+test "a press on the mark is a click until the pointer strays, even if a key has moved the mark" {
+  (to, is_click) = each(((3, 400), true), ((60, 400), false))
+  tab = open_chapter("The race")
+  hold_place(tab, (0, 400))
+  tab.press("down")
+  move_to_place(tab, to)
+  tab.pointer_up()
+  expect place_of(tab, ".mark") == (0, 395)
+  expect tab.has_text(css("body"), "Your course already runs from the boat") == is_click
+}

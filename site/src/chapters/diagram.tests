@@ -1,7 +1,7 @@
 // The expected figures come from solving the model's equations separately, by bisection.
 import test_tabs { BrowserTab, css }
 import ../driving {
-  drag_point, open_chapter, open_on_screen, scroll_point_to, slide, swipe, tap_point,
+  drag_point, open_chapter, open_on_screen, scroll_point_to, set_sliders, slide, swipe, tap_point,
 }
 import ../reading { are_readable, center, numbers, point_on_screen, readings, scrolled, tip }
 
@@ -60,10 +60,7 @@ test "taking the sheet relieves the crew" {
 
 test "a heading from the chapter before is on the diagram, even after a reload" {
   tab = open_chapter("Drive and slip")
-  for (label, amount) in [("Heading", 60), ("Sail", 29), ("Centerboard", 100)] {
-    slide(tab, label, amount)
-  }
-
+  set_sliders(tab, 60, 29, 100)
   tab.reload()
   tab.click("Speed diagram")
   expect center(tab, ".point") == (249, -100)

@@ -411,3 +411,35 @@ test "on a phone, the switch can be tapped, and is clear of the current and of t
     expect controls.count(other => other.overlaps(control)) == 1
   }
 }
+
+test "a race says that it's on, and can be raced again from the start" {
+  tab = open_course([(330, 200)])
+  start_race(tab)
+  expect tab.texts(css(".callout")) == ["You’re racing!"]
+  tab.click("Skip to the end")
+  expect tab.texts(css(".tools .primary")) == ["Race again"] and readings(tab)[3] == "371 s"
+
+  tab.click("Race again")
+  expect tab.texts(css(".clock")) == ["0 s"] and readings(tab)[3] == "?"
+  expect boat_place(tab, "plain") == (0, 0) and boat_place(tab, "felt") == (0, 0)
+  wait(15s)
+  expect tab.texts(css(".callout strong")) == ["You win by 11 seconds!"]
+}
+
+test "with no turns, the page says that the reader is stuck while Iracema sails" {
+  tab = open_course([])
+  start_race(tab)
+  wait(2s)
+  expect tab.texts(css(".callout")) == ["Your sail is flapping, and you’re stuck."]
+  expect boat_place(tab, "plain") == (0, 0) and boat_place(tab, "felt").1 > 0
+}
+
+test "a race goes on while another chapter is open" {
+  tab = open_course([(330, 200)])
+  start_race(tab)
+  tab.click("The felt wind")
+  wait(16s)
+  tab.click("The race")
+  expect tab.texts(css(".clock")) == ["371 s"]
+  expect tab.texts(css(".callout strong")) == ["You win by 11 seconds!"]
+}

@@ -1,6 +1,6 @@
 // The expected figures come from solving the model's equations separately, by bisection.
 import test_tabs { css }
-import ../driving { click_point, drag_point, open_chapter, open_on_screen, slide }
+import ../driving { click_point, drag_point, open_chapter, open_on_screen, set_sliders, slide }
 import ../reading { are_readable, center, numbers, readings, tip }
 
 test "lowering the board cuts the slip" with test_tabs {
@@ -149,9 +149,7 @@ test "on a phone, the force's labels can be read, from the opening to the hardes
     [120, 70, 100],
     [180, 90, 100],
   ] {
-    slide(tab, "Heading", side * setting[0])
-    slide(tab, "Sail", setting[1])
-    slide(tab, "Centerboard", setting[2])
+    set_sliders(tab, side * setting[0], setting[1], setting[2])
     expect are_readable(tab, ".forces ~ text")
   }
 }
@@ -192,4 +190,14 @@ test "at any heading and depth of board, hauling in never cures a sail that's to
       was_too_tight = is_too_tight
     }
   }
+}
+
+test "the advice tells a flapping sail from one with too little drive" with test_tabs {
+  tab = open_chapter("Drive and slip")
+  set_sliders(tab, 68, 70, 10)
+  expect readings(tab)[2] == "−1.24 kn"
+  expect tab.texts(css(".callout")) == ["The sail is flapping like a flag. Haul it in."]
+  set_sliders(tab, 26, 9, 0)
+  expect tab.texts(css(".callout"))
+    == ["The sail has wind in it, but too little drive to move ahead."]
 }
