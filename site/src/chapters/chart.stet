@@ -19,30 +19,30 @@ import ../rules/vector { Vector }
 
 const meters_per_key = 5.0
 
-// A press that strays less than this from where it began is a click, and doesn't move the mark.
-const click_slop = 5.0
-
-// Where the mark was pressed, until that press turns into a drag.
-var pressed_mark_at: Vector? = none
-
 live mark = plan.drawn.mark.point()
 live rival_boat = regatta.clock.map(_ => regatta.rival_pose.at)
 pub live words = layout.arrange(@mark, regatta.pose.at, @rival_boat)
 
 // The mark comes last, so a turn that's just as near is taken first.
-live handles = plan.drawn.turns.map(spot => spot.point()) + [@mark]
+live grips = List.filled_by(plan.drawn.turns.size, turn => Grip.turn(turn)) + [Grip.mark]
+live handles = @grips.map(grip => handle_of(grip))
+
+fn handle_of(grip: Grip) -> Vector {
+  match grip {
+    :turn(turn) => plan.drawn.turns[turn].point()
+    :mark => @mark
+  }
+}
 
 fn press(point: Vector) {
-  handle = stage.nearest_handle(@handles, point)
-  if handle == plan.drawn.turns.size {
-    @pressed_mark_at = point
-    plan.start_mark_drag()
-  } else if handle is none and is_at_an_end(point) {
+  if stage.nearest_handle(@handles, point) is some(nearest) {
+    plan.start_drag(@grips[nearest], point)
+  } else if is_at_an_end(point) {
     explain_the_ends()
-  } else if handle is none and plan.is_full {
+  } else if plan.is_full {
     toasts.show("A course has room for {course.most_turns} turns.")
   } else {
-    plan.start_drag(handle, point)
+    plan.start_drag_of_new_turn(point)
   }
 
   if plan.grip is some(grip) { give_keys_to(grip) }
@@ -61,15 +61,9 @@ action give_keys_to(grip: Grip) {
   if handle is some(element) { element.focus(prevent_scroll: true) }
 }
 
-fn move(point: Vector) {
-  if @pressed_mark_at is some(pressed) and (point - pressed).length() < click_slop { return }
-  @pressed_mark_at = none
-  plan.drag(point)
-}
-
 fn release() {
-  if @pressed_mark_at.take() is not none { explain_the_ends() }
-  plan.end_drag()
+  was_click_on_mark = plan.end_press()
+  if was_click_on_mark { explain_the_ends() }
 }
 
 // A turn here would hide a leg of a few meters, which could cost a tack or strand the boat.
@@ -93,7 +87,7 @@ pub view Chart(children: view()) {
     origin={Vector { x: 360.0, y: 490.0 }}
     handles={@handles}
     on.press={press(value)}
-    on.move={move(value)}
+    on.move={plan.drag_to(value)}
     on.release={release()}
     on.mousedown={event.prevent_default()}
   >
@@ -221,7 +215,7 @@ pub view ChartTools() {
 
 pub view RaceSetup() {
   // The chapter can change while the slider is held, and then it's never let go.
-  task let_go_on_leaving {
+  task end_drag_on_leaving {
     on_exit(() => plan.end_drag())
     await sleep(forever)
   }
