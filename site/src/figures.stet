@@ -1,4 +1,5 @@
 // How numbers are written on the page.
+import ./rules/course { Spot }
 
 // Hundredths of a knot, as in "2.05 kn".
 pub fn knots(hundredths: Int) -> Text {
@@ -37,6 +38,12 @@ pub fn current(tenths: Int) -> Text {
 
 pub fn side(to_the_right: Int) -> Str {
   if to_the_right < 0 { "left" } else { "right" }
+}
+
+pub fn whereabouts(mark: Spot) -> Text {
+  upwind = "{mark.upwind} meters upwind of the start"
+  if mark.across == 0 { return upwind }
+  "{upwind} and {mark.across.abs()} to the {side(mark.across)}"
 }
 
 fn minus(number: Int) -> Str {

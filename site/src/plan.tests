@@ -1,7 +1,7 @@
 import test_tabs { BrowserTab, css }
 import ./driving {
-  click_place, drag_place, hold_place, move_to_place, open_chapter, open_on_screen, races_hard,
-  run_race, scroll_to, set_current, set_race, swipe,
+  click_place, drag_place, hold_place, move_to_place, open_chapter, open_course, open_on_screen,
+  races_hard, run_race, scroll_to, set_current, set_race, swipe,
 }
 import ./reading { place_of, readings, scrolled, slider, turn_places }
 import ./rules/places { Place }
@@ -38,6 +38,13 @@ test "every kind of change to the course lasts through a reload" {
   tab.reload()
   tab.click("The race")
   expect after != before and turn_places(tab) == after
+}
+
+test "a course is still there after a reload" {
+  tab = open_course([(330, 200)])
+  tab.reload()
+  tab.click("The race")
+  expect readings(tab)[2] == "360 s"
 }
 
 test "two tabs draw the same course, and neither can undo the other's work" {
@@ -149,6 +156,35 @@ test "a whole drag of the current is one step to undo, and one that comes back i
   expect race(tab).1 == "none" and tab.is_disabled("Undo")
 }
 
+// Where a share of the current's slider is in the window, from its left end.
+fn along_the_current(tab: BrowserTab, share: F64) -> Vector {
+  track = tab.bounding_box(slider("Current"))
+  Vector { x: track.x + track.width * share, y: track.y + track.height / 2.0 }
+}
+
+// What the slider says of the current, and what it says in a new tab, which has only what's saved.
+fn shown_and_saved(tab: BrowserTab) -> List<Text> {
+  [race(tab).1, race(open_chapter("The race")).1]
+}
+
+test "on a phone, a tap or a slide sets the current and saves it, and a swipe up doesn't" {
+  set_time_limit(120s)
+  tab = open_on_screen("The race", (390, 844), has_touch: true)
+  set_race(tab, (0, 400), 0, [(330, 200)])
+  scroll_to(tab, 400.0)
+  swipe(tab, along_the_current(tab, 0.99), along_the_current(tab, 0.99))
+  expect shown_and_saved(tab) == ["1.0 kn to the right", "1.0 kn to the right"]
+  tab.click("Undo")
+  expect race(tab).1 == "none" and tab.is_disabled("Undo")
+
+  swipe(tab, along_the_current(tab, 0.5), along_the_current(tab, 0.01))
+  expect shown_and_saved(tab) == ["1.0 kn to the left", "1.0 kn to the left"]
+  (from, before) = (along_the_current(tab, 0.75), scrolled(tab))
+  swipe(tab, from, from + Vector { y: -100.0 })
+  expect shown_and_saved(tab) == ["1.0 kn to the left", "1.0 kn to the left"]
+  expect scrolled(tab) > before
+}
+
 test "a current that's still held when the chapter changes is kept" {
   tab = open_chapter("The race")
   hold_slider(tab, [0.5, 0.01])
@@ -234,33 +270,4 @@ test "a key that works the switch in the middle of a drag keeps both, as two ste
   expect tab.is_checked(races_hard) and turn_places(tab) == [(170, 100)]
   tab.click("Undo")
   expect not tab.is_checked(races_hard) and turn_places(tab) == [(170, 100)]
-}
-
-// Where a share of the current's slider is in the window, from its left end.
-fn along_the_current(tab: BrowserTab, share: F64) -> Vector {
-  track = tab.bounding_box(slider("Current"))
-  Vector { x: track.x + track.width * share, y: track.y + track.height / 2.0 }
-}
-
-// What the slider says of the current, and what it says in a new tab, which has only what's saved.
-fn shown_and_saved(tab: BrowserTab) -> List<Text> {
-  [race(tab).1, race(open_chapter("The race")).1]
-}
-
-test "on a phone, a tap or a slide sets the current and saves it, and a swipe up doesn't" {
-  set_time_limit(120s)
-  tab = open_on_screen("The race", (390, 844), has_touch: true)
-  set_race(tab, (0, 400), 0, [(330, 200)])
-  scroll_to(tab, 400.0)
-  swipe(tab, along_the_current(tab, 0.99), along_the_current(tab, 0.99))
-  expect shown_and_saved(tab) == ["1.0 kn to the right", "1.0 kn to the right"]
-  tab.click("Undo")
-  expect race(tab).1 == "none" and tab.is_disabled("Undo")
-
-  swipe(tab, along_the_current(tab, 0.5), along_the_current(tab, 0.01))
-  expect shown_and_saved(tab) == ["1.0 kn to the left", "1.0 kn to the left"]
-  (from, before) = (along_the_current(tab, 0.75), scrolled(tab))
-  swipe(tab, from, from + Vector { y: -100.0 })
-  expect shown_and_saved(tab) == ["1.0 kn to the left", "1.0 kn to the left"]
-  expect scrolled(tab) > before
 }

@@ -6,11 +6,14 @@ import ../drawing/layout { NameTag }
 import ../figures
 import ../notebook
 import ../plan
+import ../race/chart { Chart }
+import ../race/guides
+import ../race/legs { Legs }
+import ../race/settings { Settings }
+import ../race/toolbar { Toolbar }
 import ../regatta
 import ../rules/replay
 import ../rules/timetable { Margin, Turn }
-import ./chart { Chart, ChartTools, RaceSetup }
-import ./legs { Legs }
 
 pub view Race() {
   <div class="intro">
@@ -52,9 +55,9 @@ pub view Race() {
           "Start the race"
         }
       </button>
-      <ChartTools/>
+      <Toolbar/>
     </div>
-    <div class="row setup"><RaceSetup/></div>
+    <div class="row setup"><Settings/></div>
     <p class="callout" class.result={regatta.is_over} role="status">
       if regatta.is_over {
         <strong>{verdict()}</strong>
@@ -120,7 +123,7 @@ fn progress() -> Text {
 fn guide_hint() -> Text {
   best = notebook.logbook.recommended()
     else return "Find a heading on the speed diagram to get guide lines."
-  (heading, tracks) = (best.setting.heading.abs(), chart.guide_tracks(best, plan.drawn.current))
+  (heading, tracks) = (best.setting.heading.abs(), guides.guide_tracks(best, plan.drawn.current))
   (left, right) = (figures.degrees(tracks.left), figures.degrees(tracks.right))
   if plan.drawn.current == 0 {
     "Your best heading, {heading}°, makes a track of {right} after slip. The gold lines show that track."
