@@ -140,3 +140,19 @@ pub fn run_race(tab: BrowserTab) -> ignorable Text {
   tab.click("Skip to the end")
   tab.texts(css(".result"))[0]
 }
+
+pub fn open_hard_race(mark: Place, current: Int, turns: [Place]) -> BrowserTab {
+  tab = open_chapter("The race")
+  set_race(tab, mark, current, turns)
+  tab.click(races_hard)
+  tab
+}
+
+// After a race, opens the reader's table of legs and Iracema's, and returns their rows in turn.
+pub fn open_leg_tables(tab: BrowserTab) -> List<Text> {
+  for table in ["Your legs, one by one", "Iracema’s legs"] {
+    tab.click(css("summary", text: table))
+  }
+
+  tab.texts(css("tbody tr"))
+}

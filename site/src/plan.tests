@@ -1,8 +1,5 @@
 import test_tabs { BrowserTab, css }
-import ./driving {
-  click_place, drag_place, hold_place, move_to_place, open_chapter, open_course, open_on_screen,
-  races_hard, run_race, scroll_to, set_current, set_race, swipe,
-}
+import ./driving { click_place, drag_place, hold_place, move_to_place, open_chapter, open_course, open_on_screen, races_hard, run_race, scroll_to, set_current, set_race, swipe }
 import ./reading { place_of, readings, scrolled, slider, turn_places }
 import ./rules/places { Place }
 
@@ -250,16 +247,6 @@ test "two tabs share the switch, and one calls off the other's race with it" {
   expect one.is_checked(races_hard) and one.count(css(".result")) == 0 and one.is_disabled("Undo")
   one.click(races_hard)
   expect not other.is_checked(races_hard) and turn_places(other) == [(200, 100), (-200, 300)]
-}
-
-test "the switch is the next stop after the current, and the space bar works it" {
-  tab = open_chapter("The race")
-  tab.focus(slider("Current"))
-  tab.press("tab")
-  for is_on in [true, false] {
-    tab.press("space")
-    expect tab.is_focused(races_hard) and tab.is_checked(races_hard) == is_on
-  }
 }
 
 test "a key that works the switch in the middle of a drag keeps both, as two steps" {

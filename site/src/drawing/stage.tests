@@ -1,8 +1,6 @@
 // What holds of the drawing in every chapter, whichever pointer is on it.
 import test_tabs { BrowserTab, css }
-import ../driving {
-  drag_on_screen, drag_point, move_mouse, open_in_use, open_on_screen, scroll_to, swipe,
-}
+import ../driving { drag_on_screen, drag_point, move_mouse, open_in_use, open_on_screen, scroll_to, swipe }
 import ../reading { Point, center, place_on_screen, point_of, point_on_screen, saved, scrolled }
 
 with test_tabs
