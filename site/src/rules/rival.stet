@@ -21,10 +21,10 @@ pub fn legs_to(mark: Mark, current: Current, model: Survey, races_hard: Bool = f
   }
 
   straight = course.legs_through([Vector {}, mark.point()], current, model)
-  corners = steady_zigzag(survey.velocity(model.best), mark, current) else return straight
-  easy = quicker(straight, course.legs_through(corners, current, model))
+  longer = longer_side(survey.velocity(model.best), mark, current) else return straight
+  easy = quicker(straight, course.legs_through(steady_zigzag(longer, mark), current, model))
   if not races_hard { return easy }
-  tack = single_tack(corners[1], mark) else return easy
+  tack = single_tack(longer, mark) else return easy
   quicker(easy, course.legs_through([Vector {}, tack, mark.point()], current, model))
 }
 
@@ -50,28 +50,18 @@ fn quicker(take had: List<Leg>, take zigzag: List<Leg>) -> List<Leg> {
   if timetable.finish(had) is some(times) and times.total <= tacking.total { had } else { zigzag }
 }
 
-// Where to tack just once, given the point that's `halfway` along her longer side. She sails that
-// side first, or else last, if only that keeps her in the racing area. It's none if neither does.
-fn single_tack(halfway: Vector, mark: Mark) -> Vector? {
-  longer_side = halfway + halfway
-  if course.is_in_the_area(longer_side) { return longer_side }
-  shorter_side = mark.point() - longer_side
-  if course.is_in_the_area(shorter_side) { shorter_side } else { none }
-}
-
-// The points of a course that holds one heading, whose `velocity` through the water is to the
-// right. It sails half of its longer side, all of the other, and then the rest. It's none if the
-// mark lies outside both of its tracks.
-fn steady_zigzag(velocity: Vector, mark: Mark, current: Current) -> List<Vector>? {
-  claim if result is some(points) {
-    points.size == 4 and points[0] == Vector {} and points[3] == mark.point()
-  }
-
+// All the ground that she covers on the side where she must sail for longer, as one move. She holds
+// one heading, whose `velocity` through the water is to the right. It's none if the mark lies
+// outside both of that heading's tracks.
+fn longer_side(velocity: Vector, mark: Mark, current: Current) -> Vector? {
+  // In the usual race, she tacks at a quarter and at three quarters of the way upwind.
   claim if mark == course.usual_mark
       and current == 0
       and velocity.is_finite()
       and velocity.x >= 1.0 {
-    result is some(points) and points[1].y == -100.0 and points[2].y == -300.0
+    result is some(longer)
+      and steady_zigzag(longer, mark)[1].y == -100.0
+      and steady_zigzag(longer, mark)[2].y == -300.0
   }
 
   // Both sides gain ground equally fast. This is the share of her time that she spends pointing
@@ -81,7 +71,23 @@ fn steady_zigzag(velocity: Vector, mark: Mark, current: Current) -> List<Vector>
   if imbalance.abs() >= 1.0 { return none }
 
   across = stream + if imbalance > 0.0 { velocity.x } else { -velocity.x }
-  climb = end.y * (1.0 + imbalance.abs()) / 4.0
-  first = Vector { x: climb * across / velocity.y, y: climb }
-  [Vector {}, first, end - first, end]
+  climb = end.y * (1.0 + imbalance.abs()) / 2.0
+  Vector { x: climb * across / velocity.y, y: climb }
+}
+
+// The points of her course with two tacks. She sails half of her `longer` side, all of the other,
+// and then the rest.
+fn steady_zigzag(longer: Vector, mark: Mark) -> List<Vector> {
+  claim result.size == 4 and result[0] == Vector {} and result[3] == mark.point()
+
+  half = longer * 0.5
+  [Vector {}, half, mark.point() - half, mark.point()]
+}
+
+// Where to tack just once. She sails her `longer` side first, or else last, if only that keeps her
+// in the racing area. It's none if neither does.
+fn single_tack(longer: Vector, mark: Mark) -> Vector? {
+  if course.is_in_the_area(longer) { return longer }
+  shorter = mark.point() - longer
+  if course.is_in_the_area(shorter) { shorter } else { none }
 }

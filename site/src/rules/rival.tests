@@ -58,7 +58,8 @@ test "she sails straight when that's level with her zigzag, and not when it's a 
   for upwind in 100..=250 {
     for across in 130..=340 {
       mark = Spot { across, upwind }
-      corners = steady_zigzag(survey.velocity(model.best), mark, 0) else continue
+      longer = longer_side(survey.velocity(model.best), mark, 0) else continue
+      corners = steady_zigzag(longer, mark)
       zigzag = timetable.finish(course.legs_through(corners, 0, model))?.total else panic("stuck")
       straight = timetable.finish(Course { mark }.legs(model))?.total else continue
       expect legs_to(mark, 0, model).size == if straight <= zigzag { 1 } else { 3 }
