@@ -76,10 +76,10 @@ pub view SheetSlider(sheet: Sheet, on.slide: Sheet, on.settle) {
   <Slider
     label="Sail"
     shown="{sheet}° out"
-    min="5"
-    max="90"
+    min={sail.tightest}
+    max={sail.loosest}
     amount={F64(sheet)}
-    on.slide={on.slide(value.to_int_clamped(5, 90))}
+    on.slide={on.slide(value.to_int_clamped(sail.tightest, sail.loosest))}
     on.settle={on.settle()}
   />
 }

@@ -109,7 +109,7 @@ view Triangle() {
   live handles: List<Vector> = [@wind, @motion]
   live rig = Rig {
     heading: F64(@now.heading),
-    side: boat.leeward_side(@now.off_wind()),
+    side: boat.leeward_side(F64(@now.off_wind())),
     sheet: F64(@now.sheet()),
     shape: sail.shape(@now.on_deck(), @now.sheet()),
   }

@@ -11,12 +11,19 @@ import ../figures
 import ../notebook
 import ../rules/boat { Run, Setting }
 import ../rules/logbook { Trial }
+import ../rules/sail
 import ../rules/survey
 import ../rules/vector { Vector, toward }
 
 const boat_size = 2.0
 const ring_radius = 240.0
 const pixels_per_knot = 34.0
+
+// Any closer to the wind than this many degrees, even the best trim gains no ground.
+const closest_useful_heading = 25
+
+// A sail that's further out than this has too little sheet left to be worth letting out.
+const nearly_right_out = sail.loosest - 5
 
 type Grip = bow | boom | force | board
 
@@ -67,13 +74,14 @@ pub view Trim() {
 }
 
 fn advice(shown: Run) -> Text {
-  if shown.setting.heading.abs() < 25 {
+  if shown.setting.heading.abs() < closest_useful_heading {
     return "You’re too close to the wind for any trim to work. Steer further from it."
   }
 
   match shown.shape() {
     :flapping => "The sail is flapping like a flag. Haul it in."
-    :stalled if shown.setting.sheet > 85 => "With the wind behind, the sail is simply pushed along."
+    :stalled if shown.setting.sheet > nearly_right_out =>
+      "With the wind behind, the sail is simply pushed along."
     :stalled => "The sail is too tight, and has stalled. Let it out."
     :drawing if shown.headway <= 0.0 =>
       "The sail has wind in it, but too little drive to move ahead."

@@ -1,7 +1,9 @@
 // The racing area, at one pixel to the meter.
 import ../figures
+import ../rules/boat
 import ../rules/current { Current, drift }
 import ../rules/replay { Pose }
+import ../rules/sail
 import ../rules/survey { Tracks }
 import ../rules/timetable { Leg }
 import ../rules/vector { Vector, toward }
@@ -99,8 +101,8 @@ pub view Racer(ink: Ink, stripe: Literal, legs: List<Leg>, pose: Pose) {
   live covered = legs[..pose.legs_done].map(leg => leg.to)
   live rig = Rig {
     heading: pose.heading,
-    side: if pose.heading < 0.0 { -1.0 } else { 1.0 },
-    sheet: min(pose.heading.abs() / 2.0, 90.0),
+    side: boat.leeward_side(pose.heading),
+    sheet: min(pose.heading.abs() / 2.0, F64(sail.loosest)),
     shape: if pose.doing == :sailing { :drawing } else { :flapping },
   }
 

@@ -10,9 +10,9 @@ const boom_length = 60.0
 pub data Rig { heading: F64, side: F64, sheet: F64, shape: Shape }
 
 pub fn Rig.of(run: Run) -> Rig {
-  heading = run.setting.heading
+  heading = F64(run.setting.heading)
   Rig {
-    heading: F64(heading),
+    heading,
     side: boat.leeward_side(heading),
     sheet: F64(run.setting.sheet),
     shape: run.shape(),
@@ -28,7 +28,7 @@ pub fn Rig.boom_end(self, size: F64) -> Vector {
 // The sheet that comes nearest to pointing the boom along a bearing.
 pub fn Rig.sheet_for(self, bearing: F64) -> Sheet {
   out = (@side * (@heading - bearing)).floor_mod(360.0) - 180.0
-  out.round().to_int_clamped(5, 90)
+  out.round().to_int_clamped(sail.tightest, sail.loosest)
 }
 
 pub view Jangada(rig: Rig, size: F64, at: Vector = Vector {}, stripe: Literal = "#d9532c") {

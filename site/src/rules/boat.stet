@@ -93,13 +93,13 @@ pub fn Run.upwind(self) -> F64 {
 
 // The speed across the wind, to the right.
 pub fn Run.crosswind(self) -> F64 {
-  leeward_side(@setting.heading)
+  leeward_side(F64(@setting.heading))
     * (@headway * @radians_off_wind().sin() + @slip * @radians_off_wind().cos())
 }
 
 // This is 1 if the sail hangs to the right, and -1 if it hangs to the left.
-pub fn leeward_side(heading: Int) -> F64 {
-  if heading < 0 { -1.0 } else { 1.0 }
+pub fn leeward_side(heading: F64) -> F64 {
+  if heading < 0.0 { -1.0 } else { 1.0 }
 }
 
 pub fn nearest_heading(degrees: F64) -> Heading { degrees.round().to_int_clamped(-180, 180) }

@@ -1,10 +1,10 @@
 // What the wind does to the sail. Speeds are in knots, and forces are in newtons.
 
-// How far the sheet lets the boom swing out from the centerline, in degrees.
-pub type Sheet = Int where 5 <= it <= 90
+pub const tightest = 5
+pub const loosest = 90
 
-const tightest: Sheet = 5
-const loosest: Sheet = 90
+// How far the sheet lets the boom swing out from the centerline, in degrees.
+pub type Sheet = Int where tightest <= it <= loosest
 
 // These give newtons when they're multiplied by the square of the wind's speed. Windage is the
 // plain drag of the mast, the crew and the loose cloth.

@@ -54,7 +54,7 @@ pub fn best_trim(heading: Heading, board: Board) -> Run {
   // Only the setting is saved, so it has to give this same run again.
   claim identical(result, boat.settle(result.setting))
 
-  guess = max(heading.abs() / 2, heading.abs() - 45).clamp(5, 90)
+  guess = max(heading.abs() / 2, heading.abs() - 45).clamp(sail.tightest, sail.loosest)
   var chosen = boat.settle(Setting { heading, sheet: guess, board })
   for step in [1, -1] {
     while Sheet.of(chosen.setting.sheet + step) is some(sheet) {

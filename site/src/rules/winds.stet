@@ -21,7 +21,9 @@ pub fn Winds.on_deck(self) -> FeltWind {
 }
 
 // The crew holds the boom 25° from the felt wind, as nearly as the sheet allows.
-pub fn Winds.sheet(self) -> Sheet { (@on_deck().degrees_off_bow() - 25.0).to_int_clamped(5, 90) }
+pub fn Winds.sheet(self) -> Sheet {
+  (@on_deck().degrees_off_bow() - 25.0).to_int_clamped(sail.tightest, sail.loosest)
+}
 
 // A boat that keeps pace with the wind feels none, apart from a trace that rounding leaves.
 pub fn Winds.is_calm(self) -> Bool { @on_deck().speed() < 0.05 }
