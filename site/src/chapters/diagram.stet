@@ -1,10 +1,11 @@
 // The third chapter, where each heading that's tried becomes a point of a speed diagram.
 import ../controls { BoardSlider, HeadingSlider, Reading, SheetSlider }
 import ../drawing/arrows { Handle, TradeWind }
+import ../drawing/buoy { Mark }
 import ../drawing/frame { Frame }
 import ../drawing/jangada { Jangada, Rig }
 import ../drawing/polar { Breakdown, ModelCurve, Points, Rings }
-import ../drawing/stage { Mark, Stage }
+import ../drawing/stage { Stage }
 import ../figures
 import ../notebook
 import ../rules/boat { Setting }

@@ -3,7 +3,8 @@ import ../controls { HeadingSlider, Reading, Slider }
 import ../drawing/arrows { Arrow, Breeze, Handle, Ink, Label }
 import ../drawing/frame { Frame }
 import ../drawing/jangada { Jangada, Rig }
-import ../drawing/stage { Stage, Waves }
+import ../drawing/stage { Stage }
+import ../drawing/water { Waves }
 import ../figures
 import ../rules/boat
 import ../rules/sail

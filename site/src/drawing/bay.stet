@@ -9,7 +9,7 @@ import ../rules/timetable { Leg }
 import ../rules/vector { Vector, toward }
 import ./arrows { Ink }
 import ./jangada { Jangada, Rig }
-import ./stage { points_text }
+import ./polyline { points_text }
 
 const beyond_the_edge = 1500.0
 const scale_meters = 100

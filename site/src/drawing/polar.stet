@@ -4,7 +4,7 @@ import ../rules/logbook { Logbook, Trial }
 import ../rules/survey { Survey }
 import ../rules/vector { Vector, toward }
 import ./arrows { Arrow, Label }
-import ./stage { points_text }
+import ./polyline { points_text }
 
 const pixels_per_knot = 52.0
 

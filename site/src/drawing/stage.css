@@ -6,6 +6,3 @@
   touch-action: pan-y pinch-zoom;
   user-select: none;
 }
-
-.wavelet { fill: none; stroke: #ffffff24; stroke-width: 1.6; stroke-linecap: round; }
-.flag { fill: #ff6a3d; stroke: #fff; stroke-width: 2; stroke-linejoin: round; }

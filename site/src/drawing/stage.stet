@@ -3,8 +3,8 @@ import browser
 import ../rules/vector { Vector }
 import ./frame
 
-const width = 720.0
-const height = 600.0
+pub const width = 720.0
+pub const height = 600.0
 
 // A press this near a handle takes hold of it, which leaves room for a finger on a phone.
 const reach = 40.0
@@ -140,37 +140,4 @@ pub fn nearest_handle(handles: [Vector], point: Vector) -> Int? {
   }
 
   nearest
-}
-
-// Wavelets over the whole stage. Changing `shift` slides them past a boat that stays in place.
-pub view Waves(shift: Vector = Vector {}) {
-  <pattern
-    id="waves"
-    x={shift.x}
-    y={shift.y}
-    width="170"
-    height="130"
-    patternUnits="userSpaceOnUse"
-  >
-    <path
-      class="wavelet"
-      d="M14 24 q7 6 14 0 q7 6 14 0 M104 58 q6 5 12 0 M62 108 q6 5 12 0 q6 5 12 0"
-    />
-  </pattern>
-  <rect x={-width} y={-height} width={2.0 * width} height={2.0 * height} fill="url(#waves)"/>
-}
-
-// The buoy to sail to.
-pub view Mark(at: Vector, is_named: Bool = true) {
-  <g transform="translate({at.x} {at.y})">
-    <circle class="shading" r="20"/>
-    <path class="flag" d="M0 0 V-34 L20 -27 L0 -20"/>
-    <circle class="flag" r="9"/>
-    if is_named { <text x="-14" y="-26" text-anchor="end">"the mark"</text> }
-  </g>
-}
-
-// The `points` of a polyline or a polygon.
-pub fn points_text(points: [Vector]) -> Text {
-  points.map(point => "{point.x.to_fixed(1)},{point.y.to_fixed(1)}").join(" ")
 }

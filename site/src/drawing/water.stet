@@ -1,10 +1,35 @@
-// The sea as it looks from a boat that stays in the middle of the drawing.
+// The surface of the sea.
 import ../rules/vector { Vector }
-import ./stage { Waves }
+import ./stage
 
 const pixels_a_second_per_knot = 14.0
 
-// `velocity` is the boat's, in knots. The wake shows where it has really come from.
+// Wavelets over the whole stage. Changing `shift` slides them past a boat that stays in place.
+pub view Waves(shift: Vector = Vector {}) {
+  <pattern
+    id="waves"
+    x={shift.x}
+    y={shift.y}
+    width="170"
+    height="130"
+    patternUnits="userSpaceOnUse"
+  >
+    <path
+      class="wavelet"
+      d="M14 24 q7 6 14 0 q7 6 14 0 M104 58 q6 5 12 0 M62 108 q6 5 12 0 q6 5 12 0"
+    />
+  </pattern>
+  <rect
+    x={-stage.width}
+    y={-stage.height}
+    width={2.0 * stage.width}
+    height={2.0 * stage.height}
+    fill="url(#waves)"
+  />
+}
+
+// The sea as it looks from a boat that stays in the middle of the drawing. `velocity` is the
+// boat's, in knots. The wake shows where it has really come from.
 pub view MovingWater(velocity: Vector) {
   var shift = Vector {}
 

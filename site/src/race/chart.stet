@@ -1,9 +1,11 @@
 // The chart that the course is drawn on.
 import ../drawing/arrows { TradeWind }
 import ../drawing/bay { Beach, Route, Scale, Stream }
+import ../drawing/buoy { Mark }
 import ../drawing/layout { NameTag }
 import ../drawing/leg_labels { LegLabels }
-import ../drawing/stage { Mark, Stage, Waves }
+import ../drawing/stage { Stage }
+import ../drawing/water { Waves }
 import ../figures
 import ../plan
 import ../regatta
