@@ -61,21 +61,6 @@ main { width: var(--page-width); margin: 0 auto; padding: 0.5rem 0 2rem; outline
 
 .switches { display: grid; gap: 0.25rem; }
 
-.frame { grid-area: figure; position: sticky; top: 1rem; align-self: start; }
-
-.frame figure {
-  overflow: hidden;
-  margin: 0;
-  border-radius: 14px;
-  background: var(--deep);
-  box-shadow: 0 8px 24px #06303d30;
-}
-
-/* A drawing that's pressed is fixed to the screen, and the page behind it keeps its room. */
-.pinned { height: var(--height); }
-.pinned figure { position: fixed; left: var(--left); top: var(--top); width: var(--width); }
-html:has(.pinned) { overflow-anchor: none; }
-
 .callout {
   padding: 0.65rem 0.9rem;
   border-radius: 10px;
@@ -121,7 +106,6 @@ html:has(.pinned) { overflow-anchor: none; }
 @media (max-width: 860px) {
   .banner hgroup { padding-block: 1rem 5rem; }
   .chapter { grid-template: "intro" "figure" "panel" "coach" 1fr / minmax(0, 1fr); }
-  .frame { position: static; }
 }
 
 @media (max-width: 520px) {

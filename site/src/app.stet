@@ -7,7 +7,7 @@ import ./chapters/feel { Feel }
 import ./chapters/race { Race }
 import ./chapters/trim { Trim }
 import ./coach { Coach }
-import ./drawing/frame
+import ./drawing/frame { ChapterPanel }
 import ./drawing/shore { Shore }
 import ./rules/goals { Chapter }
 
@@ -36,7 +36,7 @@ view Page() {
         {item.title}
       }
     </tabs.Tabs>
-    <tabs.Panel id="chapters" class="chapter" style.min-height="{frame.kept_height}px">
+    <ChapterPanel id="chapters">
       match @chapter {
         :feel => <Feel/>
         :trim => <Trim/>
@@ -47,7 +47,7 @@ view Page() {
         <Coach chapter={@chapter}/>
         <NextButton/>
       </div>
-    </tabs.Panel>
+    </ChapterPanel>
   </main>
   <About/>
   <toasts.ToastList/>

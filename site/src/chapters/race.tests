@@ -1,9 +1,6 @@
 // Whole races, with what the chart, the figures, the tables and the result show of each.
 import test_tabs { BrowserTab, css, wait }
-import ../driving {
-  open_chapter, open_course, open_hard_race, open_leg_tables, races_hard, run_race, set_race,
-  start_race,
-}
+import ../driving { open_chapter, open_course, open_hard_race, open_leg_tables, races_hard, run_race, set_race, start_race }
 import ../reading { boat_place, places_along, readings }
 import ../rules/places { Place }
 

@@ -1,22 +1,30 @@
 // The frame round a chapter's drawing, which keeps it still on the screen while it's pressed. A
 // drag changes the words around the drawing, and that would move it under the pointer.
+//
+// The stage only says when a press begins and how it ends. The rest is here and in frame.css. While
+// it's pressed, the frame is pinned to the screen. Afterward, the page scrolls to make up for words
+// that got longer, and the chapter keeps the room of those that got shorter.
 import browser
 import page { Rect }
+import widgets/tabs
 
 // Where the frame was in the window when its drawing was pressed.
 var pinned: Rect? = none
 
 // The chapter keeps this much height after a press, so that the page doesn't jump when that's over.
-pub var kept_height = 0.0
+var kept_height = 0.0
 
+// A press has begun.
 pub fn pin() {
   @pinned = page.rect(".frame figure")
   @kept_height = height_in_view()
 }
 
+// The press has turned out to be a scroll, so the frame goes with the page.
 pub fn unpin() { @pinned = none }
 
-// Unpins the frame, and scrolls the page to meet it, if words that were added have moved its place.
+// The press has been let go. If words that were added have moved the frame's place, the page
+// scrolls to meet it.
 pub action unpin_in_place() {
   restart if running
 
@@ -46,6 +54,11 @@ task give_back_height {
     await Window.wait_for(["scroll", "resize"])
     @kept_height = height_in_view().clamp(0.0, @kept_height)
   }
+}
+
+// The panel of the tabs with this `id`, which holds a chapter and the room that's kept for it.
+pub view ChapterPanel(id: HtmlName, children: view()) {
+  <tabs.Panel id={id} class="chapter" style.min-height="{@kept_height}px">children()</tabs.Panel>
 }
 
 pub view Frame(children: view()) {
