@@ -1,37 +1,41 @@
 // The sliders and the readings that the chapters share.
 import browser
 import ./drawing/arrows { Ink }
-import ./drawing/stage
+import ./drawing/finger { Intent }
 import ./figures
 import ./rules/boat { Board, Heading }
 import ./rules/sail { Sheet }
 
 // A range input jumps to a finger as soon as it lands, even one that goes on to scroll the page. So
-// that first amount is withheld, until the finger slides along the input or lifts.
-data Landing { has_caught_page: Bool, withheld: F64? = none }
+// that first amount is withheld until the finger takes hold, as on a drawing. Here the browser
+// judges its moves: it sends another amount for one that's sideways, and cancels one that scrolls.
+data Press { intent: Intent, withheld: F64? = none }
 
 // A range input, with its name and its value in words above it. It settles when it's let go.
 pub view Slider(label: Str, shown: Str, amount: F64, on.slide: F64, on.settle, ...input) {
-  var landing: Landing? = none
+  var press: Press? = none
 
-  live thumb = @landing?.withheld else amount
+  live thumb = @press?.withheld else amount
 
-  fn land(touch: TouchEvent) {
-    @landing = Landing { has_caught_page: stage.catches_page(touch) }
-  }
+  fn land(touch: TouchEvent) { @press = Press { intent: finger.on_landing(touch) } }
 
   fn slide(to: F64) {
-    if edit @landing is some(landing) and landing.withheld is none {
-      landing.withheld = to
+    if edit @press is some(press) and press.withheld is none {
+      press.withheld = to
     } else {
-      @landing = none
-      on.slide(to)
+      take_hold(to)
     }
   }
 
+  // A finger that's still undecided has tapped.
   fn lift() {
-    tap = @landing.take() else return
-    if not tap.has_caught_page and tap.withheld is some(to) { on.slide(to) }
+    lifted = @press.take() else return
+    if lifted.intent == :undecided and lifted.withheld is some(to) { take_hold(to) }
+  }
+
+  fn take_hold(at: F64) {
+    @press = none
+    on.slide(at)
   }
 
   <label class="slider">
@@ -45,7 +49,7 @@ pub view Slider(label: Str, shown: Str, amount: F64, on.slide: F64, on.settle, .
       on.mount={element.on_touchstart(touch => land(touch), passive: false)}
       on.input={slide(value)}
       on.pointerup={lift()}
-      on.pointercancel={@landing = none}
+      on.pointercancel={@press = none}
       on.change={on.settle()}
       ...
     />

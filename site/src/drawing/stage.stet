@@ -1,6 +1,7 @@
 // The patch of sea that each chapter draws on, and the dragging of things across it.
 import browser
 import ../rules/vector { Vector }
+import ./finger { Intent }
 import ./frame
 
 pub const width = 720.0
@@ -9,8 +10,21 @@ pub const height = 600.0
 // A press this near a handle takes hold of it, which leaves room for a finger on a phone.
 const reach = 40.0
 
-// By the time that a finger has gone this many pixels, the browser has decided whether to scroll.
-const tap_slop = 15.0
+// The mouse takes hold as soon as it's pressed, and a finger by the rules in finger.stet.
+type Press = idle | undecided(landing: PointerEvent) | holding(pointer: Int)
+
+fn Press.is_by(self, event: PointerEvent) -> Bool {
+  match self {
+    :idle => false
+    :undecided(landing) => landing.id == event.id
+    :holding(pointer) => pointer == event.id
+  }
+}
+
+// Only the main button begins a press, and not while another pointer has one.
+fn Press.admits(self, event: PointerEvent) -> Bool {
+  event.button == 0 and (self is :idle or @is_by(event))
+}
 
 // `origin` is where (0, 0) lies, from the top left corner. The `handles` that can be dragged, and
 // the points that the handlers get, are measured from there. One pointer drags at a time, and a
@@ -26,76 +40,69 @@ pub view Stage(
   children: view(),
   ...svg,
 ) {
-  var pointer: Int? = none
-
-  // How a finger came down, for as long as it may turn out to be scrolling.
-  var undecided: PointerEvent? = none
-
-  live is_held = @pointer is not none and @undecided is none
+  var press = Press.idle
 
   fn place(event: PointerEvent) -> Vector {
     Vector { x: event.x, y: event.y } * (width / event.width) - origin
   }
 
-  fn press(event: PointerEvent) {
-    if event.button != 0 or (@pointer is not none and @pointer != event.id) { return }
-    @pointer = event.id
-    frame.pin()
-    if event.touch { @undecided = event } else { on.press(place(event)) }
-  }
-
-  fn take_hold(landing: PointerEvent) {
-    @undecided = none
-    on.press(place(landing))
-  }
-
-  // This follows a finger's press, and is the page's one chance to keep it from scrolling.
-  fn claim_touch(touch: TouchEvent) {
-    if @undecided is some(landing) {
-      if catches_page(touch) {
-        let_go(landing)
-      } else if nearest_handle(handles, place(landing)) is not none {
-        take_hold(landing)
+  // Acts on what the pointer that came down at `landing` has shown that it means to do.
+  fn follow(intent: Intent, landing: PointerEvent) {
+    match intent {
+      :undecided => @press = :undecided(landing)
+      :holding => {
+        @press = :holding(landing.id)
+        on.press(place(landing))
+      }
+      :scrolling => {
+        @press = :idle
+        frame.unpin()
       }
     }
+  }
 
-    if @is_held { touch.prevent_default() }
+  fn land(event: PointerEvent) {
+    if not @press.admits(event) { return }
+    frame.pin()
+    follow(if event.touch { :undecided } else { :holding }, event)
+  }
+
+  // This follows a finger's landing, and is the page's one chance to keep it from scrolling.
+  fn claim_touch(touch: TouchEvent) {
+    if @press is :undecided(landing) {
+      is_on_a_handle = nearest_handle(handles, place(landing)) is not none
+      follow(finger.on_landing(touch, is_on_a_handle: is_on_a_handle), landing)
+    }
+
+    if @press is :holding(_) { touch.prevent_default() }
   }
 
   fn move(event: PointerEvent) {
-    if @pointer != event.id { return }
-    if @undecided is some(landing) {
-      gone = travel(landing, event)
-      if gone.x.abs() <= max(tap_slop, gone.y.abs()) { return }
-      take_hold(landing)
-    }
-
-    on.move(place(event))
+    if not @press.is_by(event) { return }
+    if @press is :undecided(landing) { follow(finger.on_moving(landing, event), landing) }
+    if @press is :holding(_) { on.move(place(event)) }
   }
 
   fn lift(event: PointerEvent) {
-    if @pointer != event.id { return }
-    if @undecided is some(landing) and travel(landing, event).length() <= tap_slop {
-      take_hold(landing)
-    }
-
-    let_go(event)
+    if not @press.is_by(event) { return }
+    if @press is :undecided(landing) { follow(finger.on_lifting(landing, event), landing) }
+    if @press is :holding(_) { release() }
   }
 
-  fn let_go(event: PointerEvent) {
-    if @pointer != event.id { return }
-    @pointer = none
-    if @undecided.take() is none {
-      frame.unpin_in_place()
-      on.release()
-    } else {
-      frame.unpin()
-    }
+  fn cancel(event: PointerEvent) {
+    if not @press.is_by(event) { return }
+    if @press is :undecided(landing) { follow(:scrolling, landing) } else { release() }
+  }
+
+  fn release() {
+    @press = :idle
+    frame.unpin_in_place()
+    on.release()
   }
 
   // A key or a second finger can change the chapter in the middle of a drag.
-  task let_go_on_leaving {
-    on_exit(() => if @is_held { release_once_gone() })
+  task release_on_leaving {
+    on_exit(() => if @press is :holding(_) { release_once_gone() })
     await sleep(forever)
   }
 
@@ -112,23 +119,14 @@ pub view Stage(
     role="group"
     aria-label={label}
     on.mount={element.on_touchstart(touch => claim_touch(touch), passive: false)}
-    on.pointerdown={press(event)}
+    on.pointerdown={land(event)}
     on.pointermove={move(event)}
     on.pointerup={lift(event)}
-    on.pointercancel={let_go(event)}
+    on.pointercancel={cancel(event)}
     ...
   >
     children()
   </svg>
-}
-
-// Whether a finger has landed while the page is still gliding from a swipe. That's part of
-// scrolling, which the browser shows by not letting it be prevented.
-pub fn catches_page(touch: TouchEvent) -> Bool { not touch.cancelable }
-
-// How far a pointer has gone across the screen, in pixels.
-fn travel(from: PointerEvent, to: PointerEvent) -> Vector {
-  Vector { x: to.client_x - from.client_x, y: to.client_y - from.client_y }
 }
 
 // Which of the handles a press takes hold of, if any. The first wins a tie.

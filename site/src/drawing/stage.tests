@@ -1,9 +1,15 @@
-// What a finger does on the drawing, in every chapter.
+// What a press does on the drawing, in every chapter.
 import test_tabs { BrowserTab, css }
 import ../driving { drag_point, open_in_use, open_on_screen, scroll_to, swipe }
 import ../reading { point_on_screen, saved, scrolled }
 
 with test_tabs
+
+// A page test can't press the middle button, which is number 1.
+test "only the main button begins a press" {
+  button = each(0, 1, 2)
+  expect Press.idle.admits(PointerEvent { button }) == (button == 0)
+}
 
 // Where the things that can be dragged are.
 fn handles(tab: BrowserTab) -> List<Vector> {
