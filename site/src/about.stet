@@ -1,9 +1,7 @@
 // The notes at the foot of the page.
-import browser
 import widgets/dialog
-import ./notebook
-import ./plan
 import ./rules/boat
+import ./starting_over
 
 pub view About() {
   <footer>
@@ -35,20 +33,9 @@ pub view About() {
         <em>"apparent wind"</em>", and progress upwind "<em>"velocity made good"</em>"."
       </p>
     </section>
-    <button class="small" on.click={start_over()}>"Start over for the next sailor"</button>
+    <button class="small" on.click={starting_over.ask_and_erase()}>
+      "Start over for the next sailor"
+    </button>
   </footer>
   <dialog.ConfirmDialog/>
-}
-
-// One device may be handed round a whole crew.
-action start_over() {
-  skip if running
-
-  detail =
-    "This erases your speed diagram, your course and your ticks, and brings back the usual race."
-  if await dialog.confirm("Start over?", detail: detail, accept: "Erase", is_destructive: true) {
-    notebook.erase()
-    plan.erase()
-    window.location.reload()
-  }
 }

@@ -8,6 +8,7 @@ import ./plan
 import ./regatta
 import ./rules/goals { Chapter, Goal }
 import ./rules/logbook { Trial }
+import ./starting_over
 
 fn met_now(chapter: Chapter) -> List<Goal> {
   match chapter {
@@ -23,27 +24,14 @@ pub fn is_complete(chapter: Chapter) -> Bool {
   Goal.all.all(goal => goal.chapter != chapter or notebook.done.has(goal))
 }
 
-// Goals are judged by what the chapters show, so what one sailor left there would earn her ticks
-// again for the next.
-fn forget_last_sailor() {
-  feel.start_over()
-  trim.start_over()
-  diagram.start_over()
-  regatta.call_off()
-}
-
 pub view Coach(chapter: Chapter) {
-  var ticks_seen = notebook.done
-
   live met = met_now(chapter)
 
-  task tick_off {
+  task keep_ticks_up_to_date {
     restart on @met, notebook.done
 
-    // Only starting over takes a tick away, whether that's done in this tab or in another.
-    if @ticks_seen.any(goal => not notebook.done.has(goal)) { forget_last_sailor() }
-    @ticks_seen = notebook.done
-
+    // This comes first, so that the last sailor's controls earn the next one nothing.
+    starting_over.reset_if_ticks_were_erased()
     for goal in @met {
       if not notebook.done.has(goal) { notebook.mark_done(goal) }
     }

@@ -1,5 +1,8 @@
 import test_tabs { BrowserTab, css }
-import ./driving { click_place, drag_place, open_chapter, open_course, races_hard, run_race, set_current, set_race, set_sliders, slide }
+import ./driving {
+  click_place, drag_place, open_chapter, open_course, races_hard, run_race, set_current, set_race,
+  set_sliders, slide,
+}
 import ./reading { angles_in, readings }
 import ./rules/places { Place }
 

@@ -30,11 +30,10 @@ live run = if @crew_trims {
 
 pub live trial = Trial.of(@run)
 
-pub fn start_over() {
+pub fn reset_controls() {
   @setting = opening
   @crew_trims = true
   @shows_model = false
-  trials.forget_cleared()
 }
 
 fn log_run() { notebook.add_trials([@run.setting]) }

@@ -23,7 +23,7 @@ const opening = Winds { wind_knots: 14.0, wind_from: 0, boat_knots: 6.5, heading
 
 pub var now = opening
 
-pub fn start_over() { @now = opening }
+pub fn reset_controls() { @now = opening }
 
 pub view Feel() {
   <div class="intro">

@@ -41,7 +41,7 @@ live rig = Rig.of(@run)
 live split = Split.of(@run.force(), @rig, boat_size)
 live handles = Grip.all.map(grip => handle_of(grip))
 
-pub fn start_over() { @setting = opening }
+pub fn reset_controls() { @setting = opening }
 
 fn log_run() { notebook.add_trials([@setting]) }
 
