@@ -1,5 +1,8 @@
 import test_tabs { BrowserTab, css }
-import ./driving { click_place, drag_place, hold_place, move_to_place, open_chapter, open_course, open_on_screen, races_hard, run_race, scroll_to, set_current, set_race, swipe }
+import ./driving {
+  click_place, drag_place, hold_place, move_to_place, open_chapter, open_course, open_on_screen,
+  races_hard, run_race, scroll_to, set_current, set_race, swipe,
+}
 import ./reading { place_of, readings, scrolled, slider, turn_places }
 import ./rules/places { Place }
 

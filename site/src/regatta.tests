@@ -1,5 +1,8 @@
 import test_tabs { css, wait }
-import ./driving { click_place, open_chapter, open_course, open_hard_race, races_hard, run_race, set_current, start_race }
+import ./driving {
+  click_place, open_chapter, open_course, open_hard_race, races_hard, run_race, set_current,
+  start_race,
+}
 import ./reading { boat_place, readings }
 import ./rules/places { Place }
 

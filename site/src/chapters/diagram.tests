@@ -1,6 +1,8 @@
 // The expected figures come from solving the model's equations separately, by bisection.
 import test_tabs { BrowserTab, css }
-import ../driving { drag_point, open_chapter, open_on_screen, scroll_point_to, set_sliders, slide, swipe, tap_point }
+import ../driving {
+  drag_point, open_chapter, open_on_screen, scroll_point_to, set_sliders, slide, swipe, tap_point,
+}
 import ../reading { are_readable, center, numbers, point_on_screen, readings, scrolled, tip }
 
 with test_tabs

@@ -20,7 +20,7 @@ pub live words = layout.arrange(@mark, regatta.pose.at, @rival_boat)
 
 pub view Chart(children: view()) {
   // After a mousedown, the browser would move the focus to whatever is drawn on top, or off the
-  // chart. That's cancelled, so the keys stay with the turn or the mark that the press gave them to.
+  // chart. That's cancelled, so the keys stay with the turn or the mark that was pressed.
   <Stage
     label="A chart of the bay, with the mark {figures.whereabouts(plan.drawn.mark)}"
     origin={Vector { x: 360.0, y: 490.0 }}

@@ -1,5 +1,7 @@
 import test_tabs { css, wait }
-import ../driving { open_chapter, open_course, open_hard_race, races_hard, run_race, set_race, slide, start_race }
+import ../driving {
+  open_chapter, open_course, open_hard_race, races_hard, run_race, set_race, slide, start_race,
+}
 import ../reading { angles_in, boat_place, readings }
 import ../rules/places { Place }
 import ../rules/survey { Survey }

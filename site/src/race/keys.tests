@@ -1,5 +1,8 @@
 import test_tabs { BrowserTab, css }
-import ../driving { click_place, drag_place, hold_place, move_to_place, open_chapter, open_course, open_on_screen, scroll_point_to, set_race, swipe, tap_point }
+import ../driving {
+  click_place, drag_place, hold_place, move_to_place, open_chapter, open_course, open_on_screen,
+  scroll_point_to, set_race, swipe, tap_point,
+}
 import ../reading { place_of, place_on_screen, point_of, readings, scrolled, turn_places }
 import ../rules/places { Place }
 

@@ -1,6 +1,8 @@
 import test_tabs { css }
 import ../drawing/leg_labels
-import ../driving { open_chapter, open_course, open_hard_race, open_leg_tables, races_hard, run_race, set_race }
+import ../driving {
+  open_chapter, open_course, open_hard_race, open_leg_tables, races_hard, run_race, set_race,
+}
 import ../reading { angles_in, places_along, readings }
 import ../rules/course { Course }
 import ../rules/survey { Survey }

@@ -1,5 +1,8 @@
 import test_tabs { BrowserTab, css }
-import ../driving { click_place, drag_on_screen, drag_place, hold_place, move_to_place, open_chapter, open_course, open_in_use, open_on_screen, run_race, scroll_point_to, scroll_to, set_race, swipe, tap_point }
+import ../driving {
+  click_place, drag_on_screen, drag_place, hold_place, move_to_place, open_chapter, open_course,
+  open_in_use, open_on_screen, run_race, scroll_point_to, scroll_to, set_race, swipe, tap_point,
+}
 import ../reading { place_of, place_on_screen, point_of, readings, scrolled }
 import ../rules/places { Place }
 
