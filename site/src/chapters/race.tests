@@ -1,10 +1,30 @@
 // Whole races, with what the chart, the figures, the tables and the result show of each.
 import test_tabs { BrowserTab, css, wait }
-import ../driving { open_chapter, open_course, open_hard_race, open_leg_tables, races_hard, run_race, set_race, start_race }
-import ../reading { boat_place, places_along, readings }
+import ../driving {
+  open_chapter, open_course, open_hard_race, open_leg_tables, races_hard, run_race, set_race,
+  start_race,
+}
+import ../reading { boat_place, places_along, readings, turn_places }
 import ../rules/places { Place }
 
 with test_tabs
+
+test "the first race in README.md goes as it says" {
+  set_time_limit(120s)
+  tab = open_chapter("The race")
+  expect tab.has_text(css(".callout"), "too close to the wind to sail")
+  for _ in 0..2 { tab.click("Add turn") }
+  run_race(tab)
+  expect readings(tab)[2..] == ["384 s", "371 s"]
+
+  tab.click("Clear")
+  tab.click("Add turn")
+  for _ in 0..26 { tab.press("right") }
+  for _ in 0..20 { tab.press("up") }
+  expect turn_places(tab) == [(330, 200)] and run_race(tab).starts_with("You win by 11 seconds!")
+  expect open_leg_tables(tab)[..2]
+    == ["1 48° right 59° 0 s 175 s 175 s", "2 48° left 59° 10 s 175 s 360 s"]
+}
 
 test "one tack at the best angle beats two" {
   tab = open_course([(330, 200)])
